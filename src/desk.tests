@@ -1,0 +1,21 @@
+// Helpers for scenes, which run the real server on a simulated network, disk and clock.
+import json
+import server/scenarios { Reply, TestClient, as_user }
+import ./main
+
+const admin_token = "a-long-token-for-the-administrator"
+
+pub fn with_server(scene: fn()) {
+  scenarios.run(main.main, settings: ["ADMIN_TOKENS=root:{admin_token}"], scene)
+}
+
+pub fn admin() -> TestClient {
+  as_user("root").with_header("authorization", "Bearer {admin_token}")
+}
+
+pub fn add_office(code: Str) -> Reply {
+  admin().post("/offices", json.object().put("code", code).put("name", "Office {code}").finish())
+}
+
+// Returns the status and the error's code, as in "409 code_taken".
+pub fn refusal(reply: Reply) -> Text { "{reply.status()} {reply.text_at("error")}" }

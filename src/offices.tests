@@ -1,0 +1,28 @@
+import server/scenarios { anonymous, kill, start }
+import ./desk { add_office, refusal, with_server }
+
+with scenarios
+
+test "an office's code can only be used once, even after a crash" {
+  with_server(() => {
+    expect add_office("OUN").status() == 201
+    kill()
+    start([])
+    expect refusal(add_office("OUN")) == "409 code_taken"
+  })
+}
+
+test "a code has only one spelling" {
+  with_server(() => {
+    for code in ["", "oun", "O N", "ÖUN"] { expect add_office(code).status() == 400 }
+  })
+}
+
+test "a stranger can't add an office" {
+  with_server(() => {
+    office = `{"code":"OUN","name":"Norman"}`
+    guesser = anonymous().with_header("authorization", "Bearer [REDACTED]")
+    expect anonymous().post("/offices", office).status() == 401
+    expect guesser.post("/offices", office).status() == 401
+  })
+}

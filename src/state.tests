@@ -1,0 +1,26 @@
+// These tests break each rule in `State.rules` on purpose. The routes never do, so nothing else
+// would notice if a rule were weakened or removed.
+
+fn sample() -> State {
+  var state = State {}
+  state.offices.put("WEST", Office { name: "West" })
+  state
+}
+
+// Returns the rule that the user would break by making this edit to the sample, or else "".
+fn broken_rule(user_id: Str, make_edit: fn(edit State)) -> Text {
+  before = sample()
+  role = if user_id == "root" { admin_role } else { 0 }
+  var after = copy before, tx = saved_state.fake_tx(user_id, Moment.epoch(), role: role)
+  make_edit(edit after)
+  saved_state.run_rules(before, after, edit tx)
+  tx.broken_rule.map(rule => "{rule.text()}") else ""
+}
+
+const admin_rule = "only an administrator sets up the desk"
+
+test "only an administrator adds an office" {
+  office = Office { name: "North" }
+  expect broken_rule("root", state => state.offices.put("NORTH", office)) == ""
+  expect broken_rule("wes", state => state.offices.put("NORTH", office)) == admin_rule
+}
