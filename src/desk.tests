@@ -17,5 +17,19 @@ pub fn add_office(code: Str) -> Reply {
   admin().post("/offices", json.object().put("code", code).put("name", "Office {code}").finish())
 }
 
+pub fn add_forecaster(name: Str, office: Str) -> Reply {
+  user = json.object().put("name", name).put("role", "forecaster").put("office", office)
+  admin().post("/users", user.finish())
+}
+
+pub fn forecaster(name: Str, office: Str) -> TestClient {
+  as_user(name).with_login(add_forecaster(name, office))
+}
+
+pub fn reader(name: Str) -> TestClient {
+  user = json.object().put("name", name).put("role", "reader")
+  as_user(name).with_login(admin().post("/users", user.finish()))
+}
+
 // Returns the status and the error's code, as in "409 code_taken".
 pub fn refusal(reply: Reply) -> Text { "{reply.status()} {reply.text_at("error")}" }

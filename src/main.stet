@@ -10,14 +10,20 @@ import server/http
 import server/saved_state
 import ./offices
 import ./state { admin_role, database }
+import ./users
 
 fn add_routes(edit router: http.Router<Text>) {
   offices.add_routes(edit router)
+  users.add_routes(edit router)
   router.health("/healthz", () => true)
 }
 
 fn sign_in(admins: config.Tokens, request: http.SignInRequest) -> auth.SignIn<Text> {
-  auth.by_proof(auth.verify_token(request.bearer(), admins), admin_role)
+  if auth.verify_token(request.bearer(), admins) is some(proof) {
+    return auth.by_proof(proof, admin_role)
+  }
+
+  users.sign_in(request)
 }
 
 fn main() {

@@ -1,18 +1,38 @@
 // The routes for forecast offices.
 import error
 import json { Json }
-import server/http { Created, Request, Response, Staff }
+import server/http { Created, Request, Response, SignedIn, Staff }
 import server/verbs { Verbs }
 import ./names { Code, Name }
-import ./state { database, Office }
+import ./paging { Listing, Wanted }
+import ./state { database, Office, State }
 
 const max_offices = 500
 
-pub fn add_routes(edit router: http.Router<Text>) { router.write("POST /offices", add) }
+pub fn add_routes(edit router: http.Router<Text>) {
+  router.read("GET /offices", list)
+  router.write("POST /offices", add)
+}
 
-data OfficeJson is Json { code: Code, name: Name }
+// Refuses a request whose body names an office that doesn't exist.
+pub fn check_exists(state: State, code: Str) {
+  if not state.offices.has(code) {
+    fail error.bad_request("No office has that code.", code: "unknown_office")
+  }
+}
 
-fn add(caller: Staff<Text>, request: Request, new: OfficeJson) -> Response {
+data NewOffice is Json { code: Code, name: Name }
+data OfficeJson is Json { code: Text, name: Text }
+
+fn list(_: SignedIn<Text>, request: Request, wanted: Wanted) -> Listing<OfficeJson> {
+  database.read(request, state => {
+    paging.listing(state.offices.all().page(wanted.from, wanted.limit, (code, office) => {
+      OfficeJson { code, name: office.name }
+    }))
+  })
+}
+
+fn add(caller: Staff<Text>, request: Request, new: NewOffice) -> Response {
   database.write(request, caller, (state, _) => {
     if state.offices.has(new.code) {
       fail error.conflict("Another office has that code.", code: "code_taken")
@@ -23,6 +43,6 @@ fn add(caller: Staff<Text>, request: Request, new: OfficeJson) -> Response {
     }
 
     state.offices.insert(new.code, Office { name: new.name })
-    Created(new).respond()
+    Created(OfficeJson { code: new.code, name: new.name }).respond()
   })
 }

@@ -1,5 +1,5 @@
 import server/scenarios { anonymous, kill, start }
-import ./desk { add_office, refusal, with_server }
+import ./desk { add_office, reader, refusal, with_server }
 
 with scenarios
 
@@ -24,5 +24,17 @@ test "a stranger can't add an office" {
     guesser = anonymous().with_header("authorization", "Bearer [REDACTED]")
     expect anonymous().post("/offices", office).status() == 401
     expect guesser.post("/offices", office).status() == 401
+  })
+}
+
+test "offices are listed in pages" {
+  with_server(() => {
+    for code in ["TSA", "AMA", "OUN"] { _ = add_office(code) }
+    rae = reader("Rae")
+    first = rae.get("/offices?limit=2")
+    expect first.int_at("items.size") == 2 and first.text_at("items.0.code") == "AMA"
+
+    last = rae.get("/offices?limit=2&from={first.text_at("next")}")
+    expect last.body == `{"items":[{"code":"TSA","name":"Office TSA"}]}`
   })
 }

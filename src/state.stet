@@ -1,5 +1,6 @@
 // The stored data, and the rules that every change to it has to follow. Rows are kept in memory,
 // and each change is synced to disk before its response is sent.
+import error
 import server/saved_state { Tx }
 import server/store
 import ./names { Name }
@@ -9,8 +10,19 @@ pub const admin_role = 1
 
 pub data Office { name: Name }
 
+pub type Role = reader | forecaster(office: Text)
+
+pub data User { name: Name, role: Role, token_hash: Text }
+
+pub data UserIndexes { token_hash: store.Index<Text> }
+
+pub UserIndexes is store.Indexes<Text, User> {
+  fn add_keys(edit self, _id: Text, user: User) { @token_hash.add_unique(user.token_hash) }
+}
+
 pub type State {
-  pub offices: store.Table<Text, Office> = store.Table(),  // by code
+  pub offices: store.Table<Text, Office> = store.Table(),                           // by code
+  pub users: store.Table<Text, User, store.InMemory, UserIndexes> = store.Table(),  // by id
 }
 
 pub State is store.Tables
@@ -18,11 +30,19 @@ pub State is store.Tables
 pub const database = saved_state.Database<State>.new()
 
 pub State is saved_state.Stored {
+  // A token that's revoked while its request is under way can't save anything.
+  fn check_caller(self, user: saved_state.AppUser, _now: Moment) {
+    if user.role < admin_role and not @users.has(user.id) {
+      fail error.new(401, "That token has been revoked.", code: "token_revoked")
+    }
+  }
+
   fn rules(before: State, after: State, edit tx: Tx) {
     // A new table won't compile until it's listed here.
-    State { offices } = after
+    State { offices, users } = after
 
     is_set_up_as_before = offices.all_changes(before.offices, (_, _, _) => false)
+      and users.all_changes(before.users, (_, _, _) => false)
     tx.guard_rule(
       "only an administrator sets up the desk",
       tx.role >= admin_role or is_set_up_as_before,

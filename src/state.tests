@@ -24,3 +24,9 @@ test "only an administrator adds an office" {
   expect broken_rule("root", state => state.offices.put("NORTH", office)) == ""
   expect broken_rule("wes", state => state.offices.put("NORTH", office)) == admin_rule
 }
+
+test "a user can't make themselves a forecaster" {
+  user = User { name: "Rae", role: :forecaster("WEST"), token_hash: "rae" }
+  expect broken_rule("root", state => state.users.put("rae", user)) == ""
+  expect broken_rule("rae", state => state.users.put("rae", user)) == admin_rule
+}
