@@ -1,0 +1,90 @@
+// Convex polygons on a flat map. Coordinates are whole numbers, so every answer here is exact and
+// not even a sliver of ground is lost to rounding.
+part proofs/geometry
+
+import json { Json }
+
+// In meters, this is several times the size of the Earth.
+pub type Coordinate = Int where -100_000_000 <= it <= 100_000_000
+
+pub data Point is Json { x: Coordinate, y: Coordinate }
+
+pub const max_corners = 64
+
+// The corners go counterclockwise, so the inside is to the left of every edge. Edge i runs from
+// corner i to the next.
+pub type Polygon { pub readonly corners: List<Point> }
+  where corners.size <= max_corners and is_convex(corners)
+
+// Positive if `point` is to the left of the line from `from` to `to`, negative if it's to the
+// right, and 0 if it's on the line.
+fn side(from: Point, to: Point, point: Point) -> Int {
+  (to.x - from.x) * (point.y - from.y) - (to.y - from.y) * (point.x - from.x)
+}
+
+fn next(at: Size, count: Size) -> Int {
+  if at + 1 == count { 0 } else { at + 1 }
+}
+
+fn previous(at: Size, count: Size) -> Int {
+  if at == 0 { count - 1 } else { at - 1 }
+}
+
+fn side_of_edge(corners: [Point], edge: Size, point: Point) -> Int {
+  require edge < corners.size
+
+  side(corners[edge], corners[next(edge, corners.size)], point)
+}
+
+// Each edge is tested against all the other corners, since a star also turns left at every corner.
+fn is_convex(corners: [Point]) -> Bool {
+  corners.size >= 3 and every edge in 0..corners.size {
+    every at in 0..corners.size {
+      at == edge or at == next(edge, corners.size) or side_of_edge(corners, edge, corners[at]) > 0
+    }
+  }
+}
+
+fn is_between(from: Point, to: Point, point: Point) -> Bool {
+  along = (point.x - from.x) * (to.x - point.x) + (point.y - from.y) * (to.y - point.y)
+  side(from, to, point) == 0 and along > 0
+}
+
+// Drops repeated points, and those that are partway along a straight edge.
+fn true_corners(drawn: [Point]) -> List<Point> {
+  var points = copy drawn
+  points.dedup()
+  if points.size > 1 and points.first() == points.last() { _ = points.pop() }
+
+  var corners = List<Point>()
+  for at, point in points {
+    (before, after) = (points[previous(at, points.size)], points[next(at, points.size)])
+    if not is_between(before, after, point) { corners.push(point) }
+  }
+
+  corners
+}
+
+// Returns the polygon that these points go around, in either direction. Returns none if it has a
+// dent, crosses itself, has no area or has too many corners.
+pub fn Polygon.from_points(drawn: [Point]) -> Polygon? {
+  var corners = true_corners(drawn)
+  if not 3 <= corners.size <= max_corners { return none }
+  if side(corners[0], corners[1], corners[2]) < 0 { corners.reverse() }
+  if is_convex(corners) { Polygon { corners } } else { none }
+}
+
+// A polygon covers its own border.
+pub fn Polygon.covers(self, point: Point) -> Bool {
+  every edge in 0..@corners.size { side_of_edge(@corners, edge, point) >= 0 }
+}
+
+// Returns whether `other` has no ground outside this polygon.
+pub fn Polygon.contains(self, other: Polygon) -> Bool {
+  claim result == every point: Point {
+    if other.covers(point) { @covers(point) }
+  }
+
+  proof corners_decide_containment(self, other)
+  other.corners.all(corner => @covers(corner))
+}

@@ -1,0 +1,45 @@
+import ./shapes { box, points, polygon }
+
+fn is_refused(pairs: [(Int, Int)]) -> Bool { Polygon.from_points(points(pairs)) is none }
+
+test "an outline may go either way, be closed, and have points along its edges" {
+  square = box(0, 0, 4, 4)
+  expect polygon([(0, 4), (4, 4), (4, 0), (0, 0)]) == square
+  expect polygon([(0, 0), (4, 0), (4, 0), (4, 4), (0, 4), (0, 0)]) == square
+  expect polygon([(0, 2), (0, 0), (1, 0), (2, 0), (4, 0), (4, 4), (0, 4)]) == square
+}
+
+test "a dent, a crossing, a spike or a shape with no area is refused" {
+  expect is_refused([(0, 0), (4, 0), (2, 1), (4, 4), (0, 4)])
+  expect is_refused([(0, 0), (4, 4), (4, 0), (0, 4)])
+  expect is_refused([(0, 10), (-6, -8), (10, 3), (-10, 3), (6, -8)])   // a star
+  expect is_refused([(0, 0), (4, 0), (0, 4), (0, 0), (4, 0), (0, 4)])  // twice around
+  expect is_refused([(0, 0), (6, 0), (4, 0), (0, 4)])
+  expect is_refused([(0, 0), (1, 1), (2, 2)])
+  expect is_refused([(1, 1), (1, 1), (1, 1)])
+  expect is_refused([])
+}
+
+test "a polygon has at most 64 corners" {
+  expect not is_refused(List.filled_by(64, i => (i, i * i)))
+  expect is_refused(List.filled_by(65, i => (i, i * i)))
+}
+
+test "a polygon covers its inside and its border" (x: i8, y: i8) {
+  triangle = polygon([(0, 0), (0, 20), (20, 0)])
+  expect triangle.covers(Point { x, y }) == (x >= 0 and y >= 0 and Int(x) + y <= 20)
+}
+
+test "a smaller polygon that pokes out isn't contained" {
+  expect box(0, 0, 10, 10).contains(box(0, 0, 10, 10))
+  expect box(0, 0, 10, 10).contains(polygon([(0, 0), (10, 5), (5, 10)]))
+  expect not box(0, 0, 10, 10).contains(box(9, 4, 11, 5))
+}
+
+test "the thinnest sliver counts, at the far ends of the map" {
+  far = 100_000_000
+  outer = polygon([(-far, -far), (far, -far), (far, far - 1)])
+  expect outer.contains(polygon([(-far, -far), (far, -far), (far - 1, far - 3)]))
+  expect not outer.contains(polygon([(-far, -far), (far, -far), (far - 1, far - 1)]))
+  expect not outer.covers(Point { x: 1 - far, y: 1 - far })  // It's 4 nanometers outside.
+}
