@@ -88,3 +88,36 @@ pub fn Polygon.contains(self, other: Polygon) -> Bool {
   proof corners_decide_containment(self, other)
   other.corners.all(corner => @covers(corner))
 }
+
+// Returns whether the point is inside, and not on the border.
+pub fn Polygon.surrounds(self, point: Point) -> Bool {
+  every edge in 0..@corners.size { side_of_edge(@corners, edge, point) > 0 }
+}
+
+// Two convex polygons are apart just when an edge of one has all of the other on its outer side.
+// With a `limit` of 0 the other may touch that edge's line, and with -1 it may not.
+fn Polygon.shuts_out(self, other: Polygon, limit: Int) -> Bool {
+  any edge in 0..@corners.size {
+    other.corners.all(corner => side_of_edge(@corners, edge, corner) <= limit)
+  }
+}
+
+// Returns whether the two share some area. Touching along a border isn't enough.
+pub fn Polygon.overlaps(self, other: Polygon) -> Bool {
+  claim every point: Point {
+    if @covers(point) and other.surrounds(point) { result }
+  }
+
+  proof no_edge_parts_a_shared_point(self, other)
+  not @shuts_out(other, 0) and not other.shuts_out(self, 0)
+}
+
+// Returns whether the two share any point at all, even one on a border.
+pub fn Polygon.meets(self, other: Polygon) -> Bool {
+  claim every point: Point {
+    if @covers(point) and other.covers(point) { result }
+  }
+
+  proof no_edge_parts_a_shared_point(self, other)
+  not @shuts_out(other, -1) and not other.shuts_out(self, -1)
+}

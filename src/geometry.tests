@@ -43,3 +43,33 @@ test "the thinnest sliver counts, at the far ends of the map" {
   expect not outer.contains(polygon([(-far, -far), (far, -far), (far - 1, far - 1)]))
   expect not outer.covers(Point { x: 1 - far, y: 1 - far })  // It's 4 nanometers outside.
 }
+
+test "polygons that only touch meet, but don't overlap" {
+  square = box(0, 0, 4, 4)
+  for neighbor in [box(4, 0, 8, 4), box(4, 4, 8, 8), polygon([(8, 0), (8, 8), (0, 8)])] {
+    expect square.meets(neighbor) and neighbor.meets(square)
+    expect not square.overlaps(neighbor) and not neighbor.overlaps(square)
+  }
+
+  apart = polygon([(9, 0), (9, 9), (0, 9)])  // Only this one's edge lies between them.
+  expect not square.meets(apart) and not apart.meets(square)
+}
+
+test "polygons can overlap with no corner inside the other" {
+  expect box(0, 4, 9, 5).overlaps(box(4, 0, 5, 9))
+  expect box(0, 0, 1, 1).overlaps(box(0, 0, 1, 1))
+}
+
+type Small = Int where 0 <= it <= 6
+
+test "boxes overlap just when their sides do" (
+  west: Small,
+  south: Small,
+  width: Small,
+  height: Small,
+) {
+  (east, north) = (west + width + 1, south + height + 1)
+  drawn = box(west, south, east, north)
+  expect drawn.overlaps(box(2, 3, 4, 5)) == (west < 4 and 2 < east and south < 5 and 3 < north)
+  expect drawn.meets(box(2, 3, 4, 5)) == (west <= 4 and 2 <= east and south <= 5 and 3 <= north)
+}

@@ -40,17 +40,43 @@ proof fn wedge_is_above_corner(
 ) {
   require side(corner, after, before) > 0
   require side(before, corner, point) >= 0, side(corner, after, point) >= 0
-  require side(from, to, before) >= side(from, to, corner),
-    side(from, to, after) >= side(from, to, corner)
+  require side(from, to, before) >= side(from, to, corner)
+  require side(from, to, after) >= side(from, to, corner)
   claim side(from, to, point) >= side(from, to, corner)
+  claim if from != to and side(before, corner, point) > 0 and side(corner, after, point) > 0 {
+    side(from, to, point) > side(from, to, corner)
+  }
 
   mix_of_edges(before, corner, after, from, to, point)
+  one_edge_is_not_level(before, corner, after, from, to)
 }
 
-proof fn point_is_left_if_corners_are(polygon: Polygon, from: Point, to: Point, point: Point) {
+// Two edges that meet at an angle can't both be parallel to a line.
+proof fn one_edge_is_not_level(before: Point, corner: Point, after: Point, from: Point, to: Point) {
+  require side(corner, after, before) > 0
+  claim from == to
+    or side(from, to, before) != side(from, to, corner)
+    or side(from, to, after) != side(from, to, corner)
+
+  rise_before = side(from, to, before) - side(from, to, corner)
+  rise_after = side(from, to, after) - side(from, to, corner)
+  prove side(corner, after, before) * (to.x - from.x)
+    == rise_before * (after.x - corner.x) - rise_after * (before.x - corner.x)
+  prove side(corner, after, before) * (to.y - from.y)
+    == rise_before * (after.y - corner.y) - rise_after * (before.y - corner.y)
+}
+
+proof fn point_is_left_if_corners_are(
+  polygon: Polygon,
+  from: Point,
+  to: Point,
+  least: Int,
+  point: Point,
+) {
   require polygon.covers(point)
-  require every corner in polygon.corners { side(from, to, corner) >= 0 }
-  claim side(from, to, point) >= 0
+  require every corner in polygon.corners { side(from, to, corner) >= least }
+  claim side(from, to, point) >= least
+  claim if from != to and polygon.surrounds(point) { side(from, to, point) > least }
 
   corners = polygon.corners
   at = lowest_corner(corners, corners.size, from, to)
@@ -70,7 +96,7 @@ proof fn covers_point_if_corners(outer: Polygon, inner: Polygon, point: Point) {
 
   corners = outer.corners
   prove every edge in 0..corners.size { side_of_edge(corners, edge, point) >= 0 } by {
-    point_is_left_if_corners_are(inner, corners[edge], corners[next(edge, corners.size)], point)
+    point_is_left_if_corners_are(inner, corners[edge], corners[next(edge, corners.size)], 0, point)
   }
 }
 
@@ -86,5 +112,68 @@ proof fn corners_decide_containment(outer: Polygon, inner: Polygon) {
     } by {
       covers_point_if_corners(outer, inner, point)
     }
+  }
+}
+
+proof fn sides_swap(from: Point, to: Point, point: Point) {
+  claim side(to, from, point) == -side(from, to, point)
+}
+
+proof fn point_is_right_if_corners_are(
+  polygon: Polygon,
+  from: Point,
+  to: Point,
+  limit: Int,
+  point: Point,
+) {
+  require polygon.covers(point), -1 <= limit <= 0
+  require every corner in polygon.corners { side(from, to, corner) <= limit }
+  claim side(from, to, point) <= limit
+  claim if from != to and polygon.surrounds(point) { side(from, to, point) < limit }
+
+  prove every corner in polygon.corners { side(to, from, corner) >= -limit } by {
+    sides_swap(from, to, corner)
+  }
+
+  point_is_left_if_corners_are(polygon, to, from, -limit, point)
+  sides_swap(from, to, point)
+}
+
+proof fn shut_out_point(polygon: Polygon, other: Polygon, limit: Int, point: Point) {
+  require polygon.covers(point), other.covers(point), -1 <= limit <= 0
+  claim if polygon.shuts_out(other, limit) {
+    limit == 0 and not polygon.surrounds(point) and not other.surrounds(point)
+  }
+
+  corners = polygon.corners
+  prove every edge in 0..corners.size {
+    if every corner in other.corners { side_of_edge(corners, edge, corner) <= limit } {
+      limit == 0 and not polygon.surrounds(point) and not other.surrounds(point)
+    }
+  } by {
+    prove side_of_edge(corners, edge, corners[previous(edge, corners.size)]) > 0
+    prove side_of_edge(corners, edge, point) >= 0
+    point_is_right_if_corners_are(
+      other,
+      corners[edge],
+      corners[next(edge, corners.size)],
+      limit,
+      point,
+    )
+  }
+}
+
+proof fn no_edge_parts_a_shared_point(a: Polygon, b: Polygon) {
+  claim every point: Point {
+    if a.covers(point) and b.covers(point) {
+      not a.shuts_out(b, -1)
+        and not b.shuts_out(a, -1)
+        and (not b.surrounds(point) or (not a.shuts_out(b, 0) and not b.shuts_out(a, 0)))
+    }
+  } by {
+    shut_out_point(a, b, -1, point)
+    shut_out_point(b, a, -1, point)
+    shut_out_point(a, b, 0, point)
+    shut_out_point(b, a, 0, point)
   }
 }
