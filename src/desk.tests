@@ -1,6 +1,7 @@
 // Helpers for scenes, which run the real server on a simulated network, disk and clock.
 import json
 import server/scenarios { Reply, TestClient, as_user }
+import ./geometry { Polygon }
 import ./main
 
 const admin_token = "a-long-token-for-the-administrator"
@@ -29,6 +30,11 @@ pub fn forecaster(name: Str, office: Str) -> TestClient {
 pub fn reader(name: Str) -> TestClient {
   user = json.object().put("name", name).put("role", "reader")
   as_user(name).with_login(admin().post("/users", user.finish()))
+}
+
+pub fn assign_zone(code: Str, office: Str, outline: Polygon) -> Reply {
+  zone = json.object().put("office", office).put("outline", outline.corners)
+  admin().put("/zones/{code}", zone.finish())
 }
 
 // Returns the status and the error's code, as in "409 code_taken".

@@ -3,6 +3,7 @@
 part proofs/geometry
 
 import json { Json }
+import server/store
 
 // In meters, this is several times the size of the Earth.
 pub type Coordinate = Int where -100_000_000 <= it <= 100_000_000
@@ -15,6 +16,8 @@ pub const max_corners = 64
 // corner i to the next.
 pub type Polygon { pub readonly corners: List<Point> }
   where corners.size <= max_corners and is_convex(corners)
+
+pub Polygon is store.Row
 
 // Positive if `point` is to the left of the line from `from` to `to`, negative if it's to the
 // right, and 0 if it's on the line.

@@ -3,12 +3,15 @@
 import error
 import server/saved_state { Tx }
 import server/store
+import ./geometry { Polygon }
 import ./names { Name }
 
 // The sign-in role of administrators, whose tokens come from a setting.
 pub const admin_role = 1
 
 pub data Office { name: Name }
+
+pub data Zone { office: Text, outline: Polygon }
 
 pub type Role = reader | forecaster(office: Text)
 
@@ -23,11 +26,20 @@ pub UserIndexes is store.Indexes<Text, User> {
 pub type State {
   pub offices: store.Table<Text, Office> = store.Table(),                           // by code
   pub users: store.Table<Text, User, store.InMemory, UserIndexes> = store.Table(),  // by id
+  pub zones: store.Table<Text, Zone> = store.Table(),                               // by code
 }
 
 pub State is store.Tables
 
 pub const database = saved_state.Database<State>.new()
+
+pub fn State.overlaps_another_zone(self, code: Str, outline: Polygon) -> Bool {
+  for row in @zones.all() {
+    if row.key() != code and outline.overlaps(row.value().outline) { return true }
+  }
+
+  false
+}
 
 pub State is saved_state.Stored {
   // A token that's revoked while its request is under way can't save anything.
@@ -39,13 +51,21 @@ pub State is saved_state.Stored {
 
   fn rules(before: State, after: State, edit tx: Tx) {
     // A new table won't compile until it's listed here.
-    State { offices, users } = after
+    State { offices, users, zones } = after
 
     is_set_up_as_before = offices.all_changes(before.offices, (_, _, _) => false)
       and users.all_changes(before.users, (_, _, _) => false)
+      and zones.all_changes(before.zones, (_, _, _) => false)
     tx.guard_rule(
       "only an administrator sets up the desk",
       tx.role >= admin_role or is_set_up_as_before,
     )
+
+    zones_are_apart = zones.all_changes(before.zones, (code, _, new_zone) => {
+      zone = new_zone else return true
+      not after.overlaps_another_zone(code, zone.outline)
+    })
+
+    tx.guard_rule("zones never overlap", zones_are_apart)
   }
 }

@@ -1,9 +1,11 @@
 // These tests break each rule in `State.rules` on purpose. The routes never do, so nothing else
 // would notice if a rule were weakened or removed.
+import ./shapes { box }
 
 fn sample() -> State {
   var state = State {}
   state.offices.put("WEST", Office { name: "West" })
+  state.zones.put("W1", Zone { office: "WEST", outline: box(0, 0, 10, 10) })
   state
 }
 
@@ -29,4 +31,12 @@ test "a user can't make themselves a forecaster" {
   user = User { name: "Rae", role: :forecaster("WEST"), token_hash: "rae" }
   expect broken_rule("root", state => state.users.put("rae", user)) == ""
   expect broken_rule("rae", state => state.users.put("rae", user)) == admin_rule
+}
+
+test "only an administrator assigns a zone, and never over another" {
+  beside = Zone { office: "WEST", outline: box(0, 10, 10, 20) }
+  over = Zone { office: "WEST", outline: box(0, 9, 10, 20) }
+  expect broken_rule("root", state => state.zones.put("W2", beside)) == ""
+  expect broken_rule("wes", state => state.zones.put("W2", beside)) == admin_rule
+  expect broken_rule("root", state => state.zones.put("W2", over)) == "zones never overlap"
 }

@@ -1,0 +1,61 @@
+// The routes by which administrators assign zones to offices.
+import error
+import json { Json }
+import server/http { Request, Response, SignedIn, Staff }
+import server/verbs { Verbs }
+import ./geometry { Point }
+import ./names { Code }
+import ./offices
+import ./outlines
+import ./paging { Listing, Wanted }
+import ./state { database, Zone }
+
+const max_zones = 5_000
+
+pub fn add_routes(edit router: http.Router<Text>) {
+  router.read("GET /zones", list)
+  router.write("PUT /zones/:code", assign)
+  router.write("DELETE /zones/:code", remove)
+}
+
+data NewZone is Json { office: Code, outline: List<Point> }
+data ZoneJson is Json { code: Text, office: Text, outline: List<Point> }
+
+fn zone_json(code: Str, zone: Zone) -> ZoneJson {
+  ZoneJson { code, office: zone.office, outline: zone.outline.corners }
+}
+
+fn list(_: SignedIn<Text>, request: Request, wanted: Wanted) -> Listing<ZoneJson> {
+  database.read(request, state => {
+    paging.listing(
+      state.zones.all().page(wanted.from, wanted.limit, (code, zone) => zone_json(code, zone))
+    )
+  })
+}
+
+// Adds a zone, redraws it or gives it to another office.
+fn assign(caller: Staff<Text>, request: Request, code: Code, new: NewZone) -> Response {
+  zone = Zone { office: new.office, outline: outlines.read(new.outline) }
+  database.write(request, caller, (state, _) => {
+    offices.check_exists(state, zone.office)
+    is_new = not state.zones.has(code)
+    if is_new and state.zones.size() >= max_zones {
+      fail error.conflict("There can be at most {max_zones} zones.", code: "too_many_zones")
+    }
+
+    state.zones.put(code, zone)
+    if state.overlaps_another_zone(code, zone.outline) {
+      fail error.conflict("That overlaps another zone.", code: "zones_overlap")
+    }
+
+    http.json_of(if is_new { 201 } else { 200 }, zone_json(code, zone))
+  })
+}
+
+fn remove(caller: Staff<Text>, request: Request, code: Code) -> Response {
+  database.write(request, caller, (state, _) => {
+    _ = error.found(state.zones.get(code))
+    state.zones.remove(code)
+    http.empty(204)
+  })
+}
