@@ -3,6 +3,7 @@ import json
 import server/scenarios { Reply, TestClient, as_user }
 import ./geometry { Polygon }
 import ./main
+import ./shapes { box }
 
 const admin_token = "a-long-token-for-the-administrator"
 
@@ -35,6 +36,35 @@ pub fn reader(name: Str) -> TestClient {
 pub fn assign_zone(code: Str, office: Str, outline: Polygon) -> Reply {
   zone = json.object().put("office", office).put("outline", outline.corners)
   admin().put("/zones/{code}", zone.finish())
+}
+
+// Wes, Eve and Nora are forecasters at WEST, EAST and NORTH, and Rae is a reader.
+pub data Staff { wes: TestClient, eve: TestClient, nora: TestClient, rae: TestClient }
+
+// Sets up this map. The rest of it is in no zone.
+//
+//     20 +-------------+
+//        |    NORTH    |
+//     10 +------+------+
+//        | WEST | EAST |
+//      0 +------+------+
+//        0      10     20
+pub fn set_up_desk() -> Staff {
+  for code in ["WEST", "EAST", "NORTH"] { expect add_office(code).status() == 201 }
+  expect assign_zone("W1", "WEST", box(0, 0, 10, 10)).status() == 201
+  expect assign_zone("E1", "EAST", box(10, 0, 20, 10)).status() == 201
+  expect assign_zone("N1", "NORTH", box(0, 10, 20, 20)).status() == 201
+  Staff {
+    wes: forecaster("Wes", "WEST"),
+    eve: forecaster("Eve", "EAST"),
+    nora: forecaster("Nora", "NORTH"),
+    rae: reader("Rae"),
+  }
+}
+
+pub fn issue(client: TestClient, outline: Polygon, expires: Moment) -> Reply {
+  new = json.object().put("hazard", "Tornado").put("outline", outline.corners)
+  client.post("/warnings", new.put("expires", expires).finish())
 }
 
 // Returns the status and the error's code, as in "409 code_taken".

@@ -11,12 +11,14 @@ import server/saved_state
 import ./offices
 import ./state { admin_role, database }
 import ./users
+import ./warnings
 import ./zones
 
 fn add_routes(edit router: http.Router<Text>) {
   offices.add_routes(edit router)
   users.add_routes(edit router)
   zones.add_routes(edit router)
+  warnings.add_routes(edit router)
   router.health("/healthz", () => true)
 }
 

@@ -1,5 +1,7 @@
-// Shapes for tests.
+// Shapes, times and signatures for tests.
+import time
 import ./geometry { Point, Polygon }
+import ./warning { Extent, Signature }
 
 pub fn points(pairs: [(Int, Int)]) -> List<Point> { pairs.map(((x, y)) => Point { x, y }) }
 
@@ -9,4 +11,17 @@ pub fn polygon(pairs: [(Int, Int)]) -> Polygon {
 
 pub fn box(west: Int, south: Int, east: Int, north: Int) -> Polygon {
   polygon([(west, south), (east, south), (east, north), (west, north)])
+}
+
+// A time such as "10:30" on the day of a scene, which begins just after 09:00.
+pub fn at(clock: Str) -> Moment {
+  time.parse("2027-03-01T{clock}:00Z") else panic("that's no time")
+}
+
+pub fn until(clock: Str, outline: Polygon) -> Extent { Extent { outline, expires: at(clock) } }
+
+// Wes is the forecaster at WEST, and Eve at EAST.
+pub fn signed_by(name: Str, clock: Str = "09:00") -> Signature {
+  office = if name == "Wes" { "WEST" } else { "EAST" }
+  Signature { user_id: name.lower_ascii(), name, office, at: at(clock) }
 }

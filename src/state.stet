@@ -5,6 +5,7 @@ import server/saved_state { Tx }
 import server/store
 import ./geometry { Polygon }
 import ./names { Name }
+import ./warning { Signature, Warning }
 
 // The sign-in role of administrators, whose tokens come from a setting.
 pub const admin_role = 1
@@ -27,6 +28,7 @@ pub type State {
   pub offices: store.Table<Text, Office> = store.Table(),                           // by code
   pub users: store.Table<Text, User, store.InMemory, UserIndexes> = store.Table(),  // by id
   pub zones: store.Table<Text, Zone> = store.Table(),                               // by code
+  pub warnings: store.Table<Text, Warning> = store.Table(),                         // by id
 }
 
 pub State is store.Tables
@@ -51,7 +53,7 @@ pub State is saved_state.Stored {
 
   fn rules(before: State, after: State, edit tx: Tx) {
     // A new table won't compile until it's listed here.
-    State { offices, users, zones } = after
+    State { offices, users, zones, warnings } = after
 
     is_set_up_as_before = offices.all_changes(before.offices, (_, _, _) => false)
       and users.all_changes(before.users, (_, _, _) => false)
@@ -67,5 +69,37 @@ pub State is saved_state.Stored {
     })
 
     tx.guard_rule("zones never overlap", zones_are_apart)
+
+    history_is_kept = warnings.all_changes(before.warnings, (_, old_row, new_row) => {
+      was = old_row else return true
+      new_row is some(now) and keeps_history(was, now)
+    })
+
+    tx.guard_rule("past versions never change", history_is_kept)
+
+    is_signed = warnings.all_changes(before.warnings, (_, old_row, new_row) => {
+      now = new_row else return true
+      every at in (old_row?.versions.size else 0)..now.versions.size {
+        now.versions[at].signed.office == now.office
+          and before.is_genuine(now.versions[at].signed, tx)
+      }
+    })
+
+    tx.guard_rule("a version is signed by a forecaster of the warning's office", is_signed)
   }
+}
+
+fn keeps_history(was: Warning, now: Warning) -> Bool {
+  now.office == was.office
+    and now.hazard == was.hazard
+    and now.versions.first_items(was.versions.size) == was.versions
+}
+
+// Returns whether the signature is that of the forecaster who is making this change.
+fn State.is_genuine(self, signed: Signature, tx: Tx) -> Bool {
+  user = @users.get(tx.user_id) else return false
+  signed.user_id == tx.user_id
+    and signed.name == user.name
+    and signed.at == tx.now
+    and user.role == :forecaster(signed.office)
 }

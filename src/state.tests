@@ -1,11 +1,20 @@
 // These tests break each rule in `State.rules` on purpose. The routes never do, so nothing else
 // would notice if a rule were weakened or removed.
-import ./shapes { box }
+import ./shapes { at, box, signed_by, until }
+
+fn tornado(signed: Signature, east: Int = 8) -> Warning {
+  warning.issue("Tornado", until("10:00", box(2, 2, east, 8)), signed) catch _ {
+    panic("it's valid")
+  }
+}
 
 fn sample() -> State {
   var state = State {}
   state.offices.put("WEST", Office { name: "West" })
   state.zones.put("W1", Zone { office: "WEST", outline: box(0, 0, 10, 10) })
+  state.users.put("wes", User { name: "Wes", role: :forecaster("WEST"), token_hash: "wes" })
+  state.users.put("eve", User { name: "Eve", role: :forecaster("EAST"), token_hash: "eve" })
+  state.warnings.put("1", tornado(signed_by("Wes")))
   state
 }
 
@@ -13,7 +22,7 @@ fn sample() -> State {
 fn broken_rule(user_id: Str, make_edit: fn(edit State)) -> Text {
   before = sample()
   role = if user_id == "root" { admin_role } else { 0 }
-  var after = copy before, tx = saved_state.fake_tx(user_id, Moment.epoch(), role: role)
+  var after = copy before, tx = saved_state.fake_tx(user_id, at("09:00"), role: role)
   make_edit(edit after)
   saved_state.run_rules(before, after, edit tx)
   tx.broken_rule.map(rule => "{rule.text()}") else ""
@@ -39,4 +48,21 @@ test "only an administrator assigns a zone, and never over another" {
   expect broken_rule("root", state => state.zones.put("W2", beside)) == ""
   expect broken_rule("wes", state => state.zones.put("W2", beside)) == admin_rule
   expect broken_rule("root", state => state.zones.put("W2", over)) == "zones never overlap"
+}
+
+test "a warning can't be removed or rewritten" {
+  rule = "past versions never change"
+  expect broken_rule("wes", state => state.warnings.remove("1")) == rule
+  expect broken_rule("wes", state => state.warnings.put("1", tornado(signed_by("Wes"), 7))) == rule
+}
+
+test "a signature can't be forged or backdated" {
+  rule = "a version is signed by a forecaster of the warning's office"
+  wes = signed_by("Wes")
+  expect broken_rule("wes", state => state.warnings.put("2", tornado(wes))) == ""
+  expect broken_rule("eve", state => state.warnings.put("2", tornado(wes))) == rule
+  expect broken_rule("root", state => state.warnings.put("2", tornado(wes))) == rule
+  for forged in [Signature { ..wes, office: "EAST" }, Signature { ..wes, at: at("08:00") }] {
+    expect broken_rule("wes", state => state.warnings.put("2", tornado(forged))) == rule
+  }
 }

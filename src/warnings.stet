@@ -1,0 +1,46 @@
+// The routes for issuing and reading warnings.
+import error
+import json { Json }
+import server/http { Created, Request, Response, SignedIn }
+import server/verbs { Verbs }
+import ./access
+import ./geometry { Point }
+import ./names { Name }
+import ./outlines
+import ./paging { Listing, Wanted }
+import ./replies { WarningJson, refusal_error, warning_json }
+import ./state { database }
+import ./warning { Extent }
+
+pub fn add_routes(edit router: http.Router<Text>) {
+  router.write("POST /warnings", add)
+  router.read("GET /warnings", list)
+  router.read("GET /warnings/:id", show)
+}
+
+data NewWarning is Json { hazard: Name, outline: List<Point>, expires: Moment }
+
+fn add(caller: SignedIn<Text>, request: Request, new: NewWarning) -> Response {
+  extent = Extent { outline: outlines.read(new.outline), expires: new.expires }
+  database.write(request, caller, (state, tx) => {
+    signed = access.signature(state, tx)
+    issued = warning.issue(new.hazard, extent, signed) catch e { fail refusal_error(e) }
+    id = tx.new_id()
+    state.warnings.insert(id, issued)
+    Created(warning_json(id, issued, tx.now)).respond()
+  })
+}
+
+// Lists every warning, with the newest first.
+fn list(_: SignedIn<Text>, request: Request, wanted: Wanted) -> Listing<WarningJson> {
+  now = Clock.now()
+  database.read(request, state => {
+    rows = state.warnings.all().reversed()
+    paging.listing(rows.page(wanted.from, wanted.limit, (id, row) => warning_json(id, row, now)))
+  })
+}
+
+fn show(_: SignedIn<Text>, request: Request, id: Str) -> WarningJson {
+  now = Clock.now()
+  database.read(request, state => warning_json(id, error.found(state.warnings.get(id)), now))
+}
