@@ -67,5 +67,14 @@ pub fn issue(client: TestClient, outline: Polygon, expires: Moment) -> Reply {
   client.post("/warnings", new.put("expires", expires).finish())
 }
 
+// Returns when each warning that covers the point ends there, as in ["09:30", "10:00"].
+pub fn covered_until(client: TestClient, x: Int, y: Int) -> List<Text> {
+  reply = client.get("/coverage?x={x}&y={y}")
+  List.filled_by(
+    reply.int_at("warnings.size"),
+    i => copy reply.text_at("warnings.{i}.until")[11..16],
+  )
+}
+
 // Returns the status and the error's code, as in "409 code_taken".
 pub fn refusal(reply: Reply) -> Text { "{reply.status()} {reply.text_at("error")}" }

@@ -8,6 +8,7 @@ import server/auth
 import server/config
 import server/http
 import server/saved_state
+import ./coverage
 import ./offices
 import ./state { admin_role, database }
 import ./users
@@ -19,6 +20,7 @@ fn add_routes(edit router: http.Router<Text>) {
   users.add_routes(edit router)
   zones.add_routes(edit router)
   warnings.add_routes(edit router)
+  coverage.add_routes(edit router)
   router.health("/healthz", () => true)
 }
 

@@ -3,7 +3,7 @@
 import error
 import server/saved_state { Tx }
 import server/store
-import ./geometry { Polygon }
+import ./geometry { Point, Polygon }
 import ./names { Name }
 import ./warning { Signature, Warning }
 
@@ -24,11 +24,18 @@ pub UserIndexes is store.Indexes<Text, User> {
   fn add_keys(edit self, _id: Text, user: User) { @token_hash.add_unique(user.token_hash) }
 }
 
+pub data WarningIndexes { live_until: store.Index<Moment> }
+
+pub WarningIndexes is store.Indexes<Text, Warning> {
+  fn add_keys(edit self, _id: Text, row: Warning) { @live_until.add(row.current().extent.expires) }
+}
+
 pub type State {
   pub offices: store.Table<Text, Office> = store.Table(),                           // by code
   pub users: store.Table<Text, User, store.InMemory, UserIndexes> = store.Table(),  // by id
   pub zones: store.Table<Text, Zone> = store.Table(),                               // by code
-  pub warnings: store.Table<Text, Warning> = store.Table(),                         // by id
+  // by id
+  pub warnings: store.Table<Text, Warning, store.InMemory, WarningIndexes> = store.Table(),
 }
 
 pub State is store.Tables
@@ -38,6 +45,25 @@ pub const database = saved_state.Database<State>.new()
 pub fn State.overlaps_another_zone(self, code: Str, outline: Polygon) -> Bool {
   for row in @zones.all() {
     if row.key() != code and outline.overlaps(row.value().outline) { return true }
+  }
+
+  false
+}
+
+// Returns the offices whose zones have this point. A zone includes its border.
+pub fn State.owners_of(self, point: Point) -> List<Text> {
+  var owners = List<Text>()
+  for row in @zones.all() {
+    if row.value().outline.covers(point) { owners.push(row.value().office) }
+  }
+
+  owners
+}
+
+pub fn State.has_live_warning_in(self, zone: Zone?, now: Moment) -> Bool {
+  outline = zone?.outline else return false
+  for row in @warnings.all_by(it => it.live_until).after(now) {
+    if row.value().current().extent.outline.meets(outline) { return true }
   }
 
   false
@@ -69,6 +95,13 @@ pub State is saved_state.Stored {
     })
 
     tx.guard_rule("zones never overlap", zones_are_apart)
+
+    zones_are_quiet = zones.all_changes(before.zones, (_, old_zone, new_zone) => {
+      not before.has_live_warning_in(old_zone, tx.now)
+        and not before.has_live_warning_in(new_zone, tx.now)
+    })
+
+    tx.guard_rule("a zone never changes under a live warning", zones_are_quiet)
 
     history_is_kept = warnings.all_changes(before.warnings, (_, old_row, new_row) => {
       was = old_row else return true

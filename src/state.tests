@@ -3,7 +3,7 @@
 import ./shapes { at, box, signed_by, until }
 
 fn tornado(signed: Signature, east: Int = 8) -> Warning {
-  warning.issue("Tornado", until("10:00", box(2, 2, east, 8)), signed) catch _ {
+  warning.issue("Tornado", until("10:00", box(2, -2, east, 8)), signed) catch _ {
     panic("it's valid")
   }
 }
@@ -65,4 +65,13 @@ test "a signature can't be forged or backdated" {
   for forged in [Signature { ..wes, office: "EAST" }, Signature { ..wes, at: at("08:00") }] {
     expect broken_rule("wes", state => state.warnings.put("2", tornado(forged))) == rule
   }
+}
+
+test "a zone can't be given away, removed or added under a live warning" {
+  rule = "a zone never changes under a live warning"
+  given = Zone { office: "EAST", outline: box(0, 0, 10, 10) }
+  added = Zone { office: "EAST", outline: box(0, -10, 10, 0) }
+  expect broken_rule("root", state => state.zones.put("W1", given)) == rule
+  expect broken_rule("root", state => state.zones.remove("W1")) == rule
+  expect broken_rule("root", state => state.zones.put("S1", added)) == rule
 }

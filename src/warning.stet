@@ -1,6 +1,6 @@
 // A warning and its history. Nothing here touches the store, the clock or the network.
 import server/store
-import ./geometry { Polygon }
+import ./geometry { Point, Polygon }
 import ./names { Name }
 
 // Ground and time. It ends at the instant that it expires.
@@ -32,3 +32,11 @@ pub fn issue(hazard: Name, extent: Extent, signed: Signature) -> Warning {
 pub fn Warning.current(self) -> read Version { @versions[@versions.size - 1] }
 
 pub fn Warning.is_live(self, now: Moment) -> Bool { now < @current().extent.expires }
+
+// Returns when this warning ends at a point, or none if it doesn't cover that point. `owners` are
+// the offices whose zones have the point: none in unzoned ground, and several only on a border.
+pub fn Warning.covered_until(self, point: Point, owners: [Text]) -> Moment? {
+  extent = @current().extent
+  if not extent.outline.covers(point) { return none }
+  if owners.is_empty() or owners.has(@office) { extent.expires } else { none }
+}

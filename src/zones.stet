@@ -8,7 +8,7 @@ import ./names { Code }
 import ./offices
 import ./outlines
 import ./paging { Listing, Wanted }
-import ./state { database, Zone }
+import ./state { database, State, Zone }
 
 const max_zones = 5_000
 
@@ -36,13 +36,14 @@ fn list(_: SignedIn<Text>, request: Request, wanted: Wanted) -> Listing<ZoneJson
 // Adds a zone, redraws it or gives it to another office.
 fn assign(caller: Staff<Text>, request: Request, code: Code, new: NewZone) -> Response {
   zone = Zone { office: new.office, outline: outlines.read(new.outline) }
-  database.write(request, caller, (state, _) => {
+  database.write(request, caller, (state, tx) => {
     offices.check_exists(state, zone.office)
     is_new = not state.zones.has(code)
     if is_new and state.zones.size() >= max_zones {
       fail error.conflict("There can be at most {max_zones} zones.", code: "too_many_zones")
     }
 
+    check_is_quiet(state, code, zone, tx.now)
     state.zones.put(code, zone)
     if state.overlaps_another_zone(code, zone.outline) {
       fail error.conflict("That overlaps another zone.", code: "zones_overlap")
@@ -53,9 +54,19 @@ fn assign(caller: Staff<Text>, request: Request, code: Code, new: NewZone) -> Re
 }
 
 fn remove(caller: Staff<Text>, request: Request, code: Code) -> Response {
-  database.write(request, caller, (state, _) => {
+  database.write(request, caller, (state, tx) => {
     _ = error.found(state.zones.get(code))
+    check_is_quiet(state, code, none, tx.now)
     state.zones.remove(code)
     http.empty(204)
   })
+}
+
+// A change under a live warning could extend it, or take it away from people, with no record.
+fn check_is_quiet(state: State, code: Str, new_zone: Zone?, now: Moment) {
+  old_zone = state.zones.get(code)
+  if old_zone == new_zone { return }
+  if state.has_live_warning_in(old_zone, now) or state.has_live_warning_in(new_zone, now) {
+    fail error.conflict("A live warning reaches that zone.", code: "zone_in_use")
+  }
 }
