@@ -1,7 +1,7 @@
 // Helpers for scenes, which run the real server on a simulated network, disk and clock.
 import json
 import server/scenarios { Reply, TestClient, as_user }
-import ./geometry { Polygon }
+import ./geometry { Point, Polygon }
 import ./main
 import ./shapes { box }
 
@@ -65,6 +65,21 @@ pub fn set_up_desk() -> Staff {
 pub fn issue(client: TestClient, outline: Polygon, expires: Moment) -> Reply {
   new = json.object().put("hazard", "Tornado").put("outline", outline.corners)
   client.post("/warnings", new.put("expires", expires).finish())
+}
+
+pub data Change is json.Json {
+  based_on: Int,
+  outline: List<Point>?,
+  expires: Moment?,
+  reason: Text?,
+}
+
+pub fn change(based_on: Int, outline: Polygon? = none, expires: Moment? = none) -> Change {
+  Change { based_on, outline: outline?.corners, expires, reason: "The storm has turned." }
+}
+
+pub fn revise(client: TestClient, id: Str, action: Str, sent: Change) -> Reply {
+  client.post("/warnings/{id}/{action}", json.encode(sent))
 }
 
 // Returns when each warning that covers the point ends there, as in ["09:30", "10:00"].

@@ -10,6 +10,7 @@ import server/http
 import server/saved_state
 import ./coverage
 import ./offices
+import ./revisions
 import ./state { admin_role, database }
 import ./users
 import ./warnings
@@ -20,6 +21,7 @@ fn add_routes(edit router: http.Router<Text>) {
   users.add_routes(edit router)
   zones.add_routes(edit router)
   warnings.add_routes(edit router)
+  revisions.add_routes(edit router)
   coverage.add_routes(edit router)
   router.health("/healthz", () => true)
 }

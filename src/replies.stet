@@ -2,9 +2,13 @@
 import error
 import json { Json }
 import ./geometry { Point }
-import ./warning { Refusal, Warning }
+import ./warning { max_versions, Refusal, Warning }
 
-type Status = live | expired
+type Status = live | expired | canceled
+
+fn status(shown: Warning, now: Moment) -> Status {
+  if shown.is_canceled() { :canceled } else if shown.is_live(now) { :live } else { :expired }
+}
 
 pub data WarningJson is Json {
   id: Text,
@@ -22,7 +26,7 @@ pub fn warning_json(id: Str, shown: Warning, now: Moment) -> WarningJson {
     id,
     office: shown.office,
     hazard: shown.hazard,
-    status: if shown.is_live(now) { :live } else { :expired },
+    status: status(shown, now),
     version: shown.versions.size,
     outline: extent.outline.corners,
     expires: extent.expires,
@@ -30,7 +34,14 @@ pub fn warning_json(id: Str, shown: Warning, now: Moment) -> WarningJson {
 }
 
 pub fn refusal_error(refusal: Refusal) -> error.Error {
+  code: error.Sentence = "{refusal}"
   match refusal {
-    :expires_in_past => error.bad_request("It has to expire in the future.", code: "{refusal}")
+    :expires_in_past => error.bad_request("It has to expire in the future.", code)
+    :other_office => error.forbidden("Only the office that issued it may revise it.", code)
+    :not_live => error.conflict("It has expired or been canceled.", code)
+    :stale_version => error.conflict("That isn't the latest version. Look at it again.", code)
+    :too_many_versions => error.conflict("It has {max_versions} versions. Issue a new one.", code)
+    :adds_ground => error.conflict("That adds ground, which takes an extension.", code)
+    :adds_time => error.conflict("That adds time, which takes an extension.", code)
   }
 }

@@ -27,7 +27,9 @@ pub UserIndexes is store.Indexes<Text, User> {
 pub data WarningIndexes { live_until: store.Index<Moment> }
 
 pub WarningIndexes is store.Indexes<Text, Warning> {
-  fn add_keys(edit self, _id: Text, row: Warning) { @live_until.add(row.current().extent.expires) }
+  fn add_keys(edit self, _id: Text, row: Warning) {
+    if not row.is_canceled() { @live_until.add(row.current().extent.expires) }
+  }
 }
 
 pub type State {
@@ -113,12 +115,11 @@ pub State is saved_state.Stored {
     is_signed = warnings.all_changes(before.warnings, (_, old_row, new_row) => {
       now = new_row else return true
       every at in (old_row?.versions.size else 0)..now.versions.size {
-        now.versions[at].signed.office == now.office
-          and before.is_genuine(now.versions[at].signed, tx)
+        before.is_genuine(now.versions[at].signed, tx)
       }
     })
 
-    tx.guard_rule("a version is signed by a forecaster of the warning's office", is_signed)
+    tx.guard_rule("a version is signed by the forecaster who made it", is_signed)
   }
 }
 

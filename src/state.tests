@@ -57,7 +57,7 @@ test "a warning can't be removed or rewritten" {
 }
 
 test "a signature can't be forged or backdated" {
-  rule = "a version is signed by a forecaster of the warning's office"
+  rule = "a version is signed by the forecaster who made it"
   wes = signed_by("Wes")
   expect broken_rule("wes", state => state.warnings.put("2", tornado(wes))) == ""
   expect broken_rule("eve", state => state.warnings.put("2", tornado(wes))) == rule

@@ -1,0 +1,52 @@
+// The routes by which an office revises its own warnings.
+import error
+import json { Json }
+import server/http { Request, Response, SignedIn }
+import server/verbs { Verbs }
+import ./access
+import ./geometry { Point }
+import ./outlines
+import ./replies { refusal_error, warning_json }
+import ./state { database }
+import ./warning { Extent, Reason, Revision, Warning }
+
+pub fn add_routes(edit router: http.Router<Text>) {
+  router.write("POST /warnings/:id/update", update)
+  router.write("POST /warnings/:id/cancel", cancel)
+}
+
+// An outline or an expiration that's left out stays as it is.
+fn wanted_extent(found: Warning, outline: List<Point>?, expires: Moment?) -> Extent {
+  current = found.current().extent
+  Extent {
+    outline: if outline is some(drawn) { outlines.read(drawn) } else { current.outline },
+    expires: expires else current.expires,
+  }
+}
+
+data Update is Json { based_on: Int, outline: List<Point>?, expires: Moment?, reason: Reason? }
+
+fn update(caller: SignedIn<Text>, request: Request, id: Str, sent: Update) -> Response {
+  database.write(request, caller, (state, tx) => {
+    signed = access.signature(state, tx)
+    var found = error.found(state.warnings.get(id))
+    revision = Revision { based_on: sent.based_on, reason: sent.reason, signed }
+    extent = wanted_extent(found, sent.outline, sent.expires)
+    found.update(revision, extent) catch e { fail refusal_error(e) }
+    state.warnings.put(id, found)
+    http.json_of(200, warning_json(id, found, tx.now))
+  })
+}
+
+data Cancellation is Json { based_on: Int, reason: Reason? }
+
+fn cancel(caller: SignedIn<Text>, request: Request, id: Str, sent: Cancellation) -> Response {
+  database.write(request, caller, (state, tx) => {
+    signed = access.signature(state, tx)
+    var found = error.found(state.warnings.get(id))
+    revision = Revision { based_on: sent.based_on, reason: sent.reason, signed }
+    found.cancel(revision) catch e { fail refusal_error(e) }
+    state.warnings.put(id, found)
+    http.json_of(200, warning_json(id, found, tx.now))
+  })
+}
