@@ -5,11 +5,19 @@ import server/saved_state { Tx }
 import ./state { State }
 import ./warning { Signature }
 
-// Fails unless this change is made by a forecaster.
-pub fn signature(state: State, tx: Tx) -> Signature {
-  if state.users.get(tx.user_id) is some(user) and user.role is :forecaster(office) {
-    return Signature { user_id: tx.user_id, name: user.name, office, at: tx.now }
+pub data Forecaster { name: Text, office: Text }
+
+// Fails unless the user is a forecaster.
+pub fn forecaster(state: State, user_id: Str) -> Forecaster {
+  if state.users.get(user_id) is some(user) and user.role is :forecaster(office) {
+    return Forecaster { name: user.name, office }
   }
 
   fail error.forbidden("Only a forecaster may do that.", code: "not_a_forecaster")
+}
+
+// Fails unless this change is made by a forecaster.
+pub fn signature(state: State, tx: Tx) -> Signature {
+  signer = forecaster(state, tx.user_id)
+  Signature { user_id: tx.user_id, name: signer.name, office: signer.office, at: tx.now }
 }

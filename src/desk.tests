@@ -82,6 +82,18 @@ pub fn revise(client: TestClient, id: Str, action: Str, sent: Change) -> Reply {
   client.post("/warnings/{id}/{action}", json.encode(sent))
 }
 
+// `verb` is "accept" or "decline".
+pub fn respond(client: TestClient, id: Str, verb: Str, based_on: Int) -> Reply {
+  client.post("/warnings/{id}/{verb}", json.object().put("based_on", based_on).finish())
+}
+
+// Returns a warning's spillovers, as in ["EAST pending"].
+pub fn spillovers_of(reply: Reply) -> List<Text> {
+  List.filled_by(reply.int_at("spillovers.size"), i => {
+    "{reply.text_at("spillovers.{i}.office")} {reply.text_at("spillovers.{i}.status")}"
+  })
+}
+
 // Returns when each warning that covers the point ends there, as in ["09:30", "10:00"].
 pub fn covered_until(client: TestClient, x: Int, y: Int) -> List<Text> {
   reply = client.get("/coverage?x={x}&y={y}")

@@ -11,6 +11,7 @@ import server/saved_state
 import ./coverage
 import ./offices
 import ./revisions
+import ./spillovers
 import ./state { admin_role, database }
 import ./users
 import ./warnings
@@ -22,6 +23,7 @@ fn add_routes(edit router: http.Router<Text>) {
   zones.add_routes(edit router)
   warnings.add_routes(edit router)
   revisions.add_routes(edit router)
+  spillovers.add_routes(edit router)
   coverage.add_routes(edit router)
   router.health("/healthz", () => true)
 }

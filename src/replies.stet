@@ -2,12 +2,28 @@
 import error
 import json { Json }
 import ./geometry { Point }
-import ./warning { max_versions, Refusal, Warning }
+import ./warning { max_versions, Refusal, Spillover, Warning }
 
 type Status = live | expired | canceled
 
 fn status(shown: Warning, now: Moment) -> Status {
   if shown.is_canceled() { :canceled } else if shown.is_live(now) { :live } else { :expired }
+}
+
+type SpilloverStatus = pending | accepted | declined
+
+data SpilloverJson { office: Text, status: SpilloverStatus, asked_in: Int }
+
+fn spillover_json(shown: Warning, spillover: Spillover) -> SpilloverJson {
+  SpilloverJson {
+    office: spillover.office,
+    status: match shown.verdict_on(spillover) {
+      none => :pending
+      some(:accepted) => :accepted
+      some(:declined) => :declined
+    },
+    asked_in: spillover.asked_in,
+  }
 }
 
 pub data WarningJson is Json {
@@ -18,6 +34,7 @@ pub data WarningJson is Json {
   version: Int,
   outline: List<Point>,
   expires: Moment,
+  spillovers: List<SpilloverJson>,
 }
 
 pub fn warning_json(id: Str, shown: Warning, now: Moment) -> WarningJson {
@@ -30,6 +47,7 @@ pub fn warning_json(id: Str, shown: Warning, now: Moment) -> WarningJson {
     version: shown.versions.size,
     outline: extent.outline.corners,
     expires: extent.expires,
+    spillovers: shown.current().spillovers.map(spillover => spillover_json(shown, spillover)),
   }
 }
 
@@ -43,5 +61,7 @@ pub fn refusal_error(refusal: Refusal) -> error.Error {
     :too_many_versions => error.conflict("It has {max_versions} versions. Issue a new one.", code)
     :adds_ground => error.conflict("That adds ground, which takes an extension.", code)
     :adds_time => error.conflict("That adds time, which takes an extension.", code)
+    :no_spillover => error.forbidden("It has no spillover into your office's zones.", code)
+    :already_answered => error.conflict("Your office has already answered.", code)
   }
 }

@@ -32,7 +32,7 @@ fn update(caller: SignedIn<Text>, request: Request, id: Str, sent: Update) -> Re
     var found = error.found(state.warnings.get(id))
     revision = Revision { based_on: sent.based_on, reason: sent.reason, signed }
     extent = wanted_extent(found, sent.outline, sent.expires)
-    found.update(revision, extent) catch e { fail refusal_error(e) }
+    found.update(revision, extent, state.zones.all().values()) catch e { fail refusal_error(e) }
     state.warnings.put(id, found)
     http.json_of(200, warning_json(id, found, tx.now))
   })

@@ -6,13 +6,12 @@ import server/store
 import ./geometry { Point, Polygon }
 import ./names { Name }
 import ./warning { Signature, Warning }
+import ./zone { Zone }
 
 // The sign-in role of administrators, whose tokens come from a setting.
 pub const admin_role = 1
 
 pub data Office { name: Name }
-
-pub data Zone { office: Text, outline: Polygon }
 
 pub type Role = reader | forecaster(office: Text)
 
@@ -110,16 +109,20 @@ pub State is saved_state.Stored {
       new_row is some(now) and keeps_history(was, now)
     })
 
-    tx.guard_rule("past versions never change", history_is_kept)
+    tx.guard_rule("past versions and answers never change", history_is_kept)
 
     is_signed = warnings.all_changes(before.warnings, (_, old_row, new_row) => {
       now = new_row else return true
-      every at in (old_row?.versions.size else 0)..now.versions.size {
+      versions_are_signed = every at in (old_row?.versions.size else 0)..now.versions.size {
         before.is_genuine(now.versions[at].signed, tx)
+      }
+
+      versions_are_signed and every at in (old_row?.answers.size else 0)..now.answers.size {
+        before.is_genuine(now.answers[at].signed, tx)
       }
     })
 
-    tx.guard_rule("a version is signed by the forecaster who made it", is_signed)
+    tx.guard_rule("a version or an answer is signed by the forecaster who made it", is_signed)
   }
 }
 
@@ -127,6 +130,7 @@ fn keeps_history(was: Warning, now: Warning) -> Bool {
   now.office == was.office
     and now.hazard == was.hazard
     and now.versions.first_items(was.versions.size) == was.versions
+    and now.answers.first_items(was.answers.size) == was.answers
 }
 
 // Returns whether the signature is that of the forecaster who is making this change.

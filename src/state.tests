@@ -2,10 +2,21 @@
 // would notice if a rule were weakened or removed.
 import ./shapes { at, box, signed_by, until }
 
-fn tornado(signed: Signature, east: Int = 8) -> Warning {
-  warning.issue("Tornado", until("10:00", box(2, -2, east, 8)), signed) catch _ {
+// A warning that reaches into EAST.
+fn tornado(signed: Signature, east: Int = 15) -> Warning {
+  zones = [Zone { office: "EAST", outline: box(10, 0, 20, 10) }]
+  warning.issue("Tornado", until("10:00", box(2, -2, east, 8)), signed, zones) catch _ {
     panic("it's valid")
   }
+}
+
+fn answered_tornado(verdict: warning.Verdict) -> Warning {
+  var answered = tornado(signed_by("Wes"))
+  answered.answer(warning.Answer { version: 1, verdict, signed: signed_by("Eve") }) catch _ {
+    panic("it's valid")
+  }
+
+  answered
 }
 
 fn sample() -> State {
@@ -15,6 +26,7 @@ fn sample() -> State {
   state.users.put("wes", User { name: "Wes", role: :forecaster("WEST"), token_hash: "wes" })
   state.users.put("eve", User { name: "Eve", role: :forecaster("EAST"), token_hash: "eve" })
   state.warnings.put("1", tornado(signed_by("Wes")))
+  state.warnings.put("declined", answered_tornado(:declined))
   state
 }
 
@@ -51,13 +63,13 @@ test "only an administrator assigns a zone, and never over another" {
 }
 
 test "a warning can't be removed or rewritten" {
-  rule = "past versions never change"
+  rule = "past versions and answers never change"
   expect broken_rule("wes", state => state.warnings.remove("1")) == rule
   expect broken_rule("wes", state => state.warnings.put("1", tornado(signed_by("Wes"), 7))) == rule
 }
 
 test "a signature can't be forged or backdated" {
-  rule = "a version is signed by the forecaster who made it"
+  rule = "a version or an answer is signed by the forecaster who made it"
   wes = signed_by("Wes")
   expect broken_rule("wes", state => state.warnings.put("2", tornado(wes))) == ""
   expect broken_rule("eve", state => state.warnings.put("2", tornado(wes))) == rule
@@ -74,4 +86,13 @@ test "a zone can't be given away, removed or added under a live warning" {
   expect broken_rule("root", state => state.zones.put("W1", given)) == rule
   expect broken_rule("root", state => state.zones.remove("W1")) == rule
   expect broken_rule("root", state => state.zones.put("S1", added)) == rule
+}
+
+test "an answer can't be forged or rewritten" {
+  accepted = answered_tornado(:accepted)
+  expect broken_rule("eve", state => state.warnings.put("1", accepted)) == ""
+  expect broken_rule("wes", state => state.warnings.put("1", accepted))
+    == "a version or an answer is signed by the forecaster who made it"
+  expect broken_rule("eve", state => state.warnings.put("declined", accepted))
+    == "past versions and answers never change"
 }

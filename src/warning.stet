@@ -2,6 +2,7 @@
 import server/store
 import ./geometry { Point, Polygon }
 import ./names { Name }
+import ./zone { neighbors_reached, Zone }
 
 // Ground and time. It ends at the instant that it expires.
 pub data Extent { outline: Polygon, expires: Moment }
@@ -23,21 +24,41 @@ pub type Reason = Text
 
 pub type Action = issue | update | cancellation
 
-pub data Version { action: Action, extent: Extent, reason: Reason?, signed: Signature }
+pub type VersionNumber = Int where it >= 1
+
+// The part of a warning that's in another office's zones. `asked_in` is the version that last added
+// to it, and an answer about any earlier version doesn't settle it.
+pub data Spillover { office: Text, asked_in: VersionNumber }
+
+pub data Version {
+  action: Action,
+  extent: Extent,
+  spillovers: List<Spillover>,
+  reason: Reason?,
+  signed: Signature,
+}
+
+pub type Verdict = accepted | declined
+
+// What the signer's office said about its part of one version.
+pub data Answer { version: Int, verdict: Verdict, signed: Signature }
 
 // Each change saves the whole history again, so it needs some limit.
 pub const max_versions = 500
 
-// Versions are numbered from 1.
+// Versions and answers are only ever added. Version n is `versions[n - 1]`.
 pub type Warning {
   pub readonly office: Text,
   pub readonly hazard: Name,
   pub readonly versions: List<Version>,
+  pub readonly answers: List<Answer> = [],
 } where versions.size >= 1
   // Only the warning's own office has ever revised it.
   claim every version in @versions { version.signed.office == @office }
   // No version adds ground or time to the one before.
   claim every at in 1..@versions.size { @versions[at - 1].extent.contains(@versions[at].extent) }
+  // Nobody has answered for a version that doesn't exist yet.
+  claim every answer in @answers { 1 <= answer.version <= @versions.size }
 
 pub Warning is store.Row
 
@@ -49,14 +70,18 @@ pub type Refusal =
   | too_many_versions
   | adds_ground
   | adds_time
+  | no_spillover
+  | already_answered
 
 // Who is revising a warning, and why. `based_on` is the version that they were looking at, so that
 // they can't undo a colleague's change without having seen it.
 pub data Revision { based_on: Int, reason: Reason?, signed: Signature }
 
-pub fn issue(hazard: Name, extent: Extent, signed: Signature) -> Warning {
+pub fn issue(hazard: Name, extent: Extent, signed: Signature, zones: [Zone]) -> Warning {
   if extent.expires <= signed.at { fail Refusal.expires_in_past }
-  first = Version { action: :issue, extent, reason: none, signed }
+  neighbors = neighbors_reached(zones, signed.office, extent.outline)
+  spillovers = neighbors.map(office => Spillover { office, asked_in: 1 })
+  first = Version { action: :issue, extent, spillovers, reason: none, signed }
   Warning { office: signed.office, hazard, versions: [first] }
 }
 
@@ -74,35 +99,91 @@ fn Warning.check_revision(self, revision: Revision) {
   if revision.based_on != @versions.size { fail Refusal.stale_version }
 }
 
-pub fn Warning.update(edit self, revision: Revision, extent: Extent) {
+pub fn Warning.update(edit self, revision: Revision, extent: Extent, zones: [Zone]) {
   @check_revision(revision)
   if extent.expires <= revision.signed.at { fail Refusal.expires_in_past }
   if @versions.size >= max_versions { fail Refusal.too_many_versions }
   if not @current().extent.outline.contains(extent.outline) { fail Refusal.adds_ground }
   if extent.expires > @current().extent.expires { fail Refusal.adds_time }
-  @versions.push(Version {
-    action: :update,
-    extent,
-    reason: revision.reason,
-    signed: revision.signed,
-  })
+  @versions.push(revision.version(:update, extent, @spillovers_for(extent, zones)))
 }
 
 pub fn Warning.cancel(edit self, revision: Revision) {
   @check_revision(revision)
   extent = Extent { outline: @current().extent.outline, expires: revision.signed.at }
-  @versions.push(Version {
-    action: :cancellation,
-    extent,
-    reason: revision.reason,
-    signed: revision.signed,
+  @versions.push(revision.version(:cancellation, extent, []))
+}
+
+fn Revision.version(
+  self,
+  action: Action,
+  extent: Extent,
+  take spillovers: List<Spillover>,
+) -> Version {
+  Version { action, extent, spillovers, reason: @reason, signed: @signed }
+}
+
+// ## Spillovers
+
+// Returns the spillovers of a next version that has this extent.
+fn Warning.spillovers_for(self, extent: Extent, zones: [Zone]) -> List<Spillover> {
+  neighbors_reached(zones, @office, extent.outline).map(office => {
+    Spillover { office, asked_in: @spillover_into(office)?.asked_in else @versions.size + 1 }
   })
+}
+
+fn Warning.spillover_into(self, office: Str) -> read Spillover? {
+  @current().spillovers.first_where(spillover => spillover.office == office)
+}
+
+// Returns none if the spillover is still waiting for its answer.
+pub fn Warning.verdict_on(self, spillover: Spillover) -> Verdict? {
+  settling = @answers.last_where(answer => {
+    answer.version >= spillover.asked_in and answer.signed.office == spillover.office
+  })
+
+  settling?.verdict
+}
+
+pub fn Warning.is_waiting_for(self, office: Str) -> Bool {
+  @spillover_into(office) is some(spillover) and @verdict_on(spillover) is none
+}
+
+// The answer may be about an earlier version, as long as nothing has been added to the spillover
+// since. So a neighbor isn't turned away because the warning shrank while they looked at it.
+pub fn Warning.answer(edit self, answer: Answer) {
+  if not @is_live(answer.signed.at) { fail Refusal.not_live }
+  spillover = @spillover_into(answer.signed.office) else fail Refusal.no_spillover
+  if not spillover.asked_in <= answer.version <= @versions.size { fail Refusal.stale_version }
+  if @verdict_on(spillover) is not none { fail Refusal.already_answered }
+  @answers.push(answer)
+}
+
+// ## Coverage
+
+// Returns the latest version that any of these offices has accepted.
+pub fn Warning.last_accepted_by(self, offices: [Text]) -> Int? {
+  accepted = @answers.filter_map(answer => {
+    if answer.verdict is :accepted and offices.has(answer.signed.office) {
+      answer.version
+    } else {
+      none
+    }
+  })
+
+  accepted.max()
 }
 
 // Returns when this warning ends at a point, or none if it doesn't cover that point. `owners` are
 // the offices whose zones have the point: none in unzoned ground, and several only on a border.
+//
+// A neighbor's acceptance covers what the version that they saw has in common with every version
+// since. So it shrinks with the warning, and never grows back.
 pub fn Warning.covered_until(self, point: Point, owners: [Text]) -> Moment? {
-  extent = @current().extent
-  if @is_canceled() or not extent.outline.covers(point) { return none }
-  if owners.is_empty() or owners.has(@office) { extent.expires } else { none }
+  if @is_canceled() or not @current().extent.outline.covers(point) { return none }
+  if owners.is_empty() or owners.has(@office) { return @current().extent.expires }
+
+  since = @versions[(try @last_accepted_by(owners)) - 1..]
+  if not since.all(version => version.extent.outline.covers(point)) { return none }
+  since.map(version => version.extent.expires).min()
 }

@@ -24,7 +24,8 @@ fn add(caller: SignedIn<Text>, request: Request, new: NewWarning) -> Response {
   extent = Extent { outline: outlines.read(new.outline), expires: new.expires }
   database.write(request, caller, (state, tx) => {
     signed = access.signature(state, tx)
-    issued = warning.issue(new.hazard, extent, signed) catch e { fail refusal_error(e) }
+    zones = state.zones.all().values()
+    issued = warning.issue(new.hazard, extent, signed, zones) catch e { fail refusal_error(e) }
     id = tx.new_id()
     state.warnings.insert(id, issued)
     Created(warning_json(id, issued, tx.now)).respond()

@@ -8,7 +8,8 @@ import ./names { Code }
 import ./offices
 import ./outlines
 import ./paging { Listing, Wanted }
-import ./state { database, State, Zone }
+import ./state { database, State }
+import ./zone { Zone }
 
 const max_zones = 5_000
 

@@ -1,0 +1,63 @@
+// The routes by which an office finds and answers the warnings that reach into its zones.
+import error
+import json { Json }
+import server/http { Request, Response, SignedIn }
+import server/verbs { Verbs }
+import ./access
+import ./replies { WarningJson, refusal_error, warning_json }
+import ./state { database }
+import ./warning { Answer, Verdict }
+
+pub fn add_routes(edit router: http.Router<Text>) {
+  router.read("GET /spillovers", list_pending)
+  router.write("POST /warnings/:id/accept", accept)
+  router.write("POST /warnings/:id/decline", decline)
+}
+
+// This isn't sent in pages, where a revision could move a warning past the cursor unseen.
+data Pending is Json { warnings: List<WarningJson> }
+
+// Lists the live warnings that are waiting for the caller's office, soonest to expire first.
+fn list_pending(caller: SignedIn<Text>, request: Request) -> Pending {
+  now = Clock.now()
+  database.read(request, state => {
+    office = access.forecaster(state, caller.id).office
+    var warnings = List<WarningJson>()
+    for row in state.warnings.all_by(it => it.live_until).after(now) {
+      live = row.value()
+      if live.is_waiting_for(office) { warnings.push(warning_json(row.key(), live, now)) }
+    }
+
+    Pending { warnings }
+  })
+}
+
+// The version that the forecaster was looking at.
+data Seen is Json { based_on: Int }
+
+fn accept(caller: SignedIn<Text>, request: Request, id: Str, seen: Seen) -> Response {
+  answer(caller, request, id, seen, :accepted)
+}
+
+fn decline(caller: SignedIn<Text>, request: Request, id: Str, seen: Seen) -> Response {
+  answer(caller, request, id, seen, :declined)
+}
+
+fn answer(
+  caller: SignedIn<Text>,
+  request: Request,
+  id: Str,
+  seen: Seen,
+  verdict: Verdict,
+) -> Response {
+  database.write(request, caller, (state, tx) => {
+    signed = access.signature(state, tx)
+    var found = error.found(state.warnings.get(id))
+    found.answer(Answer { version: seen.based_on, verdict, signed }) catch e {
+      fail refusal_error(e)
+    }
+
+    state.warnings.put(id, found)
+    http.json_of(200, warning_json(id, found, tx.now))
+  })
+}

@@ -1,0 +1,20 @@
+// Zones, and which offices an outline reaches.
+import ./geometry { Polygon }
+
+pub data Zone { office: Text, outline: Polygon }
+
+// Returns each office but `home` that has a zone which the outline reaches into. An outline that
+// only touches a zone's border doesn't reach into it.
+pub fn neighbors_reached(zones: [Zone], home: Str, outline: Polygon) -> List<Text> {
+  claim not result.has(home)
+  claim every zone in zones {
+    if zone.office != home and outline.overlaps(zone.outline) { result.has(zone.office) }
+  }
+
+  var offices = List<Text>()
+  for zone in zones {
+    if zone.office != home and outline.overlaps(zone.outline) { offices.push_unique(zone.office) }
+  }
+
+  offices
+}
