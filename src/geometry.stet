@@ -124,3 +124,38 @@ pub fn Polygon.meets(self, other: Polygon) -> Bool {
   proof no_edge_parts_a_shared_point(self, other)
   not @shuts_out(other, -1) and not other.shuts_out(self, -1)
 }
+
+// Returns whether this polygon has all the ground that `a` and `b` share. That ground is convex,
+// and each of its corners is a corner of one that's in the other, or a place where their edges
+// cross.
+pub fn Polygon.contains_overlap(self, a: Polygon, b: Polygon) -> Bool {
+  if a.corners.any(corner => b.covers(corner) and not @covers(corner)) { return false }
+  if b.corners.any(corner => a.covers(corner) and not @covers(corner)) { return false }
+
+  for a_edge, from in a.corners {
+    to = a.corners[next(a_edge, a.corners.size)]
+    for b_edge, b_from in b.corners {
+      b_to = b.corners[next(b_edge, b.corners.size)]
+      crosses = straddles(b_from, b_to, from, to) and straddles(from, to, b_from, b_to)
+      if crosses and not @covers_crossing(from, to, b_from, b_to) { return false }
+    }
+  }
+
+  true
+}
+
+// Returns whether `first` and `second` are on opposite sides of the line from `from` to `to`.
+fn straddles(from: Point, to: Point, first: Point, second: Point) -> Bool {
+  side(from, to, first).sign() * side(from, to, second).sign() < 0
+}
+
+// The place where a segment crosses a line seldom has whole coordinates. But it's a weighted
+// average of the segment's ends, and so is its side of any edge.
+fn Polygon.covers_crossing(self, from: Point, to: Point, line_from: Point, line_to: Point) -> Bool {
+  from_weight = i128(side(line_from, line_to, to).abs())
+  to_weight = i128(side(line_from, line_to, from).abs())
+  every edge in 0..@corners.size {
+    from_weight * side_of_edge(@corners, edge, from) + to_weight * side_of_edge(@corners, edge, to)
+      >= 0
+  }
+}
