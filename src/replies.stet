@@ -12,7 +12,8 @@ fn status(shown: Warning, now: Moment) -> Status {
 
 type SpilloverStatus = pending | accepted | declined
 
-data SpilloverJson { office: Text, status: SpilloverStatus, asked_in: Int }
+// An earlier acceptance, of version `last_accepted`, stays in effect whatever the status is now.
+data SpilloverJson { office: Text, status: SpilloverStatus, asked_in: Int, last_accepted: Int? }
 
 fn spillover_json(shown: Warning, spillover: Spillover) -> SpilloverJson {
   SpilloverJson {
@@ -23,6 +24,7 @@ fn spillover_json(shown: Warning, spillover: Spillover) -> SpilloverJson {
       some(:declined) => :declined
     },
     asked_in: spillover.asked_in,
+    last_accepted: shown.last_accepted_by([spillover.office]),
   }
 }
 
@@ -61,6 +63,8 @@ pub fn refusal_error(refusal: Refusal) -> error.Error {
     :too_many_versions => error.conflict("It has {max_versions} versions. Issue a new one.", code)
     :adds_ground => error.conflict("That adds ground, which takes an extension.", code)
     :adds_time => error.conflict("That adds time, which takes an extension.", code)
+    :adds_nothing => error.conflict("That adds no ground or time, so send it as an update.", code)
+    :needs_reason => error.bad_request("An extension needs a reason.", code)
     :no_spillover => error.forbidden("It has no spillover into your office's zones.", code)
     :already_answered => error.conflict("Your office has already answered.", code)
   }

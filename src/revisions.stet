@@ -12,27 +12,40 @@ import ./warning { Extent, Reason, Revision, Warning }
 
 pub fn add_routes(edit router: http.Router<Text>) {
   router.write("POST /warnings/:id/update", update)
+  router.write("POST /warnings/:id/extend", extend)
   router.write("POST /warnings/:id/cancel", cancel)
 }
 
+data Redrawing is Json { based_on: Int, outline: List<Point>?, expires: Moment?, reason: Reason? }
+
 // An outline or an expiration that's left out stays as it is.
-fn wanted_extent(found: Warning, outline: List<Point>?, expires: Moment?) -> Extent {
+fn Redrawing.applied_to(self, found: Warning) -> Extent {
   current = found.current().extent
   Extent {
-    outline: if outline is some(drawn) { outlines.read(drawn) } else { current.outline },
-    expires: expires else current.expires,
+    outline: if @outline is some(drawn) { outlines.read(drawn) } else { current.outline },
+    expires: @expires else current.expires,
   }
 }
 
-data Update is Json { based_on: Int, outline: List<Point>?, expires: Moment?, reason: Reason? }
-
-fn update(caller: SignedIn<Text>, request: Request, id: Str, sent: Update) -> Response {
+fn update(caller: SignedIn<Text>, request: Request, id: Str, sent: Redrawing) -> Response {
   database.write(request, caller, (state, tx) => {
     signed = access.signature(state, tx)
     var found = error.found(state.warnings.get(id))
     revision = Revision { based_on: sent.based_on, reason: sent.reason, signed }
-    extent = wanted_extent(found, sent.outline, sent.expires)
+    extent = sent.applied_to(found)
     found.update(revision, extent, state.zones.all().values()) catch e { fail refusal_error(e) }
+    state.warnings.put(id, found)
+    http.json_of(200, warning_json(id, found, tx.now))
+  })
+}
+
+fn extend(caller: SignedIn<Text>, request: Request, id: Str, sent: Redrawing) -> Response {
+  database.write(request, caller, (state, tx) => {
+    signed = access.signature(state, tx)
+    var found = error.found(state.warnings.get(id))
+    revision = Revision { based_on: sent.based_on, reason: sent.reason, signed }
+    extent = sent.applied_to(found)
+    found.extend(revision, extent, state.zones.all().values()) catch e { fail refusal_error(e) }
     state.warnings.put(id, found)
     http.json_of(200, warning_json(id, found, tx.now))
   })

@@ -2,7 +2,7 @@
 import server/store
 import ./geometry { Point, Polygon }
 import ./names { Name }
-import ./zone { neighbors_reached, Zone }
+import ./zone { neighbors_reached, offices_gaining_ground, Zone }
 
 // Ground and time. It ends at the instant that it expires.
 pub data Extent { outline: Polygon, expires: Moment }
@@ -22,7 +22,7 @@ pub data Signature { user_id: Text, name: Text, office: Text, at: Moment }
 pub type Reason = Text
   where not it.is_blank() and it.char_count() <= 500, "must have 1 to 500 characters"
 
-pub type Action = issue | update | cancellation
+pub type Action = issue | update | extension | cancellation
 
 pub type VersionNumber = Int where it >= 1
 
@@ -55,8 +55,13 @@ pub type Warning {
 } where versions.size >= 1
   // Only the warning's own office has ever revised it.
   claim every version in @versions { version.signed.office == @office }
-  // No version adds ground or time to the one before.
-  claim every at in 1..@versions.size { @versions[at - 1].extent.contains(@versions[at].extent) }
+  // A version adds ground or time just when it's recorded as an extension, and that has a reason.
+  claim every at in 1..@versions.size {
+    (@versions[at].action is :extension) != @versions[at - 1].extent.contains(@versions[at].extent)
+  }
+  claim every version in @versions {
+    if version.action is :extension { version.reason is not none }
+  }
   // Nobody has answered for a version that doesn't exist yet.
   claim every answer in @answers { 1 <= answer.version <= @versions.size }
 
@@ -70,6 +75,8 @@ pub type Refusal =
   | too_many_versions
   | adds_ground
   | adds_time
+  | adds_nothing
+  | needs_reason
   | no_spillover
   | already_answered
 
@@ -99,13 +106,26 @@ fn Warning.check_revision(self, revision: Revision) {
   if revision.based_on != @versions.size { fail Refusal.stale_version }
 }
 
+fn Warning.check_next_extent(self, extent: Extent, now: Moment) {
+  if extent.expires <= now { fail Refusal.expires_in_past }
+  if @versions.size >= max_versions { fail Refusal.too_many_versions }
+}
+
 pub fn Warning.update(edit self, revision: Revision, extent: Extent, zones: [Zone]) {
   @check_revision(revision)
-  if extent.expires <= revision.signed.at { fail Refusal.expires_in_past }
-  if @versions.size >= max_versions { fail Refusal.too_many_versions }
+  @check_next_extent(extent, revision.signed.at)
   if not @current().extent.outline.contains(extent.outline) { fail Refusal.adds_ground }
   if extent.expires > @current().extent.expires { fail Refusal.adds_time }
   @versions.push(revision.version(:update, extent, @spillovers_for(extent, zones)))
+}
+
+// An extension may give up some ground as it adds more, to follow a storm that's moving.
+pub fn Warning.extend(edit self, revision: Revision, extent: Extent, zones: [Zone]) {
+  @check_revision(revision)
+  @check_next_extent(extent, revision.signed.at)
+  if revision.reason is none { fail Refusal.needs_reason }
+  if @current().extent.contains(extent) { fail Refusal.adds_nothing }
+  @versions.push(revision.version(:extension, extent, @spillovers_for(extent, zones)))
 }
 
 pub fn Warning.cancel(edit self, revision: Revision) {
@@ -125,10 +145,15 @@ fn Revision.version(
 
 // ## Spillovers
 
-// Returns the spillovers of a next version that has this extent.
+// Returns the spillovers of a next version that has this extent. A neighbor is asked again only if
+// it adds ground or time in their zones.
 fn Warning.spillovers_for(self, extent: Extent, zones: [Zone]) -> List<Spillover> {
+  was = @current().extent
+  gaining = offices_gaining_ground(zones, was.outline, extent.outline)
   neighbors_reached(zones, @office, extent.outline).map(office => {
-    Spillover { office, asked_in: @spillover_into(office)?.asked_in else @versions.size + 1 }
+    is_added_to = extent.expires > was.expires or gaining.has(office)
+    if not is_added_to and @spillover_into(office) is some(kept) { return kept }
+    Spillover { office, asked_in: @versions.size + 1 }
   })
 }
 

@@ -18,3 +18,15 @@ pub fn neighbors_reached(zones: [Zone], home: Str, outline: Polygon) -> List<Tex
 
   offices
 }
+
+// Returns the offices in whose zones `outline` has ground that `was` didn't.
+pub fn offices_gaining_ground(zones: [Zone], was: Polygon, outline: Polygon) -> Set<Text> {
+  var offices = Set<Text>()
+  if was.contains(outline) { return offices }
+  for zone in zones {
+    if offices.has(zone.office) or not outline.overlaps(zone.outline) { continue }
+    if not was.contains_overlap(outline, zone.outline) { offices.add(zone.office) }
+  }
+
+  offices
+}

@@ -1,0 +1,119 @@
+import tasks
+import server/scenarios { wait }
+import ./desk {
+  Change, Staff, change, covered_until, issue, refusal, respond, revise, set_up_desk, spillovers_of,
+  with_server,
+}
+import ./shapes { at, box }
+
+with scenarios
+
+// Issues a warning until 10:00 that reaches from WEST to x = 13, and has EAST accept it.
+fn accepted_warning(staff: Staff) -> Text {
+  id = issue(staff.wes, box(5, 2, 13, 8), at("10:00")).text_at("id")
+  expect respond(staff.eve, id, "accept", 1).status() == 200
+  id
+}
+
+test "an extension adds ground and time at home at once" {
+  with_server(() => {
+    staff = set_up_desk()
+    id = issue(staff.wes, box(2, 2, 5, 5), at("10:00")).text_at("id")
+    expect revise(staff.wes, id, "extend", change(1, box(3, 2, 8, 5), at("11:00"))).status() == 200
+    expect covered_until(staff.rae, 8, 5) == ["11:00"] and covered_until(staff.rae, 2, 5) == []
+  })
+}
+
+test "an extension needs a reason, something to add, the warning's office and a live warning" {
+  with_server(() => {
+    staff = set_up_desk()
+    id = issue(staff.wes, box(2, 2, 5, 5), at("10:00")).text_at("id")
+    longer = change(1, expires: at("11:00"))
+    for reason in [none, some(" ")] {
+      expect revise(staff.wes, id, "extend", Change { ..longer, reason }).status() == 400
+    }
+
+    expect refusal(revise(staff.wes, id, "extend", change(1, box(3, 3, 5, 5))))
+      == "409 adds_nothing"
+    expect refusal(revise(staff.eve, id, "extend", longer)) == "403 other_office"
+
+    wait(1h, jumps: 2)
+    expect refusal(revise(staff.wes, id, "extend", longer)) == "409 not_live"
+  })
+}
+
+test "an acceptance stays in effect, but doesn't cover ground that's added later" {
+  with_server(() => {
+    staff = set_up_desk()
+    id = accepted_warning(staff)
+    extended = revise(staff.wes, id, "extend", change(1, box(5, 2, 16, 8)))
+    expect spillovers_of(extended) == ["EAST pending"]
+    expect extended.int_at("spillovers.0.last_accepted") == 1
+    expect covered_until(staff.rae, 13, 5) == ["10:00"] and covered_until(staff.rae, 14, 5) == []
+
+    expect refusal(respond(staff.eve, id, "accept", 1)) == "409 stale_version"
+    expect respond(staff.eve, id, "decline", 2).status() == 200
+    expect covered_until(staff.rae, 13, 5) == ["10:00"] and covered_until(staff.rae, 14, 5) == []
+  })
+}
+
+test "ground that's given up and added again needs a new acceptance" {
+  with_server(() => {
+    staff = set_up_desk()
+    id = accepted_warning(staff)
+    _ = revise(staff.wes, id, "update", change(1, box(5, 2, 11, 8)))
+    expect spillovers_of(revise(staff.wes, id, "extend", change(2, box(5, 2, 13, 8))))
+      == ["EAST pending"]
+    expect covered_until(staff.rae, 11, 5) == ["10:00"] and covered_until(staff.rae, 12, 5) == []
+
+    _ = respond(staff.eve, id, "accept", 3)
+    expect covered_until(staff.rae, 12, 5) == ["10:00"]
+  })
+}
+
+test "an acceptance ends when the version that was accepted would have" {
+  with_server(() => {
+    staff = set_up_desk()
+    id = accepted_warning(staff)
+    expect spillovers_of(revise(staff.wes, id, "extend", change(1, expires: at("11:00"))))
+      == ["EAST pending"]
+    expect covered_until(staff.rae, 12, 5) == ["10:00"]
+      and covered_until(staff.rae, 6, 5) == ["11:00"]
+
+    wait(1h, jumps: 2)
+    expect covered_until(staff.rae, 12, 5) == []
+    _ = respond(staff.eve, id, "accept", 2)
+    expect covered_until(staff.rae, 12, 5) == ["11:00"]
+  })
+}
+
+test "a neighbor isn't asked again about an extension that adds nothing in their zones" {
+  with_server(() => {
+    staff = set_up_desk()
+    id = accepted_warning(staff)
+    expect spillovers_of(revise(staff.wes, id, "extend", change(1, box(1, 2, 13, 8))))
+      == ["EAST accepted"]
+    expect covered_until(staff.rae, 13, 8) == ["10:00"]
+  })
+}
+
+test "an acceptance that races with an extension never covers the new ground" {
+  with_server(() => {
+    staff = set_up_desk()
+    id = issue(staff.wes, box(5, 2, 13, 8), at("10:00")).text_at("id")
+    (accepted, extended) = simulate(
+      only: [],
+      () => tasks.all(
+        () => respond(staff.eve, id, "accept", 1),
+        () => revise(staff.wes, id, "extend", change(1, box(5, 2, 16, 8))),
+      ),
+    )
+
+    expect extended.status() == 200 and covered_until(staff.rae, 14, 5) == []
+    if accepted.status() == 200 {
+      expect covered_until(staff.rae, 12, 5) == ["10:00"]
+    } else {
+      expect refusal(accepted) == "409 stale_version" and covered_until(staff.rae, 12, 5) == []
+    }
+  })
+}
