@@ -9,6 +9,7 @@ import server/config
 import server/http
 import server/saved_state
 import ./coverage
+import ./history
 import ./offices
 import ./revisions
 import ./spillovers
@@ -24,6 +25,7 @@ fn add_routes(edit router: http.Router<Text>) {
   warnings.add_routes(edit router)
   revisions.add_routes(edit router)
   spillovers.add_routes(edit router)
+  history.add_routes(edit router)
   coverage.add_routes(edit router)
   router.health("/healthz", () => true)
 }
