@@ -30,11 +30,11 @@ fn Redrawing.applied_to(self, found: Warning) -> Extent {
 fn update(caller: SignedIn<Text>, request: Request, id: Str, sent: Redrawing) -> Response {
   database.write(request, caller, (state, tx) => {
     signed = access.signature(state, tx)
-    var found = error.found(state.warnings.get(id))
+    var found = copy error.found(state.warnings.get(id)).value
     revision = Revision { based_on: sent.based_on, reason: sent.reason, signed }
     extent = sent.applied_to(found)
     found.update(revision, extent, state.zones.all().values()) catch e { fail refusal_error(e) }
-    state.warnings.put(id, found)
+    state.warnings.put(id, Frozen.of(found))
     http.json_of(200, warning_json(id, found, tx.now))
   })
 }
@@ -42,11 +42,11 @@ fn update(caller: SignedIn<Text>, request: Request, id: Str, sent: Redrawing) ->
 fn extend(caller: SignedIn<Text>, request: Request, id: Str, sent: Redrawing) -> Response {
   database.write(request, caller, (state, tx) => {
     signed = access.signature(state, tx)
-    var found = error.found(state.warnings.get(id))
+    var found = copy error.found(state.warnings.get(id)).value
     revision = Revision { based_on: sent.based_on, reason: sent.reason, signed }
     extent = sent.applied_to(found)
     found.extend(revision, extent, state.zones.all().values()) catch e { fail refusal_error(e) }
-    state.warnings.put(id, found)
+    state.warnings.put(id, Frozen.of(found))
     http.json_of(200, warning_json(id, found, tx.now))
   })
 }
@@ -56,10 +56,10 @@ data Cancellation is Json { based_on: Int, reason: Reason? }
 fn cancel(caller: SignedIn<Text>, request: Request, id: Str, sent: Cancellation) -> Response {
   database.write(request, caller, (state, tx) => {
     signed = access.signature(state, tx)
-    var found = error.found(state.warnings.get(id))
+    var found = copy error.found(state.warnings.get(id)).value
     revision = Revision { based_on: sent.based_on, reason: sent.reason, signed }
     found.cancel(revision) catch e { fail refusal_error(e) }
-    state.warnings.put(id, found)
+    state.warnings.put(id, Frozen.of(found))
     http.json_of(200, warning_json(id, found, tx.now))
   })
 }

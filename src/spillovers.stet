@@ -52,12 +52,12 @@ fn answer(
 ) -> Response {
   database.write(request, caller, (state, tx) => {
     signed = access.signature(state, tx)
-    var found = error.found(state.warnings.get(id))
+    var found = copy error.found(state.warnings.get(id)).value
     found.answer(Answer { version: seen.based_on, verdict, signed }) catch e {
       fail refusal_error(e)
     }
 
-    state.warnings.put(id, found)
+    state.warnings.put(id, Frozen.of(found))
     http.json_of(200, warning_json(id, found, tx.now))
   })
 }

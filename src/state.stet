@@ -25,18 +25,20 @@ pub UserIndexes is store.Indexes<Text, User> {
 
 pub data WarningIndexes { live_until: store.Index<Moment> }
 
-pub WarningIndexes is store.Indexes<Text, Warning> {
-  fn add_keys(edit self, _id: Text, row: Warning) {
+pub WarningIndexes is store.Indexes<Text, Frozen<Warning>> {
+  fn add_keys(edit self, _id: Text, row: Frozen<Warning>) {
     if not row.is_canceled() { @live_until.add(row.current().extent.expires) }
   }
 }
 
+// Zones and warnings are Frozen so that the store doesn't pack them. Unpacking one tests its
+// polygons again, which made a walk over a large table twenty times slower.
 pub type State {
   pub offices: store.Table<Text, Office> = store.Table(),                           // by code
   pub users: store.Table<Text, User, store.InMemory, UserIndexes> = store.Table(),  // by id
-  pub zones: store.Table<Text, Zone> = store.Table(),                               // by code
+  pub zones: store.Table<Text, Frozen<Zone>> = store.Table(),                       // by code
   // by id
-  pub warnings: store.Table<Text, Warning, store.InMemory, WarningIndexes> = store.Table(),
+  pub warnings: store.Table<Text, Frozen<Warning>, store.InMemory, WarningIndexes> = store.Table(),
 }
 
 pub State is store.Tables
@@ -61,7 +63,7 @@ pub fn State.owners_of(self, point: Point) -> List<Text> {
   owners
 }
 
-pub fn State.has_live_warning_in(self, zone: Zone?, now: Moment) -> Bool {
+pub fn State.has_live_warning_in(self, zone: Frozen<Zone>?, now: Moment) -> Bool {
   outline = zone?.outline else return false
   for row in @warnings.all_by(it => it.live_until).after(now) {
     if row.value().current().extent.outline.meets(outline) { return true }

@@ -2,27 +2,24 @@
 // would notice if a rule were weakened or removed.
 import ./shapes { at, box, signed_by, until }
 
+fn zone_of(office: Str, outline: Polygon) -> Frozen<Zone> { Frozen.of(Zone { office, outline }) }
+
 // A warning that reaches into EAST.
-fn tornado(signed: Signature, east: Int = 15) -> Warning {
-  zones = [Zone { office: "EAST", outline: box(10, 0, 20, 10) }]
-  warning.issue("Tornado", until("10:00", box(2, -2, east, 8)), signed, zones) catch _ {
-    panic("it's valid")
-  }
+fn tornado(signed: Signature, east: Int = 15) -> Frozen<Warning> {
+  zones = [zone_of("EAST", box(10, 0, 20, 10))]
+  Frozen.of(warning.issue("Tornado", until("10:00", box(2, -2, east, 8)), signed, zones))
 }
 
-fn answered_tornado(verdict: warning.Verdict) -> Warning {
-  var answered = tornado(signed_by("Wes"))
-  answered.answer(warning.Answer { version: 1, verdict, signed: signed_by("Eve") }) catch _ {
-    panic("it's valid")
-  }
-
-  answered
+fn answered_tornado(verdict: warning.Verdict) -> Frozen<Warning> {
+  var answered = copy tornado(signed_by("Wes")).value
+  answered.answer(warning.Answer { version: 1, verdict, signed: signed_by("Eve") })
+  Frozen.of(answered)
 }
 
 fn sample() -> State {
   var state = State {}
   state.offices.put("WEST", Office { name: "West" })
-  state.zones.put("W1", Zone { office: "WEST", outline: box(0, 0, 10, 10) })
+  state.zones.put("W1", zone_of("WEST", box(0, 0, 10, 10)))
   state.users.put("wes", User { name: "Wes", role: :forecaster("WEST"), token_hash: "wes" })
   state.users.put("eve", User { name: "Eve", role: :forecaster("EAST"), token_hash: "eve" })
   state.warnings.put("1", tornado(signed_by("Wes")))
@@ -31,7 +28,7 @@ fn sample() -> State {
 }
 
 // Returns the rule that the user would break by making this edit to the sample, or else "".
-fn broken_rule(user_id: Str, make_edit: fn(edit State)) -> Text {
+fn broken_rule(user_id: Str, make_edit: fn(edit State) fails warning.Refusal) -> Text {
   before = sample()
   role = if user_id == "root" { admin_role } else { 0 }
   var after = copy before, tx = saved_state.fake_tx(user_id, at("09:00"), role: role)
@@ -55,8 +52,8 @@ test "a user can't make themselves a forecaster" {
 }
 
 test "only an administrator assigns a zone, and never over another" {
-  beside = Zone { office: "WEST", outline: box(0, 10, 10, 20) }
-  over = Zone { office: "WEST", outline: box(0, 9, 10, 20) }
+  beside = zone_of("WEST", box(0, 10, 10, 20))
+  over = zone_of("WEST", box(0, 9, 10, 20))
   expect broken_rule("root", state => state.zones.put("W2", beside)) == ""
   expect broken_rule("wes", state => state.zones.put("W2", beside)) == admin_rule
   expect broken_rule("root", state => state.zones.put("W2", over)) == "zones never overlap"
@@ -81,8 +78,8 @@ test "a signature can't be forged or backdated" {
 
 test "a zone can't be given away, removed or added under a live warning" {
   rule = "a zone never changes under a live warning"
-  given = Zone { office: "EAST", outline: box(0, 0, 10, 10) }
-  added = Zone { office: "EAST", outline: box(0, -10, 10, 0) }
+  given = zone_of("EAST", box(0, 0, 10, 10))
+  added = zone_of("EAST", box(0, -10, 10, 0))
   expect broken_rule("root", state => state.zones.put("W1", given)) == rule
   expect broken_rule("root", state => state.zones.remove("W1")) == rule
   expect broken_rule("root", state => state.zones.put("S1", added)) == rule

@@ -84,7 +84,7 @@ pub type Refusal =
 // they can't undo a colleague's change without having seen it.
 pub data Revision { based_on: Int, reason: Reason?, signed: Signature }
 
-pub fn issue(hazard: Name, extent: Extent, signed: Signature, zones: [Zone]) -> Warning {
+pub fn issue(hazard: Name, extent: Extent, signed: Signature, zones: [Frozen<Zone>]) -> Warning {
   if extent.expires <= signed.at { fail Refusal.expires_in_past }
   neighbors = neighbors_reached(zones, signed.office, extent.outline)
   spillovers = neighbors.map(office => Spillover { office, asked_in: 1 })
@@ -111,7 +111,7 @@ fn Warning.check_next_extent(self, extent: Extent, now: Moment) {
   if @versions.size >= max_versions { fail Refusal.too_many_versions }
 }
 
-pub fn Warning.update(edit self, revision: Revision, extent: Extent, zones: [Zone]) {
+pub fn Warning.update(edit self, revision: Revision, extent: Extent, zones: [Frozen<Zone>]) {
   @check_revision(revision)
   @check_next_extent(extent, revision.signed.at)
   if not @current().extent.outline.contains(extent.outline) { fail Refusal.adds_ground }
@@ -120,7 +120,7 @@ pub fn Warning.update(edit self, revision: Revision, extent: Extent, zones: [Zon
 }
 
 // An extension may give up some ground as it adds more, to follow a storm that's moving.
-pub fn Warning.extend(edit self, revision: Revision, extent: Extent, zones: [Zone]) {
+pub fn Warning.extend(edit self, revision: Revision, extent: Extent, zones: [Frozen<Zone>]) {
   @check_revision(revision)
   @check_next_extent(extent, revision.signed.at)
   if revision.reason is none { fail Refusal.needs_reason }
@@ -147,7 +147,7 @@ fn Revision.version(
 
 // Returns the spillovers of a next version that has this extent. A neighbor is asked again only if
 // it adds ground or time in their zones.
-fn Warning.spillovers_for(self, extent: Extent, zones: [Zone]) -> List<Spillover> {
+fn Warning.spillovers_for(self, extent: Extent, zones: [Frozen<Zone>]) -> List<Spillover> {
   was = @current().extent
   gaining = offices_gaining_ground(zones, was.outline, extent.outline)
   neighbors_reached(zones, @office, extent.outline).map(office => {

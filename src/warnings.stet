@@ -27,7 +27,7 @@ fn add(caller: SignedIn<Text>, request: Request, new: NewWarning) -> Response {
     zones = state.zones.all().values()
     issued = warning.issue(new.hazard, extent, signed, zones) catch e { fail refusal_error(e) }
     id = tx.new_id()
-    state.warnings.insert(id, issued)
+    state.warnings.insert(id, Frozen.of(issued))
     Created(warning_json(id, issued, tx.now)).respond()
   })
 }

@@ -5,7 +5,7 @@ pub data Zone { office: Text, outline: Polygon }
 
 // Returns each office but `home` that has a zone which the outline reaches into. An outline that
 // only touches a zone's border doesn't reach into it.
-pub fn neighbors_reached(zones: [Zone], home: Str, outline: Polygon) -> List<Text> {
+pub fn neighbors_reached(zones: [Frozen<Zone>], home: Str, outline: Polygon) -> List<Text> {
   claim not result.has(home)
   claim every zone in zones {
     if zone.office != home and outline.overlaps(zone.outline) { result.has(zone.office) }
@@ -20,7 +20,7 @@ pub fn neighbors_reached(zones: [Zone], home: Str, outline: Polygon) -> List<Tex
 }
 
 // Returns the offices in whose zones `outline` has ground that `was` didn't.
-pub fn offices_gaining_ground(zones: [Zone], was: Polygon, outline: Polygon) -> Set<Text> {
+pub fn offices_gaining_ground(zones: [Frozen<Zone>], was: Polygon, outline: Polygon) -> Set<Text> {
   var offices = Set<Text>()
   if was.contains(outline) { return offices }
   for zone in zones {

@@ -36,7 +36,7 @@ fn list(_: SignedIn<Text>, request: Request, wanted: Wanted) -> Listing<ZoneJson
 
 // Adds a zone, redraws it or gives it to another office.
 fn assign(caller: Staff<Text>, request: Request, code: Code, new: NewZone) -> Response {
-  zone = Zone { office: new.office, outline: outlines.read(new.outline) }
+  zone = Frozen.of(Zone { office: new.office, outline: outlines.read(new.outline) })
   database.write(request, caller, (state, tx) => {
     offices.check_exists(state, zone.office)
     is_new = not state.zones.has(code)
@@ -64,7 +64,7 @@ fn remove(caller: Staff<Text>, request: Request, code: Code) -> Response {
 }
 
 // A change under a live warning could extend it, or take it away from people, with no record.
-fn check_is_quiet(state: State, code: Str, new_zone: Zone?, now: Moment) {
+fn check_is_quiet(state: State, code: Str, new_zone: Frozen<Zone>?, now: Moment) {
   old_zone = state.zones.get(code)
   if old_zone == new_zone { return }
   if state.has_live_warning_in(old_zone, now) or state.has_live_warning_in(new_zone, now) {
