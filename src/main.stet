@@ -43,7 +43,9 @@ fn main() {
   host = settings.host("HOST") else "127.0.0.1"
   port = settings.port("PORT") else 8080
   admins = config.tokens_from_env("ADMIN_TOKENS")
-  http_config = http.Config { max_body: 65_536, staff_role: admin_role }
+
+  // An extension over as many zones as there can be takes about the default CPU limit, 250 ms.
+  http_config = http.Config { max_body: 65_536, staff_role: admin_role, cpu: 2s }
 
   // Check the settings first, since opening the data may upgrade it, and that can't be undone.
   http_config.validate(host)
