@@ -7,6 +7,10 @@ import ./zone { neighbors_reached, offices_gaining_ground, Zone }
 // Ground and time. It ends at the instant that it expires.
 pub data Extent { outline: Polygon, expires: Moment }
 
+spec fn Extent.covers(self, spot: Spot) -> Bool {
+  @outline.covers(spot.point) and spot.time < @expires
+}
+
 pub fn Extent.contains(self, other: Extent) -> Bool {
   claim result
     == (other.expires <= @expires and every point: Point {
@@ -85,6 +89,24 @@ pub type Refusal =
 pub data Revision { based_on: Int, reason: Reason?, signed: Signature }
 
 pub fn issue(hazard: Name, extent: Extent, signed: Signature, zones: [Frozen<Zone>]) -> Warning {
+  claim succeeds == (signed.at < extent.expires)
+
+  // The home portion is in effect at once, and nothing else is.
+  claim if succeeds {
+    every spot: Spot {
+      result.is_in_effect(spot) == (extent.covers(spot) and spot.is_home_to(signed.office))
+    }
+  }
+
+  // Every neighbor that it reaches is asked.
+  claim if succeeds {
+    every zone in zones {
+      if zone.office != signed.office and extent.outline.overlaps(zone.outline) {
+        result.is_waiting_for(zone.office)
+      }
+    }
+  }
+
   if extent.expires <= signed.at { fail Refusal.expires_in_past }
   neighbors = neighbors_reached(zones, signed.office, extent.outline)
   spillovers = neighbors.map(office => Spillover { office, asked_in: 1 })
@@ -100,6 +122,14 @@ pub fn Warning.is_live(self, now: Moment) -> Bool {
   not @is_canceled() and now < @current().extent.expires
 }
 
+spec fn Warning.allows(self, revision: Revision, extent: Extent) -> Bool {
+  revision.signed.office == @office
+    and @is_live(revision.signed.at)
+    and revision.signed.at < extent.expires
+    and revision.based_on == @versions.size
+    and @versions.size < 500
+}
+
 fn Warning.check_revision(self, revision: Revision) {
   if revision.signed.office != @office { fail Refusal.other_office }
   if not @is_live(revision.signed.at) { fail Refusal.not_live }
@@ -112,6 +142,17 @@ fn Warning.check_next_extent(self, extent: Extent, now: Moment) {
 }
 
 pub fn Warning.update(edit self, revision: Revision, extent: Extent, zones: [Frozen<Zone>]) {
+  claim succeeds
+    == ((old self).allows(revision, extent) and (old self).current().extent.contains(extent))
+  claim if fails { identical(self, old self) }
+
+  // It takes effect nowhere new, and stays in effect wherever the new extent is.
+  claim if succeeds {
+    every spot: Spot {
+      @is_in_effect(spot) == ((old self).is_in_effect(spot) and extent.covers(spot))
+    }
+  }
+
   @check_revision(revision)
   @check_next_extent(extent, revision.signed.at)
   if not @current().extent.outline.contains(extent.outline) { fail Refusal.adds_ground }
@@ -121,6 +162,20 @@ pub fn Warning.update(edit self, revision: Revision, extent: Extent, zones: [Fro
 
 // An extension may give up some ground as it adds more, to follow a storm that's moving.
 pub fn Warning.extend(edit self, revision: Revision, extent: Extent, zones: [Frozen<Zone>]) {
+  claim succeeds
+    == ((old self).allows(revision, extent)
+      and revision.reason is not none
+      and not (old self).current().extent.contains(extent))
+  claim if fails { identical(self, old self) }
+
+  // At home it takes effect at once. In a neighbor's zones it takes effect nowhere new.
+  claim if succeeds {
+    every spot: Spot {
+      @is_in_effect(spot)
+        == (extent.covers(spot) and (spot.is_home_to(@office) or (old self).is_in_effect(spot)))
+    }
+  }
+
   @check_revision(revision)
   @check_next_extent(extent, revision.signed.at)
   if revision.reason is none { fail Refusal.needs_reason }
@@ -129,6 +184,10 @@ pub fn Warning.extend(edit self, revision: Revision, extent: Extent, zones: [Fro
 }
 
 pub fn Warning.cancel(edit self, revision: Revision) {
+  claim if succeeds {
+    every spot: Spot { not @is_in_effect(spot) }
+  }
+
   @check_revision(revision)
   extent = Extent { outline: @current().extent.outline, expires: revision.signed.at }
   @versions.push(revision.version(:cancellation, extent, []))
@@ -177,6 +236,33 @@ pub fn Warning.is_waiting_for(self, office: Str) -> Bool {
 // The answer may be about an earlier version, as long as nothing has been added to the spillover
 // since. So a neighbor isn't turned away because the warning shrank while they looked at it.
 pub fn Warning.answer(edit self, answer: Answer) {
+  claim if fails { identical(self, old self) }
+
+  // No answer takes the warning away from anyone.
+  claim every spot: Spot {
+    if (old self).is_in_effect(spot) { @is_in_effect(spot) }
+  }
+
+  // It takes effect somewhere new only by an acceptance, in the signer's own zones, and within the
+  // version that they saw.
+  claim every spot: Spot {
+    if @is_in_effect(spot) and not (old self).is_in_effect(spot) {
+      answer.verdict is :accepted
+        and spot.owners.has(answer.signed.office)
+        and @versions.get(answer.version - 1) is some(seen)
+        and seen.extent.covers(spot)
+    }
+  }
+
+  // Accepting the current version puts all of it into effect in those zones.
+  claim if succeeds and answer.verdict is :accepted and answer.version == @versions.size {
+    every spot: Spot {
+      if spot.owners.has(answer.signed.office) and @current().extent.covers(spot) {
+        @is_in_effect(spot)
+      }
+    }
+  }
+
   if not @is_live(answer.signed.at) { fail Refusal.not_live }
   spillover = @spillover_into(answer.signed.office) else fail Refusal.no_spillover
   if not spillover.asked_in <= answer.version <= @versions.size { fail Refusal.stale_version }
@@ -185,6 +271,29 @@ pub fn Warning.answer(edit self, answer: Answer) {
 }
 
 // ## Coverage
+
+// A point and a time that a reader might ask about. `owners` are the offices whose zones have the
+// point: none in unzoned ground, and several only on a border.
+spec data Spot { point: Point, owners: List<Text>, time: Moment }
+
+spec fn Spot.is_home_to(self, office: Text) -> Bool { @owners.is_empty() or @owners.has(office) }
+
+// What it means for a warning to be in effect. A neighbor's acceptance covers what the version that
+// they saw has in common with every version since. So it shrinks with the warning, and never grows
+// back.
+spec fn Warning.is_in_effect(self, spot: Spot) -> Bool {
+  not @is_canceled()
+    and @current().extent.covers(spot)
+    and (spot.is_home_to(@office) or any answer in @answers { @is_granted_by(answer, spot) })
+}
+
+spec fn Warning.is_granted_by(self, answer: Answer, spot: Spot) -> Bool {
+  answer.verdict is :accepted
+    and spot.owners.has(answer.signed.office)
+    and every at in 0..@versions.size {
+      at < answer.version - 1 or @versions[at].extent.covers(spot)
+    }
+}
 
 // Returns the latest version that any of these offices has accepted.
 pub fn Warning.last_accepted_by(self, offices: [Text]) -> Int? {
@@ -200,11 +309,12 @@ pub fn Warning.last_accepted_by(self, offices: [Text]) -> Int? {
 }
 
 // Returns when this warning ends at a point, or none if it doesn't cover that point. `owners` are
-// the offices whose zones have the point: none in unzoned ground, and several only on a border.
-//
-// A neighbor's acceptance covers what the version that they saw has in common with every version
-// since. So it shrinks with the warning, and never grows back.
+// the offices whose zones have the point.
 pub fn Warning.covered_until(self, point: Point, owners: [Text]) -> Moment? {
+  claim every time: Moment {
+    (result is some(until) and time < until) == @is_in_effect(Spot { point, owners, time })
+  }
+
   if @is_canceled() or not @current().extent.outline.covers(point) { return none }
   if owners.is_empty() or owners.has(@office) { return @current().extent.expires }
 
