@@ -2,12 +2,13 @@
 import json { Json }
 import server/http { Request, SignedIn }
 import server/verbs { Verbs }
-import ./geometry { Point }
+import ./geometry { Coordinate, Point }
 import ./state { database, State }
+import ./warning { Spot }
 
 pub fn add_routes(edit router: http.Router<Text>) { router.read("GET /coverage", show) }
 
-data Place is http.Query { x: geometry.Coordinate, y: geometry.Coordinate }
+data Place is http.Query { x: Coordinate, y: Coordinate }
 
 // `until` is when the warning ends at this point.
 data Cover is Json { id: Text, office: Text, hazard: Text, version: Int, until: Moment }
@@ -22,15 +23,22 @@ fn show(_: SignedIn<Text>, request: Request, place: Place) -> Covers {
 }
 
 fn covers(state: State, point: Point, now: Moment) -> List<Cover> {
-  owners = state.owners_of(point)
-  var found = List<Cover>()
-  for row in state.warnings.all_by(it => it.live_until).after(now) {
-    live = row.value()
-    if live.covered_until(point, owners) is some(until) and now < until {
-      version = live.versions.size
-      found.push(Cover { id: row.key(), office: live.office, hazard: live.hazard, version, until })
+  // A reader is told of every warning that's in effect, and no other.
+  spec spot = Spot { point, owners: state.owners_of(point), time: now }
+  claim every cover in result {
+    state.warnings.row(cover.id) is some(row) and row.is_in_effect(spot)
+  }
+
+  claim every id: Text {
+    if state.warnings.row(id) is some(row) and row.is_in_effect(spot) {
+      any cover in result { cover.id == id }
     }
   }
 
-  found
+  owners = state.owners_of(point)
+  state.live_warnings(now).filter_map(((id, live)) => {
+    until = try live.covered_until(point, owners)
+    if until <= now { return none }
+    Cover { id, office: live.office, hazard: live.hazard, version: live.versions.size, until }
+  })
 }

@@ -22,11 +22,9 @@ fn list_pending(caller: SignedIn<Text>, request: Request) -> Pending {
   now = Clock.now()
   database.read(request, state => {
     office = access.forecaster(state, caller.id).office
-    var warnings = List<WarningJson>()
-    for row in state.warnings.all_by(it => it.live_until).after(now) {
-      live = row.value()
-      if live.is_waiting_for(office) { warnings.push(warning_json(row.key(), live, now)) }
-    }
+    warnings = state.live_warnings(now).filter_map(((id, live)) => {
+      if live.is_waiting_for(office) { warning_json(id, live, now) } else { none }
+    })
 
     Pending { warnings }
   })

@@ -31,13 +31,14 @@ pub WarningIndexes is store.Indexes<Text, Frozen<Warning>> {
   }
 }
 
+// Offices and zones are kept by their codes, and users and warnings by random ids.
+//
 // Zones and warnings are Frozen so that the store doesn't pack them. Unpacking one tests its
 // polygons again, which made a walk over a large table twenty times slower.
 pub type State {
-  pub offices: store.Table<Text, Office> = store.Table(),                           // by code
-  pub users: store.Table<Text, User, store.InMemory, UserIndexes> = store.Table(),  // by id
-  pub zones: store.Table<Text, Frozen<Zone>> = store.Table(),                       // by code
-  // by id
+  pub offices: store.Table<Text, Office> = store.Table(),
+  pub users: store.Table<Text, User, store.InMemory, UserIndexes> = store.Table(),
+  pub zones: store.Table<Text, Frozen<Zone>> = store.Table(),
   pub warnings: store.Table<Text, Frozen<Warning>, store.InMemory, WarningIndexes> = store.Table(),
 }
 
@@ -46,30 +47,48 @@ pub State is store.Tables
 pub const database = saved_state.Database<State>.new()
 
 pub fn State.overlaps_another_zone(self, code: Str, outline: Polygon) -> Bool {
-  for row in @zones.all() {
-    if row.key() != code and outline.overlaps(row.value().outline) { return true }
-  }
+  claim result
+    == any (other, zone) in @zones.entries() { other != code and outline.overlaps(zone.outline) }
 
-  false
+  @zones.all().to_list().any(((other, zone)) => other != code and outline.overlaps(zone.outline))
 }
 
 // Returns the offices whose zones have this point. A zone includes its border.
 pub fn State.owners_of(self, point: Point) -> List<Text> {
-  var owners = List<Text>()
-  for row in @zones.all() {
-    if row.value().outline.covers(point) { owners.push(row.value().office) }
+  claim every office: Text {
+    result.has(office)
+      == any zone in @zones.all().values() { zone.office == office and zone.outline.covers(point) }
   }
 
-  owners
+  @zones.all().values().filter(zone => zone.outline.covers(point)).map(zone => zone.office)
+}
+
+// Returns each live warning with its id, soonest to expire first.
+pub fn State.live_warnings(self, now: Moment) -> List<(Text, Frozen<Warning>)> {
+  claim every (id, live) in result { @warnings.row(id) == some(live) and live.is_live(now) }
+  claim every id: Text {
+    if @warnings.row(id) is some(row) and row.is_live(now) { result.has((id, row)) }
+  }
+
+  @warnings.all_by(it => it.live_until).after(now).to_list()
 }
 
 pub fn State.has_live_warning_in(self, zone: Frozen<Zone>?, now: Moment) -> Bool {
-  outline = zone?.outline else return false
-  for row in @warnings.all_by(it => it.live_until).after(now) {
-    if row.value().current().extent.outline.meets(outline) { return true }
+  // A zone that may be changed has no point that's in any live warning.
+  claim every id: Text {
+    every point: Point {
+      if zone is some(changed)
+          and changed.outline.covers(point)
+          and @warnings.row(id) is some(row)
+          and row.is_live(now)
+          and row.current().extent.outline.covers(point) {
+        result
+      }
+    }
   }
 
-  false
+  outline = zone?.outline else return false
+  @live_warnings(now).any(((_, live)) => live.current().extent.outline.meets(outline))
 }
 
 pub State is saved_state.Stored {
@@ -80,6 +99,7 @@ pub State is saved_state.Stored {
     }
   }
 
+  // These run after every change, and are proved for every route, including any that's added later.
   fn rules(before: State, after: State, edit tx: Tx) {
     // A new table won't compile until it's listed here.
     State { offices, users, zones, warnings } = after
@@ -87,31 +107,36 @@ pub State is saved_state.Stored {
     is_set_up_as_before = offices.all_changes(before.offices, (_, _, _) => false)
       and users.all_changes(before.users, (_, _, _) => false)
       and zones.all_changes(before.zones, (_, _, _) => false)
-    tx.guard_rule(
+    kept_set_up = tx.keeps_rule(
       "only an administrator sets up the desk",
       tx.role >= admin_role or is_set_up_as_before,
     )
+    proved require kept_set_up
 
     zones_are_apart = zones.all_changes(before.zones, (code, _, new_zone) => {
       zone = new_zone else return true
       not after.overlaps_another_zone(code, zone.outline)
     })
 
-    tx.guard_rule("zones never overlap", zones_are_apart)
+    kept_zones_are_apart = tx.keeps_rule("zones never overlap", zones_are_apart)
+    proved require kept_zones_are_apart
 
     zones_are_quiet = zones.all_changes(before.zones, (_, old_zone, new_zone) => {
       not before.has_live_warning_in(old_zone, tx.now)
         and not before.has_live_warning_in(new_zone, tx.now)
     })
 
-    tx.guard_rule("a zone never changes under a live warning", zones_are_quiet)
+    kept_zones_are_quiet =
+      tx.keeps_rule("a zone never changes under a live warning", zones_are_quiet)
+    proved require kept_zones_are_quiet
 
     history_is_kept = warnings.all_changes(before.warnings, (_, old_row, new_row) => {
       was = old_row else return true
       new_row is some(now) and keeps_history(was, now)
     })
 
-    tx.guard_rule("past versions and answers never change", history_is_kept)
+    kept_history = tx.keeps_rule("past versions and answers never change", history_is_kept)
+    proved require kept_history
 
     is_signed = warnings.all_changes(before.warnings, (_, old_row, new_row) => {
       now = new_row else return true
@@ -124,7 +149,9 @@ pub State is saved_state.Stored {
       }
     })
 
-    tx.guard_rule("a version or an answer is signed by the forecaster who made it", is_signed)
+    kept_signatures =
+      tx.keeps_rule("a version or an answer is signed by the forecaster who made it", is_signed)
+    proved require kept_signatures
   }
 }
 

@@ -274,14 +274,14 @@ pub fn Warning.answer(edit self, answer: Answer) {
 
 // A point and a time that a reader might ask about. `owners` are the offices whose zones have the
 // point: none in unzoned ground, and several only on a border.
-spec data Spot { point: Point, owners: List<Text>, time: Moment }
+pub spec data Spot { point: Point, owners: List<Text>, time: Moment }
 
 spec fn Spot.is_home_to(self, office: Text) -> Bool { @owners.is_empty() or @owners.has(office) }
 
 // What it means for a warning to be in effect. A neighbor's acceptance covers what the version that
 // they saw has in common with every version since. So it shrinks with the warning, and never grows
 // back.
-spec fn Warning.is_in_effect(self, spot: Spot) -> Bool {
+pub spec fn Warning.is_in_effect(self, spot: Spot) -> Bool {
   not @is_canceled()
     and @current().extent.covers(spot)
     and (spot.is_home_to(@office) or any answer in @answers { @is_granted_by(answer, spot) })
