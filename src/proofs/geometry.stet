@@ -47,6 +47,7 @@ proof fn wedge_is_above_corner(
     side(from, to, point) > side(from, to, corner)
   }
 
+  // Both weights are at least 0, and so are both rises.
   mix_of_edges(before, corner, after, from, to, point)
   one_edge_is_not_level(before, corner, after, from, to)
 }
@@ -57,13 +58,6 @@ proof fn one_edge_is_not_level(before: Point, corner: Point, after: Point, from:
   claim from == to
     or side(from, to, before) != side(from, to, corner)
     or side(from, to, after) != side(from, to, corner)
-
-  rise_before = side(from, to, before) - side(from, to, corner)
-  rise_after = side(from, to, after) - side(from, to, corner)
-  prove side(corner, after, before) * (to.x - from.x)
-    == rise_before * (after.x - corner.x) - rise_after * (before.x - corner.x)
-  prove side(corner, after, before) * (to.y - from.y)
-    == rise_before * (after.y - corner.y) - rise_after * (before.y - corner.y)
 }
 
 proof fn point_is_left_if_corners_are(
@@ -115,10 +109,6 @@ proof fn corners_decide_containment(outer: Polygon, inner: Polygon) {
   }
 }
 
-proof fn sides_swap(from: Point, to: Point, point: Point) {
-  claim side(to, from, point) == -side(from, to, point)
-}
-
 proof fn point_is_right_if_corners_are(
   polygon: Polygon,
   from: Point,
@@ -131,12 +121,7 @@ proof fn point_is_right_if_corners_are(
   claim side(from, to, point) <= limit
   claim if from != to and polygon.surrounds(point) { side(from, to, point) < limit }
 
-  prove every corner in polygon.corners { side(to, from, corner) >= -limit } by {
-    sides_swap(from, to, corner)
-  }
-
   point_is_left_if_corners_are(polygon, to, from, -limit, point)
-  sides_swap(from, to, point)
 }
 
 proof fn shut_out_point(polygon: Polygon, other: Polygon, limit: Int, point: Point) {
@@ -151,8 +136,6 @@ proof fn shut_out_point(polygon: Polygon, other: Polygon, limit: Int, point: Poi
       limit == 0 and not polygon.surrounds(point) and not other.surrounds(point)
     }
   } by {
-    prove side_of_edge(corners, edge, corners[previous(edge, corners.size)]) > 0
-    prove side_of_edge(corners, edge, point) >= 0
     point_is_right_if_corners_are(
       other,
       corners[edge],
@@ -172,8 +155,8 @@ proof fn no_edge_parts_a_shared_point(a: Polygon, b: Polygon) {
     }
   } by {
     shut_out_point(a, b, -1, point)
-    shut_out_point(b, a, -1, point)
-    shut_out_point(a, b, 0, point)
-    shut_out_point(b, a, 0, point)
+    shut_out_point(b, a, -1, point)  // The edge may be either polygon's.
+    shut_out_point(a, b, 0, point)   // If touching is allowed, the point is on both borders.
+    shut_out_point(b, a, 0, point)   // And again for the other polygon's edges.
   }
 }
