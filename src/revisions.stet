@@ -8,7 +8,7 @@ import ./geometry { Point }
 import ./outlines
 import ./replies { refusal_error, warning_json }
 import ./state { database }
-import ./warning { Extent, Reason, Revision, Warning }
+import ./warning { Expiration, Extent, Reason, Revision, Warning }
 
 pub fn add_routes(edit router: http.Router<Text>) {
   router.write("POST /warnings/:id/update", update)
@@ -16,7 +16,12 @@ pub fn add_routes(edit router: http.Router<Text>) {
   router.write("POST /warnings/:id/cancel", cancel)
 }
 
-data Redrawing is Json { based_on: Int, outline: List<Point>?, expires: Moment?, reason: Reason? }
+data Redrawing is Json {
+  based_on: Int,
+  outline: List<Point>?,
+  expires: Expiration?,
+  reason: Reason?,
+}
 
 // An outline or an expiration that's left out stays as it is.
 fn Redrawing.applied_to(self, found: Warning) -> Extent {

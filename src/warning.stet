@@ -4,6 +4,9 @@ import ./geometry { Point, Polygon }
 import ./names { Name }
 import ./zone { neighbors_reached, offices_gaining_ground, Zone }
 
+// A later time can be sent, by way of its offset, but can't be shown to readers in RFC 3339.
+pub type Expiration = Moment where it.seconds() < 253_402_300_800, "must be before the year 10000"
+
 // Ground and time. It ends at the instant that it expires.
 pub data Extent { outline: Polygon, expires: Moment }
 

@@ -10,7 +10,7 @@ import ./outlines
 import ./paging { Listing, Wanted }
 import ./replies { WarningJson, refusal_error, warning_json }
 import ./state { database }
-import ./warning { Extent }
+import ./warning { Expiration, Extent }
 
 pub fn add_routes(edit router: http.Router<Text>) {
   router.write("POST /warnings", add)
@@ -18,7 +18,7 @@ pub fn add_routes(edit router: http.Router<Text>) {
   router.read("GET /warnings/:id", show)
 }
 
-data NewWarning is Json { hazard: Name, outline: List<Point>, expires: Moment }
+data NewWarning is Json { hazard: Name, outline: List<Point>, expires: Expiration }
 
 fn add(caller: SignedIn<Text>, request: Request, new: NewWarning) -> Response {
   extent = Extent { outline: outlines.read(new.outline), expires: new.expires }

@@ -46,3 +46,20 @@ test "anyone who's signed in can list warnings, newest first" {
     expect staff.rae.get("/warnings/none").status() == 404
   })
 }
+
+test "an expiration that readers couldn't parse is refused" {
+  with_server(() => {
+    staff = set_up_desk()
+    new = json.object().put("hazard", "Tornado").put("outline", box(2, 2, 8, 8).corners)
+    too_late = "9999-12-31T23:00:00-01:00"
+    expect staff.wes.post("/warnings", (copy new).put("expires", too_late).finish()).status() == 400
+
+    issued = staff.wes.post("/warnings", new.put("expires", "9999-12-31T23:59:59Z").finish())
+    expect issued.text_at("expires") == "9999-12-31T23:59:59.000Z"
+
+    extension =
+      json.object().put("based_on", 1).put("reason", "Still going").put("expires", too_late)
+    expect staff.wes.post("/warnings/{issued.text_at("id")}/extend", extension.finish()).status()
+      == 400
+  })
+}
