@@ -20,3 +20,28 @@ SPEC.md is silent on these. Each has the answer that the service gives today.
 4. The home portion of a warning is live at once, whatever the neighbors say.
 5. Past versions never change, and are never lost.
 6. Only our forecasters issue or revise our warnings, and only administrators assign zones.
+
+## Other rules
+- A warning and a zone each include their border. A point on the border of several zones is covered
+  if any one of them allows it. An outline that only touches a zone is no spillover, but does keep
+  that zone from being changed.
+- A warning ends at the instant that it expires. Once it has expired or been canceled, it can't be
+  revised or answered. Expiry goes by the machine's clock, but a cancellation outlasts a clock change.
+- A warning has to expire before the year 10000, and has no other limit on how long it lasts.
+- An outline is saved counterclockwise, without repeated points or points partway along an edge.
+- An office may issue a warning that has no part in its own zones.
+- A revision that isn't based on the latest version is refused.
+- An extension may also give up ground or time, but is refused if it adds neither.
+- All of a warning's ground in one office's zones is one spillover, with one answer.
+- A neighbor may answer about an earlier version, if nothing has been added in their zones since.
+- While a neighbor is asked again, and if they then decline, what they accepted before stays in
+  effect. The spillover's `last_accepted` names that version.
+- Ground or time that's given up and then added again needs a new acceptance.
+- Anyone who's signed in can read every warning and its history, with the forecasters' names.
+- An administrator can't act as a forecaster with their own token.
+- Offices are never removed or renamed. Removing a user revokes their token, and leaves their name in
+  the history.
+- There can be 500 offices and 5,000 zones. An outline has up to 64 corners, and a warning up to 500
+  versions, after which it can still be answered or canceled. A code has up to 32 capital letters,
+  digits or hyphens, a name or a hazard up to 100 characters, a reason up to 500, and a body 64 KiB.
+- Warnings are kept forever, in memory as well as on disk.
