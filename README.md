@@ -86,5 +86,5 @@ The proofs trust the library's store and sign-in.
 - That each route passes on the request's values and the stored zones, and writes its reply rightly,
   including the time in `until`.
 - Tokens, who may read what, requests at the same time, retries, crashes and failing disks.
-- Speed. At the limits in NOTES.md, with 10,000 live warnings, a point takes about 4 ms and the
+- Speed. At the limits in NOTES.md, with 10,000 live warnings, a point takes about 7 ms and the
   slowest extension about 250 ms (slow/largest.stet).
