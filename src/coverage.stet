@@ -8,7 +8,7 @@ import ./warning { Spot }
 
 pub fn add_routes(edit router: http.Router<Text>) { router.read("GET /coverage", show) }
 
-data Place is http.Query { x: Coordinate, y: Coordinate }
+data PointQuery is http.Query { x: Coordinate, y: Coordinate }
 
 // `until` is when the warning ends at this point.
 data Cover is Json { id: Text, office: Text, hazard: Text, version: Int, until: Moment }
@@ -16,15 +16,15 @@ data Cover is Json { id: Text, office: Text, hazard: Text, version: Int, until: 
 // This isn't sent in pages, so that no reader can miss a warning by stopping at the first.
 data Covers is Json { warnings: List<Cover> }
 
-fn show(_: SignedIn<Text>, request: Request, place: Place) -> Covers {
+fn show(_: SignedIn<Text>, request: Request, asked: PointQuery) -> Covers {
   now = Clock.now()
-  point = Point { x: place.x, y: place.y }
+  point = Point { x: asked.x, y: asked.y }
   database.read(request, state => Covers { warnings: covers(state, point, now) })
 }
 
 fn covers(state: State, point: Point, now: Moment) -> List<Cover> {
   // A reader is told of every warning that's in effect, and no other.
-  spec spot = Spot { point, owners: state.owners_of(point), time: now }
+  spec spot = Spot { place: point.place(), owners: state.owners_of(point), time: now }
   claim every cover in result {
     state.warnings.row(cover.id) is some(row) and row.is_in_effect(spot)
   }

@@ -10,6 +10,12 @@ pub type Coordinate = Int where -100_000_000 <= it <= 100_000_000
 
 pub data Point is Json { x: Coordinate, y: Coordinate }
 
+// Any place on the map, even between the whole-number points. It's at x / scale and y / scale.
+// Claims speak of these, since a sliver of ground may be too thin to have a Point in it.
+pub spec data Place { x: Int, y: Int, scale: Int } where scale > 0
+
+pub spec fn Point.place(self) -> Place { Place { x: @x, y: @y, scale: 1 } }
+
 pub const max_corners = 64
 
 // The corners go counterclockwise, so the inside is to the left of every edge. Edge i runs from
@@ -77,24 +83,42 @@ pub fn Polygon.from_points(drawn: [Point]) -> Polygon? {
   if is_convex(corners) { Polygon { corners } } else { none }
 }
 
-// A polygon covers its own border.
+// Positive if the place is to the left of the line from `from` to `to`, negative if it's to the
+// right, and 0 if it's on the line.
+spec fn Place.side(self, from: Point, to: Point) -> Int {
+  (to.x - from.x) * (@y - from.y * @scale) - (to.y - from.y) * (@x - from.x * @scale)
+}
+
+spec fn Polygon.edge_end(self, edge: Int) -> Point {
+  require 0 <= edge < @corners.size
+
+  @corners[if edge + 1 == @corners.size { 0 } else { edge + 1 }]
+}
+
+// What it means for a place to be a polygon's ground. That includes its border.
+pub spec fn Polygon.has(self, place: Place) -> Bool {
+  every edge in 0..@corners.size { place.side(@corners[edge], @edge_end(edge)) >= 0 }
+}
+
+// The place is inside, and not on the border.
+pub spec fn Polygon.surrounds(self, place: Place) -> Bool {
+  every edge in 0..@corners.size { place.side(@corners[edge], @edge_end(edge)) > 0 }
+}
+
 pub fn Polygon.covers(self, point: Point) -> Bool {
+  claim result == @has(point.place())
+
   every edge in 0..@corners.size { side_of_edge(@corners, edge, point) >= 0 }
 }
 
 // Returns whether `other` has no ground outside this polygon.
 pub fn Polygon.contains(self, other: Polygon) -> Bool {
-  claim result == every point: Point {
-    if other.covers(point) { @covers(point) }
+  claim result == every place: Place {
+    if other.has(place) { @has(place) }
   }
 
   proof corners_decide_containment(self, other)
   other.corners.all(corner => @covers(corner))
-}
-
-// Returns whether the point is inside, and not on the border.
-pub fn Polygon.surrounds(self, point: Point) -> Bool {
-  every edge in 0..@corners.size { side_of_edge(@corners, edge, point) > 0 }
 }
 
 // Two convex polygons are apart just when an edge of one has all of the other on its outer side.
@@ -107,21 +131,21 @@ fn Polygon.shuts_out(self, other: Polygon, limit: Int) -> Bool {
 
 // Returns whether the two share some area. Touching along a border isn't enough.
 pub fn Polygon.overlaps(self, other: Polygon) -> Bool {
-  claim every point: Point {
-    if @covers(point) and other.surrounds(point) { result }
+  claim every place: Place {
+    if @has(place) and other.surrounds(place) { result }
   }
 
-  proof no_edge_parts_a_shared_point(self, other)
+  proof no_edge_parts_a_shared_place(self, other)
   not @shuts_out(other, 0) and not other.shuts_out(self, 0)
 }
 
 // Returns whether the two share any point at all, even one on a border.
 pub fn Polygon.meets(self, other: Polygon) -> Bool {
-  claim every point: Point {
-    if @covers(point) and other.covers(point) { result }
+  claim every place: Place {
+    if @has(place) and other.has(place) { result }
   }
 
-  proof no_edge_parts_a_shared_point(self, other)
+  proof no_edge_parts_a_shared_place(self, other)
   not @shuts_out(other, -1) and not other.shuts_out(self, -1)
 }
 

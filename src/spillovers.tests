@@ -4,7 +4,7 @@ import ./desk {
   assign_zone, change, covered_until, forecaster, issue, refusal, respond, revise, set_up_desk,
   spillovers_of, with_server,
 }
-import ./shapes { at, box }
+import ./shapes { at, box, polygon }
 
 with scenarios
 
@@ -32,6 +32,16 @@ test "touching a border is no spillover, and an office with two zones is asked o
     _ = assign_zone("E2", "EAST", box(20, 0, 30, 10))
     expect spillovers_of(issue(staff.wes, box(0, 0, 10, 10), at("10:00"))) == []
     expect spillovers_of(issue(staff.wes, box(5, 2, 25, 8), at("10:00"))) == ["EAST pending"]
+  })
+}
+
+test "a sliver with no whole-number point inside it is a spillover" {
+  with_server(() => {
+    staff = set_up_desk()
+
+    // It cuts the corner of EAST from (19.5, 0) to (20, 0.33), and has no other ground in a zone.
+    sliver = polygon([(18, -1), (21, -1), (21, 1)])
+    expect spillovers_of(issue(staff.wes, sliver, at("10:00"))) == ["EAST pending"]
   })
 }
 

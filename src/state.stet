@@ -3,7 +3,7 @@
 import error
 import server/saved_state { Tx }
 import server/store
-import ./geometry { Point, Polygon }
+import ./geometry { Place, Point, Polygon }
 import ./names { Name }
 import ./warning { Signature, Warning }
 import ./zone { Zone }
@@ -50,6 +50,13 @@ pub fn State.overlaps_another_zone(self, code: Str, outline: Polygon) -> Bool {
   claim result
     == any (other, zone) in @zones.entries() { other != code and outline.overlaps(zone.outline) }
 
+  // Not even a sliver of another zone is missed.
+  claim every (other, zone) in @zones.entries() {
+    every place: Place {
+      if other != code and zone.outline.surrounds(place) and outline.has(place) { result }
+    }
+  }
+
   @zones.all().to_list().any(((other, zone)) => other != code and outline.overlaps(zone.outline))
 }
 
@@ -74,14 +81,14 @@ pub fn State.live_warnings(self, now: Moment) -> List<(Text, Frozen<Warning>)> {
 }
 
 pub fn State.has_live_warning_in(self, zone: Frozen<Zone>?, now: Moment) -> Bool {
-  // A zone that may be changed has no point that's in any live warning.
+  // A zone that may be changed has no place that's in any live warning.
   claim every id: Text {
-    every point: Point {
+    every place: Place {
       if zone is some(changed)
-          and changed.outline.covers(point)
+          and changed.outline.has(place)
           and @warnings.row(id) is some(row)
           and row.is_live(now)
-          and row.current().extent.outline.covers(point) {
+          and row.current().extent.outline.has(place) {
         result
       }
     }

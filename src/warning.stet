@@ -1,6 +1,6 @@
 // A warning and its history. Nothing here touches the store, the clock or the network.
 import server/store
-import ./geometry { Point, Polygon }
+import ./geometry { Place, Point, Polygon }
 import ./names { Name }
 import ./zone { neighbors_reached, offices_gaining_ground, Zone }
 
@@ -11,13 +11,13 @@ pub type Expiration = Moment where it.seconds() < 253_402_300_800, "must be befo
 pub data Extent { outline: Polygon, expires: Moment }
 
 spec fn Extent.covers(self, spot: Spot) -> Bool {
-  @outline.covers(spot.point) and spot.time < @expires
+  @outline.has(spot.place) and spot.time < @expires
 }
 
 pub fn Extent.contains(self, other: Extent) -> Bool {
   claim result
-    == (other.expires <= @expires and every point: Point {
-      if other.outline.covers(point) { @outline.covers(point) }
+    == (other.expires <= @expires and every place: Place {
+      if other.outline.has(place) { @outline.has(place) }
     })
 
   other.expires <= @expires and @outline.contains(other.outline)
@@ -101,11 +101,15 @@ pub fn issue(hazard: Name, extent: Extent, signed: Signature, zones: [Frozen<Zon
     }
   }
 
-  // Every neighbor that it reaches is asked.
+  // Every neighbor that it reaches is asked, even about the thinnest sliver.
   claim if succeeds {
     every zone in zones {
-      if zone.office != signed.office and extent.outline.overlaps(zone.outline) {
-        result.is_waiting_for(zone.office)
+      every place: Place {
+        if zone.office != signed.office
+            and zone.outline.surrounds(place)
+            and extent.outline.has(place) {
+          result.is_waiting_for(zone.office)
+        }
       }
     }
   }
@@ -275,9 +279,9 @@ pub fn Warning.answer(edit self, answer: Answer) {
 
 // ## Coverage
 
-// A point and a time that a reader might ask about. `owners` are the offices whose zones have the
-// point: none in unzoned ground, and several only on a border.
-pub spec data Spot { point: Point, owners: List<Text>, time: Moment }
+// A place and a time. `owners` are the offices whose zones have the place: none in unzoned ground,
+// and several only on a border.
+pub spec data Spot { place: Place, owners: List<Text>, time: Moment }
 
 spec fn Spot.is_home_to(self, office: Text) -> Bool { @owners.is_empty() or @owners.has(office) }
 
@@ -315,7 +319,8 @@ pub fn Warning.last_accepted_by(self, offices: [Text]) -> Int? {
 // the offices whose zones have the point.
 pub fn Warning.covered_until(self, point: Point, owners: [Text]) -> Moment? {
   claim every time: Moment {
-    (result is some(until) and time < until) == @is_in_effect(Spot { point, owners, time })
+    (result is some(until) and time < until)
+      == @is_in_effect(Spot { place: point.place(), owners, time })
   }
 
   if @is_canceled() or not @current().extent.outline.covers(point) { return none }

@@ -1,5 +1,5 @@
 // Zones, and which offices an outline reaches.
-import ./geometry { Polygon }
+import ./geometry { Place, Polygon }
 
 pub data Zone { office: Text, outline: Polygon }
 
@@ -8,7 +8,11 @@ pub data Zone { office: Text, outline: Polygon }
 pub fn neighbors_reached(zones: [Frozen<Zone>], home: Str, outline: Polygon) -> List<Text> {
   claim not result.has(home)
   claim every zone in zones {
-    if zone.office != home and outline.overlaps(zone.outline) { result.has(zone.office) }
+    every place: Place {
+      if zone.office != home and zone.outline.surrounds(place) and outline.has(place) {
+        result.has(zone.office)
+      }
+    }
   }
 
   var offices = List<Text>()

@@ -1,6 +1,6 @@
 import server/scenarios
 import ./desk { add_office, admin, assign_zone, forecaster, reader, refusal, with_server }
-import ./shapes { box, points }
+import ./shapes { box, points, polygon }
 
 with scenarios
 
@@ -28,6 +28,10 @@ test "zones may share a border, but no ground" {
     expect refusal(assign_zone("Z2", "WEST", box(9, 0, 20, 10))) == "409 zones_overlap"
     expect assign_zone("Z2", "WEST", box(10, 0, 20, 10)).status() == 201
     expect refusal(assign_zone("Z1", "WEST", box(0, 0, 11, 10))) == "409 zones_overlap"
+
+    // This cuts a corner of Z2 that has no whole-number point inside it.
+    sliver = polygon([(18, -1), (21, -1), (21, 1)])
+    expect refusal(assign_zone("Z3", "WEST", sliver)) == "409 zones_overlap"
   })
 }
 

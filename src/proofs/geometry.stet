@@ -1,4 +1,4 @@
-// Why testing a convex polygon's corners is enough to know about all of its points.
+// Why testing a convex polygon's corners is enough to know about all of its ground.
 part of geometry
 
 // The corner that's farthest to the right of a line, among the first `count`.
@@ -14,41 +14,59 @@ spec fn lowest_corner(corners: [Point], count: Int, from: Point, to: Point) -> I
   if side(from, to, corners[count - 1]) < side(from, to, corners[best]) { count - 1 } else { best }
 }
 
-// Seen from a corner, any point is a mix of the two edges that meet there. The weights are the
-// point's distances from those edges.
+// Seen from a corner, any place is a mix of the two edges that meet there. The weights are the
+// place's distances from those edges.
 proof fn mix_of_edges(
   before: Point,
   corner: Point,
   after: Point,
   from: Point,
   to: Point,
-  point: Point,
+  place: Place,
 ) {
-  claim side(corner, after, before) * (side(from, to, point) - side(from, to, corner))
-    == side(before, corner, point) * (side(from, to, after) - side(from, to, corner))
-      + side(corner, after, point) * (side(from, to, before) - side(from, to, corner))
+  claim side(corner, after, before) * (place.side(from, to) - place.scale * side(from, to, corner))
+    == place.side(before, corner) * (side(from, to, after) - side(from, to, corner))
+      + place.side(corner, after) * (side(from, to, before) - side(from, to, corner))
 }
 
-// So if neither edge leads lower than the corner, no point between the edges is lower.
+// What the signs of a mix's weights and parts say about its own.
+proof fn sign_of_mix(factor: Int, mix: Int, weight_a: Int, a: Int, weight_b: Int, b: Int) {
+  require factor > 0, weight_a >= 0, weight_b >= 0
+  require factor * mix == weight_a * a + weight_b * b
+  claim if (a >= 0 or weight_a == 0) and (b >= 0 or weight_b == 0) { mix >= 0 }
+  claim if (a <= 0 or weight_a == 0) and (b <= 0 or weight_b == 0) { mix <= 0 }
+  claim if a >= 0 and b >= 0 and ((a > 0 and weight_a > 0) or (b > 0 and weight_b > 0)) { mix > 0 }
+  claim if a <= 0 and b <= 0 and ((a < 0 and weight_a > 0) or (b < 0 and weight_b > 0)) { mix < 0 }
+}
+
+// So if neither edge leads lower than the corner, no place between the edges is lower.
 proof fn wedge_is_above_corner(
   before: Point,
   corner: Point,
   after: Point,
   from: Point,
   to: Point,
-  point: Point,
+  place: Place,
 ) {
   require side(corner, after, before) > 0
-  require side(before, corner, point) >= 0, side(corner, after, point) >= 0
+  require place.side(before, corner) >= 0, place.side(corner, after) >= 0
   require side(from, to, before) >= side(from, to, corner)
   require side(from, to, after) >= side(from, to, corner)
-  claim side(from, to, point) >= side(from, to, corner)
-  claim if from != to and side(before, corner, point) > 0 and side(corner, after, point) > 0 {
-    side(from, to, point) > side(from, to, corner)
+  claim place.side(from, to) >= place.scale * side(from, to, corner)
+  claim if from != to and place.side(before, corner) > 0 and place.side(corner, after) > 0 {
+    place.side(from, to) > place.scale * side(from, to, corner)
   }
 
   // Both weights are at least 0, and so are both rises.
-  mix_of_edges(before, corner, after, from, to, point)
+  mix_of_edges(before, corner, after, from, to, place)
+  sign_of_mix(
+    side(corner, after, before),
+    place.side(from, to) - place.scale * side(from, to, corner),
+    place.side(before, corner),
+    side(from, to, after) - side(from, to, corner),
+    place.side(corner, after),
+    side(from, to, before) - side(from, to, corner),
+  )
   one_edge_is_not_level(before, corner, after, from, to)
 }
 
@@ -60,103 +78,102 @@ proof fn one_edge_is_not_level(before: Point, corner: Point, after: Point, from:
     or side(from, to, after) != side(from, to, corner)
 }
 
-proof fn point_is_left_if_corners_are(
+proof fn place_is_left_if_corners_are(
   polygon: Polygon,
   from: Point,
   to: Point,
   least: Int,
-  point: Point,
+  place: Place,
 ) {
-  require polygon.covers(point)
+  require polygon.has(place), least >= 0
   require every corner in polygon.corners { side(from, to, corner) >= least }
-  claim side(from, to, point) >= least
-  claim if from != to and polygon.surrounds(point) { side(from, to, point) > least }
+  claim place.side(from, to) >= least
+  claim if from != to and polygon.surrounds(place) { place.side(from, to) > least }
 
   corners = polygon.corners
   at = lowest_corner(corners, corners.size, from, to)
   (before, after) = (previous(at, corners.size), next(at, corners.size))
   prove side_of_edge(corners, at, corners[before]) > 0
-  prove side_of_edge(corners, before, point) >= 0 and side_of_edge(corners, at, point) >= 0
-  wedge_is_above_corner(corners[before], corners[at], corners[after], from, to, point)
+  prove polygon.edge_end(before) == corners[at] and polygon.edge_end(at) == corners[after]
+  prove place.side(corners[before], corners[at]) >= 0
+    and place.side(corners[at], corners[after]) >= 0
+  wedge_is_above_corner(corners[before], corners[at], corners[after], from, to, place)
+  prove place.scale * side(from, to, corners[at]) >= least
 }
 
 proof fn covers_own_corners(polygon: Polygon) {
   claim every corner in polygon.corners { polygon.covers(corner) }
 }
 
-proof fn covers_point_if_corners(outer: Polygon, inner: Polygon, point: Point) {
-  require inner.covers(point), every corner in inner.corners { outer.covers(corner) }
-  claim outer.covers(point)
+proof fn has_place_if_corners(outer: Polygon, inner: Polygon, place: Place) {
+  require inner.has(place), every corner in inner.corners { outer.covers(corner) }
+  claim outer.has(place)
 
   corners = outer.corners
-  prove every edge in 0..corners.size { side_of_edge(corners, edge, point) >= 0 } by {
-    point_is_left_if_corners_are(inner, corners[edge], corners[next(edge, corners.size)], 0, point)
+  prove every edge in 0..corners.size { place.side(corners[edge], outer.edge_end(edge)) >= 0 } by {
+    place_is_left_if_corners_are(inner, corners[edge], outer.edge_end(edge), 0, place)
   }
 }
 
 proof fn corners_decide_containment(outer: Polygon, inner: Polygon) {
-  claim (every corner in inner.corners { outer.covers(corner) }) == every point: Point {
-    if inner.covers(point) { outer.covers(point) }
+  claim (every corner in inner.corners { outer.covers(corner) }) == every place: Place {
+    if inner.has(place) { outer.has(place) }
   }
 
   covers_own_corners(inner)
-  if every corner in inner.corners { outer.covers(corner) } {
-    prove every point: Point {
-      if inner.covers(point) { outer.covers(point) }
+  if inner.corners.first_where(corner => not outer.covers(corner)) is some(outside) {
+    prove inner.has(outside.place()) and not outer.has(outside.place())
+  } else {
+    prove every place: Place {
+      if inner.has(place) { outer.has(place) }
     } by {
-      covers_point_if_corners(outer, inner, point)
+      has_place_if_corners(outer, inner, place)
     }
   }
 }
 
-proof fn point_is_right_if_corners_are(
+proof fn place_is_right_if_corners_are(
   polygon: Polygon,
   from: Point,
   to: Point,
   limit: Int,
-  point: Point,
+  place: Place,
 ) {
-  require polygon.covers(point), -1 <= limit <= 0
+  require polygon.has(place), -1 <= limit <= 0
   require every corner in polygon.corners { side(from, to, corner) <= limit }
-  claim side(from, to, point) <= limit
-  claim if from != to and polygon.surrounds(point) { side(from, to, point) < limit }
+  claim place.side(from, to) <= limit
+  claim if from != to and polygon.surrounds(place) { place.side(from, to) < limit }
 
-  point_is_left_if_corners_are(polygon, to, from, -limit, point)
+  place_is_left_if_corners_are(polygon, to, from, -limit, place)
 }
 
-proof fn shut_out_point(polygon: Polygon, other: Polygon, limit: Int, point: Point) {
-  require polygon.covers(point), other.covers(point), -1 <= limit <= 0
+proof fn shut_out_place(polygon: Polygon, other: Polygon, limit: Int, place: Place) {
+  require polygon.has(place), other.has(place), -1 <= limit <= 0
   claim if polygon.shuts_out(other, limit) {
-    limit == 0 and not polygon.surrounds(point) and not other.surrounds(point)
+    limit == 0 and not polygon.surrounds(place) and not other.surrounds(place)
   }
 
   corners = polygon.corners
   prove every edge in 0..corners.size {
     if every corner in other.corners { side_of_edge(corners, edge, corner) <= limit } {
-      limit == 0 and not polygon.surrounds(point) and not other.surrounds(point)
+      limit == 0 and not polygon.surrounds(place) and not other.surrounds(place)
     }
   } by {
-    point_is_right_if_corners_are(
-      other,
-      corners[edge],
-      corners[next(edge, corners.size)],
-      limit,
-      point,
-    )
+    place_is_right_if_corners_are(other, corners[edge], polygon.edge_end(edge), limit, place)
   }
 }
 
-proof fn no_edge_parts_a_shared_point(a: Polygon, b: Polygon) {
-  claim every point: Point {
-    if a.covers(point) and b.covers(point) {
+proof fn no_edge_parts_a_shared_place(a: Polygon, b: Polygon) {
+  claim every place: Place {
+    if a.has(place) and b.has(place) {
       not a.shuts_out(b, -1)
         and not b.shuts_out(a, -1)
-        and (not b.surrounds(point) or (not a.shuts_out(b, 0) and not b.shuts_out(a, 0)))
+        and (not b.surrounds(place) or (not a.shuts_out(b, 0) and not b.shuts_out(a, 0)))
     }
   } by {
-    shut_out_point(a, b, -1, point)
-    shut_out_point(b, a, -1, point)  // The edge may be either polygon's.
-    shut_out_point(a, b, 0, point)   // If touching is allowed, the point is on both borders.
-    shut_out_point(b, a, 0, point)   // And again for the other polygon's edges.
+    shut_out_place(a, b, -1, place)
+    shut_out_place(b, a, -1, place)  // The edge may be either polygon's.
+    shut_out_place(a, b, 0, place)   // If touching is allowed, the place is on both borders.
+    shut_out_place(b, a, 0, place)   // And again for the other polygon's edges.
   }
 }
