@@ -1,6 +1,6 @@
 // Convex polygons on a flat map. Coordinates are whole numbers, so every answer here is exact and
 // not even a sliver of ground is lost to rounding.
-part proofs/geometry
+part proofs/geometry, proofs/overlap
 
 import json { Json }
 import server/store
@@ -95,14 +95,20 @@ spec fn Polygon.edge_end(self, edge: Int) -> Point {
   @corners[if edge + 1 == @corners.size { 0 } else { edge + 1 }]
 }
 
+spec fn Polygon.side_at(self, edge: Int, place: Place) -> Int {
+  require 0 <= edge < @corners.size
+
+  place.side(@corners[edge], @edge_end(edge))
+}
+
 // What it means for a place to be a polygon's ground. That includes its border.
 pub spec fn Polygon.has(self, place: Place) -> Bool {
-  every edge in 0..@corners.size { place.side(@corners[edge], @edge_end(edge)) >= 0 }
+  every edge in 0..@corners.size { @side_at(edge, place) >= 0 }
 }
 
 // The place is inside, and not on the border.
 pub spec fn Polygon.surrounds(self, place: Place) -> Bool {
-  every edge in 0..@corners.size { place.side(@corners[edge], @edge_end(edge)) > 0 }
+  every edge in 0..@corners.size { @side_at(edge, place) > 0 }
 }
 
 pub fn Polygon.covers(self, point: Point) -> Bool {
@@ -153,14 +159,27 @@ pub fn Polygon.meets(self, other: Polygon) -> Bool {
 // and each of its corners is a corner of one that's in the other, or a place where their edges
 // cross.
 pub fn Polygon.contains_overlap(self, a: Polygon, b: Polygon) -> Bool {
+  claim result == every place: Place {
+    if a.has(place) and b.has(place) { @has(place) }
+  }
+
+  proof corners_and_crossings_decide(self, a, b)
   if a.corners.any(corner => b.covers(corner) and not @covers(corner)) { return false }
   if b.corners.any(corner => a.covers(corner) and not @covers(corner)) { return false }
 
   for a_edge, from in a.corners {
+    invariant every done in 0..a_edge {
+      every b_edge in 0..b.corners.size { @has_crossing(a, done, b, b_edge) }
+    }
+
     to = a.corners[next(a_edge, a.corners.size)]
     for b_edge, b_from in b.corners {
+      invariant every done in 0..b_edge { @has_crossing(a, a_edge, b, done) }
+
       b_to = b.corners[next(b_edge, b.corners.size)]
       crosses = straddles(b_from, b_to, from, to) and straddles(from, to, b_from, b_to)
+      prove @has_crossing(a, a_edge, b, b_edge)
+        == (not crosses or @covers_crossing(from, to, b_from, b_to))
       if crosses and not @covers_crossing(from, to, b_from, b_to) { return false }
     }
   }
@@ -176,6 +195,14 @@ fn straddles(from: Point, to: Point, first: Point, second: Point) -> Bool {
 // The place where a segment crosses a line seldom has whole coordinates. But it's a weighted
 // average of the segment's ends, and so is its side of any edge.
 fn Polygon.covers_crossing(self, from: Point, to: Point, line_from: Point, line_to: Point) -> Bool {
+  claim if straddles(line_from, line_to, from, to) {
+    result == @has(crossing(from, to, line_from, line_to))
+  }
+
+  proof if straddles(line_from, line_to, from, to) {
+    sides_of_crossing(self, from, to, line_from, line_to)
+  }
+
   from_weight = i128(side(line_from, line_to, to).abs())
   to_weight = i128(side(line_from, line_to, from).abs())
   every edge in 0..@corners.size {
