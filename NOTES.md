@@ -20,13 +20,14 @@ SPEC.md is silent on these. Each has the answer that the service gives today.
 4. The home portion of a warning is live at once, whatever the neighbors say.
 5. Past versions never change, and are never lost.
 6. Only our forecasters issue or revise our warnings, and only administrators assign zones.
+7. A warning that has expired or been canceled gets no more versions or answers.
 
 ## Other rules
 - A warning and a zone each include their border. A point on the border of several zones is covered
   if any one of them allows it. An outline that only touches a zone is no spillover, but does keep
   that zone from being changed.
-- A warning ends at the instant that it expires. Once it has expired or been canceled, it can't be
-  revised or answered. Expiry goes by the machine's clock, but a cancellation outlasts a clock change.
+- A warning ends at the instant that it expires. Expiry goes by the machine's clock, but a
+  cancellation outlasts a clock change.
 - A warning has to expire before the year 10000, and has no other limit on how long it lasts.
 - An outline is saved counterclockwise, without repeated points or points partway along an edge.
 - An office may issue a warning that has no part in its own zones.

@@ -145,6 +145,10 @@ pub State is saved_state.Stored {
     kept_history = tx.keeps_rule("past versions and answers never change", history_is_kept)
     proved require kept_history
 
+    only_live_change = warnings.all_old_rows(before.warnings, was => was.is_live(tx.now))
+    kept_ended = tx.keeps_rule("a warning that has ended never changes", only_live_change)
+    proved require kept_ended
+
     is_signed = warnings.all_changes(before.warnings, (_, old_row, new_row) => {
       now = new_row else return true
       versions_are_signed = every at in (old_row?.versions.size else 0)..now.versions.size {

@@ -16,6 +16,12 @@ fn answered_tornado(verdict: warning.Verdict) -> Frozen<Warning> {
   Frozen.of(answered)
 }
 
+fn canceled(live: Frozen<Warning>) -> Frozen<Warning> {
+  var ended = copy live.value
+  ended.cancel(warning.Revision { based_on: 1, reason: none, signed: signed_by("Wes") })
+  Frozen.of(ended)
+}
+
 fn sample() -> State {
   var state = State {}
   state.offices.put("WEST", Office { name: "West" })
@@ -24,14 +30,19 @@ fn sample() -> State {
   state.users.put("eve", User { name: "Eve", role: :forecaster("EAST"), token_hash: "eve" })
   state.warnings.put("1", tornado(signed_by("Wes")))
   state.warnings.put("declined", answered_tornado(:declined))
+  state.warnings.put("canceled", canceled(tornado(signed_by("Wes"))))
   state
 }
 
 // Returns the rule that the user would break by making this edit to the sample, or else "".
-fn broken_rule(user_id: Str, make_edit: fn(edit State) fails warning.Refusal) -> Text {
+fn broken_rule(
+  user_id: Str,
+  make_edit: fn(edit State) fails warning.Refusal,
+  clock: Str = "09:00",
+) -> Text {
   before = sample()
   role = if user_id == "root" { admin_role } else { 0 }
-  var after = copy before, tx = saved_state.fake_tx(user_id, at("09:00"), role: role)
+  var after = copy before, tx = saved_state.fake_tx(user_id, at(clock), role: role)
   make_edit(edit after)
   saved_state.run_rules(before, after, edit tx)
   tx.broken_rule.map(rule => "{rule.text()}") else ""
@@ -92,4 +103,15 @@ test "an answer can't be forged or rewritten" {
     == "a version or an answer is signed by the forecaster who made it"
   expect broken_rule("eve", state => state.warnings.put("declined", accepted))
     == "past versions and answers never change"
+}
+
+test "a warning gets no version or answer once it has expired or been canceled" {
+  rule = "a warning that has ended never changes"
+  (accepted, ended) = (answered_tornado(:accepted), canceled(tornado(signed_by("Wes"))))
+  expect broken_rule("wes", state => state.warnings.put("1", ended)) == ""
+  expect broken_rule("wes", state => state.warnings.put("1", ended), clock: "10:00") == rule
+  expect broken_rule("eve", state => state.warnings.put("1", accepted), clock: "10:00") == rule
+
+  // A history doesn't show whether an answer came before the cancellation, so only this rule does.
+  expect broken_rule("eve", state => state.warnings.put("canceled", canceled(accepted))) == rule
 }

@@ -71,6 +71,11 @@ pub type Warning {
   }
   // Nobody has answered for a version that doesn't exist yet.
   claim every answer in @answers { 1 <= answer.version <= @versions.size }
+  // It got no version once it had expired or been canceled.
+  claim every at in 1..@versions.size {
+    @versions[at - 1].action is not :cancellation
+      and @versions[at].signed.at < @versions[at - 1].extent.expires
+  }
 
 pub Warning is store.Row
 
@@ -123,9 +128,17 @@ pub fn issue(hazard: Name, extent: Extent, signed: Signature, zones: [Frozen<Zon
 
 pub fn Warning.current(self) -> read Version { @versions[@versions.size - 1] }
 
-pub fn Warning.is_canceled(self) -> Bool { @current().action is :cancellation }
+pub fn Warning.is_canceled(self) -> Bool {
+  claim result == any version in @versions { version.action is :cancellation }
+
+  @current().action is :cancellation
+}
 
 pub fn Warning.is_live(self, now: Moment) -> Bool {
+  claim result
+    == (@versions.all(version => version.action is not :cancellation)
+      and now < @versions[@versions.size - 1].extent.expires)
+
   not @is_canceled() and now < @current().extent.expires
 }
 
