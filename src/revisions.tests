@@ -57,6 +57,22 @@ test "only the warning's office revises it, and only while it's live" {
   })
 }
 
+test "a cancellation that's refused changes nothing" {
+  with_server(() => {
+    staff = set_up_desk()
+    id = issue(staff.wes, box(2, 2, 15, 8), at("10:00")).text_at("id")
+    _ = revise(staff.wes, id, "update", change(1, box(2, 2, 14, 8)))
+    history = staff.rae.get("/warnings/{id}/history").body
+    for based_on in [1, 3] {
+      expect refusal(revise(staff.wes, id, "cancel", change(based_on))) == "409 stale_version"
+    }
+
+    expect refusal(revise(staff.eve, id, "cancel", change(2))) == "403 other_office"
+    expect staff.rae.get("/warnings/{id}/history").body == history
+    expect covered_until(staff.rae, 5, 5) == ["10:00"]
+  })
+}
+
 test "a canceled warning covers nothing, even if the clock is set back" {
   with_server(() => {
     staff = set_up_desk()

@@ -71,6 +71,12 @@ pub type Warning {
   }
   // Nobody has answered for a version that doesn't exist yet.
   claim every answer in @answers { 1 <= answer.version <= @versions.size }
+  // No version asks its own office, or waits for an answer about a version that doesn't exist yet.
+  claim every at, version in @versions {
+    every spillover in version.spillovers {
+      spillover.office != @office and spillover.asked_in <= at + 1
+    }
+  }
   // It got no version once it had expired or been canceled.
   claim every at in 1..@versions.size {
     @versions[at - 1].action is not :cancellation
@@ -98,6 +104,14 @@ pub data Revision { based_on: Int, reason: Reason?, signed: Signature }
 
 pub fn issue(hazard: Name, extent: Extent, signed: Signature, zones: [Frozen<Zone>]) -> Warning {
   claim succeeds == (signed.at < extent.expires)
+  claim if succeeds {
+    result.hazard == hazard
+      and result.answers.is_empty()
+      and result.versions.size == 1
+      and result.current().action is :issue
+      and result.current().extent == extent
+      and result.current().signed == signed
+  }
 
   // The home portion is in effect at once, and nothing else is.
   claim if succeeds {
@@ -142,12 +156,25 @@ pub fn Warning.is_live(self, now: Moment) -> Bool {
   not @is_canceled() and now < @current().extent.expires
 }
 
-spec fn Warning.allows(self, revision: Revision, extent: Extent) -> Bool {
+spec fn Warning.is_open_to(self, revision: Revision) -> Bool {
   revision.signed.office == @office
     and @is_live(revision.signed.at)
-    and revision.signed.at < extent.expires
     and revision.based_on == @versions.size
-    and @versions.size < 500
+}
+
+spec fn Warning.allows(self, revision: Revision, extent: Extent) -> Bool {
+  @is_open_to(revision) and revision.signed.at < extent.expires and @versions.size < 500
+}
+
+// This warning is `was` with one more version, which records the revision.
+spec fn Warning.records(self, was: Warning, action: Action, revision: Revision) -> Bool {
+  @office == was.office
+    and @hazard == was.hazard
+    and @answers == was.answers
+    and @versions == was.versions + [@current()]
+    and @current().action == action
+    and @current().reason == revision.reason
+    and @current().signed == revision.signed
 }
 
 fn Warning.check_revision(self, revision: Revision) {
@@ -165,6 +192,9 @@ pub fn Warning.update(edit self, revision: Revision, extent: Extent, zones: [Fro
   claim succeeds
     == ((old self).allows(revision, extent) and (old self).current().extent.contains(extent))
   claim if fails { identical(self, old self) }
+  claim if succeeds {
+    @records(old self, :update, revision) and @current().extent == extent
+  }
 
   // It takes effect nowhere new, and stays in effect wherever the new extent is.
   claim if succeeds {
@@ -187,6 +217,9 @@ pub fn Warning.extend(edit self, revision: Revision, extent: Extent, zones: [Fro
       and revision.reason is not none
       and not (old self).current().extent.contains(extent))
   claim if fails { identical(self, old self) }
+  claim if succeeds {
+    @records(old self, :extension, revision) and @current().extent == extent
+  }
 
   // At home it takes effect at once. In a neighbor's zones it takes effect nowhere new.
   claim if succeeds {
@@ -204,6 +237,10 @@ pub fn Warning.extend(edit self, revision: Revision, extent: Extent, zones: [Fro
 }
 
 pub fn Warning.cancel(edit self, revision: Revision) {
+  // Its office can always cancel a live warning, however many versions it has.
+  claim succeeds == (old self).is_open_to(revision)
+  claim if fails { identical(self, old self) }
+  claim if succeeds { @records(old self, :cancellation, revision) }
   claim if succeeds {
     every spot: Spot { not @is_in_effect(spot) }
   }
@@ -240,8 +277,17 @@ fn Warning.spillover_into(self, office: Str) -> read Spillover? {
   @current().spillovers.first_where(spillover => spillover.office == office)
 }
 
+spec fn Answer.settles(self, spillover: Spillover) -> Bool {
+  @signed.office == spillover.office and @version >= spillover.asked_in
+}
+
 // Returns none if the spillover is still waiting for its answer.
 pub fn Warning.verdict_on(self, spillover: Spillover) -> Verdict? {
+  claim (result is none) == every answer in @answers { not answer.settles(spillover) }
+  claim if result is some(verdict) {
+    any answer in @answers { answer.settles(spillover) and answer.verdict == verdict }
+  }
+
   settling = @answers.last_where(answer => {
     answer.version >= spillover.asked_in and answer.signed.office == spillover.office
   })
@@ -256,7 +302,31 @@ pub fn Warning.is_waiting_for(self, office: Str) -> Bool {
 // The answer may be about an earlier version, as long as nothing has been added to the spillover
 // since. So a neighbor isn't turned away because the warning shrank while they looked at it.
 pub fn Warning.answer(edit self, answer: Answer) {
+  spec office = answer.signed.office
+  spec is_awaited = (old self).is_live(answer.signed.at) and (old self).is_waiting_for(office)
+  claim succeeds
+    == (is_awaited
+      and (old self).spillover_into(office) is some(asked)
+      and asked.asked_in <= answer.version <= old @versions.size)
   claim if fails { identical(self, old self) }
+
+  // An office that a live warning is waiting for is never turned away from its latest version.
+  claim if is_awaited and answer.version == old @versions.size { succeeds }
+
+  // The answer is recorded, and settles that office's spillover and no other.
+  claim if succeeds {
+    @answers == old @answers + [answer] and @versions == old @versions
+  }
+
+  claim if succeeds {
+    every spillover in @current().spillovers {
+      if spillover.office != office { @verdict_on(spillover) == (old self).verdict_on(spillover) }
+    }
+  }
+
+  claim if succeeds {
+    @spillover_into(office) is some(settled) and @verdict_on(settled) == answer.verdict
+  }
 
   // No answer takes the warning away from anyone.
   claim every spot: Spot {

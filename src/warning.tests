@@ -13,12 +13,14 @@ test "a warning ends at the instant that it expires" {
   expect tornado.update(by_wes(1, "10:00"), extent, []) fails :not_live
 }
 
-test "a warning that has run out of versions can still be canceled" {
+test "a warning that has run out of versions can still be answered and canceled" {
   extent = until("10:00", box(0, 0, 9, 9))
-  var tornado = issue("Tornado", extent, signed_by("Wes"), [])
-  for number in 1..500 { tornado.update(by_wes(number), extent, []) }
-  expect tornado.update(by_wes(500), extent, []) fails :too_many_versions
+  zones = [Frozen.of(Zone { office: "EAST", outline: box(5, 0, 15, 9) })]
+  var tornado = issue("Tornado", extent, signed_by("Wes"), zones)
+  for number in 1..500 { tornado.update(by_wes(number), extent, zones) }
+  expect tornado.update(by_wes(500), extent, zones) fails :too_many_versions
 
+  tornado.answer(Answer { version: 500, verdict: :accepted, signed: signed_by("Eve") })
   tornado.cancel(by_wes(500))
   expect not tornado.is_live(at("09:00"))
 }
