@@ -21,6 +21,8 @@ SPEC.md is silent on these. Each has the answer that the service gives today.
 5. Past versions never change, and are never lost.
 6. Only our forecasters issue or revise our warnings, and only administrators assign zones.
 7. A warning that has expired or been canceled gets no more versions or answers.
+8. We're asked about all the ground and time that a warning adds in our zones, however little, and
+   can accept it while the warning is live.
 
 ## Other rules
 - A warning and a zone each include their border. A point on the border of several zones is covered

@@ -4,7 +4,7 @@ import ./desk {
   Change, Staff, change, covered_until, issue, refusal, respond, revise, set_up_desk, spillovers_of,
   with_server,
 }
-import ./shapes { at, box }
+import ./shapes { at, box, polygon }
 
 with scenarios
 
@@ -94,6 +94,20 @@ test "a neighbor isn't asked again about an extension that adds nothing in their
     expect spillovers_of(revise(staff.wes, id, "extend", change(1, box(1, 2, 13, 8))))
       == ["EAST accepted"]
     expect covered_until(staff.rae, 13, 8) == ["10:00"]
+  })
+}
+
+test "a neighbor is asked again about a sliver between two slanted edges" {
+  with_server(() => {
+    staff = set_up_desk()
+    id = issue(staff.wes, polygon([(2, 2), (11, 5), (2, 8)]), at("10:00")).text_at("id")
+    _ = respond(staff.eve, id, "accept", 1)
+
+    // The corner that moves is at home, and EAST gains no whole-number point.
+    wider = polygon([(2, 1), (11, 5), (2, 8)])
+    expect spillovers_of(revise(staff.wes, id, "extend", change(1, wider))) == ["EAST pending"]
+    expect staff.eve.get("/spillovers").text_at("warnings.0.id") == id
+    expect spillovers_of(respond(staff.eve, id, "accept", 2)) == ["EAST accepted"]
   })
 }
 

@@ -2,7 +2,7 @@
 import server/store
 import ./geometry { Place, Point, Polygon }
 import ./names { Name }
-import ./zone { neighbors_reached, offices_gaining_ground, Zone }
+import ./zone { gains_no_ground, neighbors_reached, offices_gaining_ground, Zone }
 
 // A later time can be sent, by way of its offset, but can't be shown to readers in RFC 3339.
 pub type Expiration = Moment where it.seconds() < 253_402_300_800, "must be before the year 10000"
@@ -127,7 +127,7 @@ pub fn issue(hazard: Name, extent: Extent, signed: Signature, zones: [Frozen<Zon
         if zone.office != signed.office
             and zone.outline.surrounds(place)
             and extent.outline.has(place) {
-          result.is_waiting_for(zone.office)
+          result.asks(zone.office) and result.is_waiting_for(zone.office)
         }
       }
     }
@@ -203,6 +203,13 @@ pub fn Warning.update(edit self, revision: Revision, extent: Extent, zones: [Fro
     }
   }
 
+  // It doesn't ask a neighbor again, so their answer stands.
+  claim if succeeds {
+    every spillover in @current().spillovers {
+      if (old self).spillover_into(spillover.office) is some(earlier) { spillover == earlier }
+    }
+  }
+
   @check_revision(revision)
   @check_next_extent(extent, revision.signed.at)
   if not @current().extent.outline.contains(extent.outline) { fail Refusal.adds_ground }
@@ -226,6 +233,31 @@ pub fn Warning.extend(edit self, revision: Revision, extent: Extent, zones: [Fro
     every spot: Spot {
       @is_in_effect(spot)
         == (extent.covers(spot) and (spot.is_home_to(@office) or (old self).is_in_effect(spot)))
+    }
+  }
+
+  // Each neighbor in whose zones it adds any ground or time is asked, whatever they said before.
+  spec was = (old self).current().extent
+  claim if succeeds {
+    every zone in zones {
+      every spot: Spot {
+        if zone.office != @office
+            and zone.outline.surrounds(spot.place)
+            and extent.covers(spot)
+            and not was.covers(spot) {
+          @asks(zone.office) and @is_waiting_for(zone.office)
+        }
+      }
+    }
+  }
+
+  // If it adds no time, a neighbor who gains no ground isn't asked again, so their answer stands.
+  claim if succeeds and extent.expires <= was.expires {
+    every spillover in @current().spillovers {
+      if gains_no_ground(zones, spillover.office, was.outline, extent.outline)
+          and (old self).spillover_into(spillover.office) is some(earlier) {
+        spillover == earlier
+      }
     }
   }
 
@@ -275,6 +307,13 @@ fn Warning.spillovers_for(self, extent: Extent, zones: [Frozen<Zone>]) -> List<S
 
 fn Warning.spillover_into(self, office: Str) -> read Spillover? {
   @current().spillovers.first_where(spillover => spillover.office == office)
+}
+
+// The latest version calls for a new answer from this office.
+spec fn Warning.asks(self, office: Text) -> Bool {
+  any spillover in @current().spillovers {
+    spillover.office == office and spillover.asked_in == @versions.size
+  }
 }
 
 spec fn Answer.settles(self, spillover: Spillover) -> Bool {

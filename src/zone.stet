@@ -23,8 +23,32 @@ pub fn neighbors_reached(zones: [Frozen<Zone>], home: Str, outline: Polygon) -> 
   offices
 }
 
+// `outline` has no ground in this office's zones that `was` didn't.
+pub spec fn gains_no_ground(
+  zones: [Frozen<Zone>],
+  office: Text,
+  was: Polygon,
+  outline: Polygon,
+) -> Bool {
+  every zone in zones {
+    every place: Place {
+      if zone.office == office and outline.has(place) and zone.outline.has(place) { was.has(place) }
+    }
+  }
+}
+
 // Returns the offices in whose zones `outline` has ground that `was` didn't.
 pub fn offices_gaining_ground(zones: [Frozen<Zone>], was: Polygon, outline: Polygon) -> Set<Text> {
+  claim every zone in zones {
+    every place: Place {
+      if zone.outline.surrounds(place) and outline.has(place) and not was.has(place) {
+        result.has(zone.office)
+      }
+    }
+  }
+
+  claim every office in result { not gains_no_ground(zones, office, was, outline) }
+
   var offices = Set<Text>()
   if was.contains(outline) { return offices }
   for zone in zones {
