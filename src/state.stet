@@ -98,6 +98,38 @@ pub fn State.has_live_warning_in(self, zone: Frozen<Zone>?, now: Moment) -> Bool
   @live_warnings(now).any(((_, live)) => live.current().extent.outline.meets(outline))
 }
 
+// No place is inside two zones.
+spec fn State.has_zones_apart(self) -> Bool {
+  every code: Text {
+    every other_code: Text {
+      if code != other_code
+          and @zones.row(code) is some(zone)
+          and @zones.row(other_code) is some(other) {
+        every place: Place {
+          not zone.outline.surrounds(place) or not other.outline.surrounds(place)
+        }
+      }
+    }
+  }
+}
+
+// Each live warning has asked each neighbor about all that it has in their zones.
+spec fn State.has_asked_everyone(self, now: Moment) -> Bool {
+  every id: Text {
+    every code: Text {
+      if @warnings.row(id) is some(row) and row.is_live(now) and @zones.row(code) is some(zone) {
+        row.has_asked_about(zone)
+      }
+    }
+  }
+}
+
+// Both hold of a new desk, and time passing doesn't break them. Nor does any change, by `rules`.
+pub proof fn desk_starts_and_stays_sound(state: State, now: Moment, later: Moment) {
+  claim State {}.has_zones_apart() and State {}.has_asked_everyone(now)
+  claim if state.has_asked_everyone(now) and now <= later { state.has_asked_everyone(later) }
+}
+
 pub State is saved_state.Stored {
   // A token that's revoked while its request is under way can't save anything.
   fn check_caller(self, user: saved_state.AppUser, _now: Moment) {
@@ -163,6 +195,12 @@ pub State is saved_state.Stored {
     kept_signatures =
       tx.keeps_rule("a version or an answer is signed by the forecaster who made it", is_signed)
     proved require kept_signatures
+
+    // These never run. The `if` leaves out only the tests that break a rule on purpose.
+    if not tx.skips_proof {
+      proved require if before.has_zones_apart() { after.has_zones_apart() }
+      proved require if before.has_asked_everyone(tx.now) { after.has_asked_everyone(tx.now) }
+    }
   }
 }
 

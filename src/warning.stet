@@ -133,6 +133,10 @@ pub fn issue(hazard: Name, extent: Extent, signed: Signature, zones: [Frozen<Zon
     }
   }
 
+  claim if succeeds {
+    every zone in zones { result.has_asked_about(zone) }
+  }
+
   if extent.expires <= signed.at { fail Refusal.expires_in_past }
   neighbors = neighbors_reached(zones, signed.office, extent.outline)
   spillovers = neighbors.map(office => Spillover { office, asked_in: 1 })
@@ -210,6 +214,10 @@ pub fn Warning.update(edit self, revision: Revision, extent: Extent, zones: [Fro
     }
   }
 
+  claim every zone in zones {
+    if (old self).has_asked_about(zone) { @has_asked_about(zone) }
+  }
+
   @check_revision(revision)
   @check_next_extent(extent, revision.signed.at)
   if not @current().extent.outline.contains(extent.outline) { fail Refusal.adds_ground }
@@ -259,6 +267,10 @@ pub fn Warning.extend(edit self, revision: Revision, extent: Extent, zones: [Fro
         spillover == earlier
       }
     }
+  }
+
+  claim every zone in zones {
+    if (old self).has_asked_about(zone) { @has_asked_about(zone) }
   }
 
   @check_revision(revision)
@@ -392,6 +404,10 @@ pub fn Warning.answer(edit self, answer: Answer) {
     }
   }
 
+  claim every zone: Zone {
+    if (old self).has_asked_about(zone) { @has_asked_about(zone) }
+  }
+
   if not @is_live(answer.signed.at) { fail Refusal.not_live }
   spillover = @spillover_into(answer.signed.office) else fail Refusal.no_spillover
   if not spillover.asked_in <= answer.version <= @versions.size { fail Refusal.stale_version }
@@ -422,6 +438,46 @@ spec fn Warning.is_granted_by(self, answer: Answer, spot: Spot) -> Bool {
     and every at in 0..@versions.size {
       at < answer.version - 1 or @versions[at].extent.covers(spot)
     }
+}
+
+// The office has a spillover, and every version that it may answer about has this spot.
+spec fn Warning.has_asked(self, office: Text, spot: Spot) -> Bool {
+  (any spillover in @current().spillovers { spillover.office == office })
+    and every spillover in @current().spillovers {
+      every at in 0..@versions.size {
+        if spillover.office == office and at >= spillover.asked_in - 1 {
+          @versions[at].extent.covers(spot)
+        }
+      }
+    }
+}
+
+// If the zone is a neighbor's, they've been asked about all that the warning has inside it.
+pub spec fn Warning.has_asked_about(self, zone: Zone) -> Bool {
+  opaque
+  zone.office == @office or @is_canceled() or every spot: Spot {
+    if zone.outline.surrounds(spot.place) and @current().extent.covers(spot) {
+      @has_asked(zone.office, spot)
+    }
+  }
+}
+
+// People inside a warning's outline go unwarned only if their own office has declined it, or has it
+// waiting for an answer. `State.rules` proves `has_asked_about` of every live warning and zone.
+pub proof fn nobody_is_overlooked(live: Warning, zone: Zone, spot: Spot) {
+  require live.has_asked_about(zone), live.is_live(spot.time), live.current().extent.covers(spot)
+  require zone.outline.surrounds(spot.place), spot.owners.has(zone.office)
+  claim live.is_in_effect(spot)
+    or live.is_waiting_for(zone.office)
+    or (live.spillover_into(zone.office) is some(spillover)
+      and live.verdict_on(spillover) == :declined)
+
+  // So if a spillover shows as accepted, all of it is in effect.
+  claim every spillover in live.current().spillovers {
+    if spillover.office == zone.office and live.verdict_on(spillover) == :accepted {
+      live.is_in_effect(spot)
+    }
+  }
 }
 
 // Returns the latest version that any of these offices has accepted.
