@@ -35,6 +35,20 @@ fn covers(state: State, point: Point, now: Moment) -> List<Cover> {
     }
   }
 
+  // `until` is just when it stops being in effect there, unless it's revised or answered first.
+  claim every cover in result {
+    state.warnings.row(cover.id) is some(row) and every time: Moment {
+      (time < cover.until) == row.is_in_effect(Spot { ..spot, time })
+    }
+  }
+
+  claim every cover in result {
+    state.warnings.row(cover.id) is some(row)
+      and cover.office == row.office
+      and cover.hazard == row.hazard
+      and cover.version == row.versions.size
+  }
+
   owners = state.owners_of(point)
   state.live_warnings(now).filter_map(((id, live)) => {
     until = try live.covered_until(point, owners)

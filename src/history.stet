@@ -3,9 +3,9 @@ import error
 import json { Json }
 import server/http { Request, SignedIn }
 import server/verbs { Verbs }
-import ./geometry { Point }
+import ./geometry { Place, Point }
 import ./state { database }
-import ./warning { Action, Answer, Signature, Verdict, Warning }
+import ./warning { Action, Answer, Signature, Spot, Verdict, Warning }
 
 pub fn add_routes(edit router: http.Router<Text>) { router.read("GET /warnings/:id/history", show) }
 
@@ -30,13 +30,69 @@ data AnswerJson { based_on: Int, verdict: Verdict, at: Moment, by: Signer }
 data History is Json { versions: List<VersionJson>, answers: List<AnswerJson> }
 
 fn show(_: SignedIn<Text>, request: Request, id: Str) -> History {
-  database.read(request, state => {
-    shown = error.found(state.warnings.get(id))
-    History {
-      versions: List.filled_by(shown.versions.size, at => version_json(shown, at)),
-      answers: shown.answers.map(answer => answer_json(answer)),
+  database.read(request, state => history_of(error.found(state.warnings.get(id))))
+}
+
+spec fn Signer.shows(self, signed: Signature) -> Bool {
+  @id == signed.user_id and @name == signed.name and @office == signed.office
+}
+
+fn history_of(shown: Warning) -> History {
+  // Every version and answer is there, in order, as it was recorded.
+  claim result.versions.size == shown.versions.size and result.answers.size == shown.answers.size
+  claim every at, entry in result.versions {
+    shown.versions.get(at) is some(version)
+      and entry.version == at + 1
+      and entry.action == version.action
+      and entry.at == version.signed.at
+      and entry.by.shows(version.signed)
+      and entry.reason == version.reason
+      and entry.outline == version.extent.outline.corners
+      and entry.expires == version.extent.expires
+  }
+
+  claim every at, entry in result.answers {
+    shown.answers.get(at) is some(answer)
+      and entry.based_on == answer.version
+      and entry.verdict == answer.verdict
+      and entry.at == answer.signed.at
+      and entry.by.shows(answer.signed)
+  }
+
+  // It says just which versions added ground or time, and whom each asked.
+  claim every at, entry in result.versions {
+    entry.adds_ground
+      == (at > 0 and any place: Place {
+        shown.versions[at].extent.outline.has(place)
+          and not shown.versions[at - 1].extent.outline.has(place)
+      })
+  }
+
+  claim every at, entry in result.versions {
+    entry.adds_time == (at > 0 and entry.expires > result.versions[at - 1].expires)
+  }
+
+  claim every at, entry in result.versions {
+    every office: Text { entry.asks.has(office) == shown.asks(office, at + 1) }
+  }
+
+  // Nothing is extended silently. Whatever a version added, the reader sees an extension and why.
+  claim every at, entry in result.versions {
+    every spot: Spot {
+      if at > 0
+          and shown.versions[at].extent.covers(spot)
+          and not shown.versions[at - 1].extent.covers(spot) {
+        entry.action is :extension
+          and entry.reason is not none
+          and (entry.adds_ground or entry.adds_time)
+      }
     }
-  })
+  }
+
+  History {
+    versions: List.filled_by(shown.versions.size, at => version_json(shown, at)),
+    answers: shown.answers.map(answer => answer_json(answer)),
+  }
 }
 
 fn signer(signed: Signature) -> Signer {

@@ -10,7 +10,7 @@ pub type Expiration = Moment where it.seconds() < 253_402_300_800, "must be befo
 // Ground and time. It ends at the instant that it expires.
 pub data Extent { outline: Polygon, expires: Moment }
 
-spec fn Extent.covers(self, spot: Spot) -> Bool {
+pub spec fn Extent.covers(self, spot: Spot) -> Bool {
   @outline.has(spot.place) and spot.time < @expires
 }
 
@@ -127,7 +127,7 @@ pub fn issue(hazard: Name, extent: Extent, signed: Signature, zones: [Frozen<Zon
         if zone.office != signed.office
             and zone.outline.surrounds(place)
             and extent.outline.has(place) {
-          result.asks(zone.office) and result.is_waiting_for(zone.office)
+          result.asks(zone.office, 1) and result.is_waiting_for(zone.office)
         }
       }
     }
@@ -253,7 +253,7 @@ pub fn Warning.extend(edit self, revision: Revision, extent: Extent, zones: [Fro
             and zone.outline.surrounds(spot.place)
             and extent.covers(spot)
             and not was.covers(spot) {
-          @asks(zone.office) and @is_waiting_for(zone.office)
+          @asks(zone.office, @versions.size) and @is_waiting_for(zone.office)
         }
       }
     }
@@ -321,10 +321,10 @@ fn Warning.spillover_into(self, office: Str) -> read Spillover? {
   @current().spillovers.first_where(spillover => spillover.office == office)
 }
 
-// The latest version calls for a new answer from this office.
-spec fn Warning.asks(self, office: Text) -> Bool {
-  any spillover in @current().spillovers {
-    spillover.office == office and spillover.asked_in == @versions.size
+// The version with this number calls for a new answer from the office.
+pub spec fn Warning.asks(self, office: Text, number: Int) -> Bool {
+  1 <= number <= @versions.size and any spillover in @versions[number - 1].spillovers {
+    spillover.office == office and spillover.asked_in == number
   }
 }
 
