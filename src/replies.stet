@@ -40,6 +40,24 @@ pub data WarningJson is Json {
 }
 
 pub fn warning_json(id: Str, shown: Warning, now: Moment) -> WarningJson {
+  // A forecaster answers about the version number that's shown, so the rest has to be that version.
+  claim result.id == id and result.office == shown.office and result.hazard == shown.hazard
+  claim result.version == shown.versions.size
+  claim result.outline == shown.current().extent.outline.corners
+    and result.expires == shown.current().extent.expires
+  claim (result.status is :live) == shown.is_live(now)
+    and (result.status is :canceled) == shown.is_canceled()
+
+  // Each spillover is shown, with the answer that settles it.
+  claim result.spillovers.size == shown.current().spillovers.size
+  claim every at, entry in result.spillovers {
+    shown.current().spillovers.get(at) is some(spillover)
+      and entry.office == spillover.office
+      and entry.asked_in == spillover.asked_in
+      and (entry.status is :accepted) == (shown.verdict_on(spillover) == :accepted)
+      and (entry.status is :declined) == (shown.verdict_on(spillover) == :declined)
+  }
+
   extent = shown.current().extent
   WarningJson {
     id,

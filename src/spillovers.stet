@@ -5,7 +5,7 @@ import server/http { Request, Response, SignedIn }
 import server/verbs { Verbs }
 import ./access
 import ./replies { WarningJson, refusal_error, warning_json }
-import ./state { database }
+import ./state { database, State }
 import ./warning { Answer, Verdict }
 
 pub fn add_routes(edit router: http.Router<Text>) {
@@ -17,16 +17,30 @@ pub fn add_routes(edit router: http.Router<Text>) {
 // This isn't sent in pages, where a revision could move a warning past the cursor unseen.
 data Pending is Json { warnings: List<WarningJson> }
 
-// Lists the live warnings that are waiting for the caller's office, soonest to expire first.
 fn list_pending(caller: SignedIn<Text>, request: Request) -> Pending {
   now = Clock.now()
   database.read(request, state => {
-    office = access.forecaster(state, caller.id).office
-    warnings = state.live_warnings(now).filter_map(((id, live)) => {
-      if live.is_waiting_for(office) { warning_json(id, live, now) } else { none }
-    })
+    Pending { warnings: waiting_for(state, access.forecaster(state, caller.id).office, now) }
+  })
+}
 
-    Pending { warnings }
+// Returns the live warnings that are waiting for the office, soonest to expire first.
+fn waiting_for(state: State, office: Str, now: Moment) -> List<WarningJson> {
+  claim every id: Text {
+    if state.warnings.row(id) is some(row) and row.is_live(now) and row.is_waiting_for(office) {
+      any listed in result { listed.id == id }
+    }
+  }
+
+  claim every listed in result {
+    state.warnings.row(listed.id) is some(row)
+      and row.is_live(now)
+      and row.is_waiting_for(office)
+      and listed == warning_json(listed.id, row, now)
+  }
+
+  state.live_warnings(now).filter_map(((id, live)) => {
+    if live.is_waiting_for(office) { warning_json(id, live, now) } else { none }
   })
 }
 
