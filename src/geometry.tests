@@ -1,4 +1,5 @@
 import random
+import ./plain_geometry { random_shape }
 import ./shapes { box, points, polygon }
 
 fn is_refused(pairs: [(Int, Int)]) -> Bool { Polygon.from_points(points(pairs)) is none }
@@ -88,62 +89,12 @@ test "a crossing is exact at the far ends of the map" {
   expect not was.contains_overlap(polygon([(-far, -far), (far, 0), (-far, far)]), zone)
 }
 
-// A point with fractional coordinates, x / scale and y / scale.
-data Fractional { x: Int, y: Int, scale: Int }
-
-// A line, on whose inner side a * x + b * y + c is at least 0.
-data Line { a: Int, b: Int, c: Int }
-
-fn Line.allows(self, point: Fractional) -> Bool {
-  @a * point.x + @b * point.y + @c * point.scale >= 0
-}
-
-fn lines(shape: Polygon) -> List<Line> {
-  List.filled_by(shape.corners.size, i => {
-    (p, q) = (shape.corners[i], shape.corners[(i + 1) % shape.corners.size])
-    Line { a: p.y - q.y, b: q.x - p.x, c: p.x * q.y - q.x * p.y }
-  })
-}
-
-// A plain way to find the corners of the ground that two shapes share: solve for every two lines.
-fn shared_corners(first: Polygon, second: Polygon) -> List<Fractional> {
-  all = lines(first) + lines(second)
-  var found = List<Fractional>()
-  for m in all {
-    for n in all {
-      point = Fractional {
-        x: m.b * n.c - n.b * m.c,
-        y: n.a * m.c - m.a * n.c,
-        scale: m.a * n.b - n.a * m.b,
-      }
-
-      if point.scale > 0 and all.all(line => line.allows(point)) { found.push(point) }
-    }
-  }
-
-  found
-}
-
-fn random_shape(edit rng: random.Rng) -> Polygon {
-  loop {
-    var drawn = List<Point>()
-    for _ in 0..3 + rng.below(3) { drawn.push(Point { x: rng.below(7), y: rng.below(7) }) }
-    if Polygon.from_points(drawn) is some(shape) { return shape }
-  }
-}
-
 test "what two shapes share agrees with solving for every two of their lines" (seed: u64) {
   var rng = random.new(seed)
   for _ in 0..20 {
     (outer, a, b) = (random_shape(edit rng), random_shape(edit rng), random_shape(edit rng))
-    corners = shared_corners(a, b)
-    is_all_on_one_edge = (lines(a) + lines(b)).any(line => {
-      corners.all(corner => Line { a: -line.a, b: -line.b, c: -line.c }.allows(corner))
-    })
-
-    expect a.meets(b) == not corners.is_empty()
-    expect a.overlaps(b) == not is_all_on_one_edge
-    expect outer.contains_overlap(a, b)
-      == corners.all(corner => lines(outer).all(line => line.allows(corner)))
+    expect a.meets(b) == plain_geometry.meet(a, b)
+    expect a.overlaps(b) == plain_geometry.overlap(a, b)
+    expect outer.contains_overlap(a, b) == plain_geometry.has_all_shared(outer, a, b)
   }
 }
