@@ -4,8 +4,8 @@
 import exec
 import json
 import ../test/driver {
-  add_office, admin, assign_zone, bowl, check, count_covering, forecaster, issue, post, revision,
-  start,
+  add_office, admin, assign_zone, bowl, check, count_covering, forecaster, is_conflict, issue, post,
+  revision, start,
 }
 
 const office_count = 500
@@ -24,6 +24,8 @@ fn main() {
   var server = start()
   timed("add an office", office_count, i => add_office(i))
   timed("assign a zone", zone_count, i => assign_zone(i, i % office_count))
+  check(is_conflict(() => assign_zone(zone_count, 0)), "one zone too many")
+  assign_zone(0, 0)  // A zone that's already there may still be sent.
   (home, neighbor) = (forecaster(0), forecaster(1))
 
   // An extension is slowest if it adds no ground in any zone, since each has to be ruled out.
@@ -36,6 +38,12 @@ fn main() {
   timed("update over every zone", version_count - 4, i => {
     _ = post(home, "/warnings/{id}/update", revision(i + 4, bowl(0, -1_000_003, 10_000)))
   })
+
+  one_more = revision(version_count, bowl(0, -1_000_003, 10_000))
+  check(
+    is_conflict(() => { _ = post(home, "/warnings/{id}/update", one_more) }),
+    "one version too many",
+  )
 
   timed("issue a small warning", small_warning_count, _ => { _ = issue(home, bowl(200, 0, 1)) })
 

@@ -22,6 +22,27 @@ test "a dent, a crossing, a spike or a shape with no area is refused" {
   expect is_refused([])
 }
 
+// Every proof starts from the Polygon, so none would notice if it weren't what was drawn.
+test "an outline that's accepted has all that was drawn, and no more" (seed: u64) {
+  var rng = random.new(seed)
+  for _ in 0..200 {
+    var drawn = List<Point>()
+    for _ in 0..3 + rng.below(5) { drawn.push(Point { x: rng.below(4), y: rng.below(4) }) }
+    shape = Polygon.from_points(drawn) else continue
+    expect drawn.all(point => plain_geometry.has(shape, point.x, point.y))
+    expect shape.corners.all(corner => drawn.has(corner))
+  }
+}
+
+test "a convex outline is accepted from any point along it, in either direction" {
+  around = [(0, 0), (2, 0), (4, 0), (5, 1), (6, 2), (6, 2), (3, 5), (0, 4), (0, 3), (0, 1)]
+  start = each(0..around.size)
+  drawn = List.filled_by(around.size, i => around[(start + i) % around.size])
+  corners = polygon(if each(false, true) { drawn.reversed() } else { drawn }).corners
+  expect corners.map(corner => (corner.x, corner.y)).sorted()
+    == [(0, 0), (0, 4), (3, 5), (4, 0), (6, 2)]
+}
+
 test "a polygon has at most 64 corners" {
   expect not is_refused(List.filled_by(64, i => (i, i * i)))
   expect is_refused(List.filled_by(65, i => (i, i * i)))

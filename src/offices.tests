@@ -38,3 +38,10 @@ test "offices are listed in pages" {
     expect last.body == `{"items":[{"code":"TSA","name":"Office TSA"}]}`
   })
 }
+
+test "there can be 500 offices, and no more" {
+  with_server(() => {
+    for i in 0..500 { expect add_office("O{i}").status() == 201 }
+    expect refusal(add_office("OUN")) == "409 too_many_offices"
+  })
+}

@@ -1,5 +1,6 @@
 // Helpers for scripts that run the built server. A script starts in an empty folder, with the
 // program's path in PROGRAM, a free port in PORT, and its address in URL.
+import error
 import exec
 import json { Json }
 import settings
@@ -11,6 +12,12 @@ pub data Point is Json { x: Int, y: Int }
 
 pub fn check(holds: Bool, what: Literal) {
   if not holds { panic("wrong: {what}") }
+}
+
+// Returns whether the server refuses this request with a 409.
+pub fn is_conflict(request: fn() fails error.Error | settings.Invalid) -> Bool {
+  request() catch error.Error(e) { return e.source is :peer and e.code == "409" }
+  false
 }
 
 // Starts the server, and waits until it says that it's ready.
