@@ -67,6 +67,8 @@ proof fn wedge_is_above_corner(
     place.side(corner, after),
     side(from, to, before) - side(from, to, corner),
   )
+
+  // And one rise is above 0.
   one_edge_is_not_level(before, corner, after, from, to)
 }
 
@@ -95,8 +97,6 @@ proof fn place_is_left_if_corners_are(
   (before, after) = (previous(at, corners.size), next(at, corners.size))
   prove side_of_edge(corners, at, corners[before]) > 0
   prove polygon.edge_end(before) == corners[at] and polygon.edge_end(at) == corners[after]
-  prove place.side(corners[before], corners[at]) >= 0
-    and place.side(corners[at], corners[after]) >= 0
   wedge_is_above_corner(corners[before], corners[at], corners[after], from, to, place)
   prove place.scale * side(from, to, corners[at]) >= least
 }
@@ -122,6 +122,7 @@ proof fn corners_decide_containment(outer: Polygon, inner: Polygon) {
 
   covers_own_corners(inner)
   if inner.corners.first_where(corner => not outer.covers(corner)) is some(outside) {
+    // A corner is a place too.
     prove inner.has(outside.place()) and not outer.has(outside.place())
   } else {
     prove every place: Place {

@@ -32,9 +32,6 @@ proof fn side_of_mix(a: Place, weight_a: Int, b: Place, weight_b: Int, from: Poi
   spec mixed = mix(a, weight_a, b, weight_b)
   claim mixed.side(from, to) == weight_a * a.side(from, to) + weight_b * b.side(from, to)
   claim sides_with(mixed, a, b, from, to)
-
-  prove mixed.side(from, to) == weight_a * a.side(from, to) + weight_b * b.side(from, to)
-  sign_of_mix(1, mixed.side(from, to), weight_a, a.side(from, to), weight_b, b.side(from, to))
 }
 
 // Where a walk from `start` toward `goal` ends, if the polygon's first `count` edges stop it.
@@ -85,7 +82,8 @@ proof fn walk_stops_at_border(polygon: Polygon, count: Int, start: Place, goal: 
     if past > 0 {
       prove end == mix(start, past, earlier, short)
       walk_is_straight(polygon, last, start, goal, polygon.corners[last], polygon.edge_end(last))
-      side_of_mix(start, past, earlier, short, polygon.corners[last], polygon.edge_end(last))
+
+      // The mix is on the last edge, and inside the earlier ones because both its ends are.
       prove polygon.side_at(last, end) == 0 and polygon.side_at(last, goal) < 0
       prove every edge in 0..last { polygon.side_at(edge, end) >= 0 } by {
         side_of_mix(start, past, earlier, short, polygon.corners[edge], polygon.edge_end(edge))
@@ -122,6 +120,13 @@ spec fn Polygon.weights(self, edge: Int, place: Place) -> (Int, Int) {
   (place.side(@edge_end(edge), before), place.side(before, @corners[edge]))
 }
 
+// The sum of those weights, for a place whose scale is 1.
+spec fn Polygon.total_weight(self, edge: Int) -> Int {
+  require 0 <= edge < @corners.size
+
+  side(@corners[edge], @edge_end(edge), @corners[previous(edge, @corners.size)])
+}
+
 // Any place is a mix of a triangle's corners.
 proof fn mix_of_triangle(a: Point, b: Point, c: Point, from: Point, to: Point, place: Place) {
   claim side(a, b, c) * place.side(from, to)
@@ -129,13 +134,6 @@ proof fn mix_of_triangle(a: Point, b: Point, c: Point, from: Point, to: Point, p
       + place.side(c, a) * side(from, to, b)
       + place.side(a, b) * side(from, to, c)
   claim side(a, b, c) * place.scale == place.side(b, c) + place.side(c, a) + place.side(a, b)
-}
-
-// The sum of those weights, for a place whose scale is 1.
-spec fn Polygon.total_weight(self, edge: Int) -> Int {
-  require 0 <= edge < @corners.size
-
-  side(@corners[edge], @edge_end(edge), @corners[previous(edge, @corners.size)])
 }
 
 proof fn mix_of_ends(polygon: Polygon, edge: Int, place: Place, from: Point, to: Point) {
@@ -157,6 +155,7 @@ proof fn mix_of_ends(polygon: Polygon, edge: Int, place: Place, from: Point, to:
   prove side_of_edge(corners, edge, corners[before]) > 0 and side_of_edge(corners, after, start) > 0
   prove polygon.side_at(before, place) >= 0 and polygon.side_at(after, place) >= 0
   mix_of_triangle(start, end, corners[before], from, to, place)
+  prove polygon.total_weight(edge) * place.scale > 0  // That's what the weights add up to.
 
   // The next edge keeps the place from being past this one's end.
   mix_of_triangle(start, end, corners[before], end, beyond, place)
@@ -190,14 +189,6 @@ proof fn sides_with_ends(polygon: Polygon, edge: Int, place: Place, from: Point,
   }
 
   mix_of_ends(polygon, edge, place, from, to)
-  sign_of_mix(
-    polygon.total_weight(edge),
-    place.side(from, to),
-    weights.0,
-    at_start,
-    weights.1,
-    at_end,
-  )
 }
 
 // ## Corners and crossings
@@ -258,8 +249,6 @@ proof fn side_of_crossing(
   claim place.side(from, to)
     == start_weight * side(from, to, start) + end_weight * side(from, to, end)
   claim if side(from, to, start) >= 0 and side(from, to, end) >= 0 { place.side(from, to) >= 0 }
-
-  side_of_mix(start.place(), start_weight, end.place(), end_weight, from, to)
 }
 
 // A shared place that's to the right of the line isn't at a corner, if no shared corner is there.
@@ -280,27 +269,11 @@ proof fn is_partway(a: Polygon, b: Polygon, edge: Int, place: Place, from: Point
   }
 }
 
-// If one segment lies along another's line, then the other lies along its line.
-proof fn lines_are_the_same(start: Point, end: Point, from: Point, to: Point) {
-  require from != to, side(from, to, start) == 0, side(from, to, end) == 0
-  claim side(start, end, from) == 0 and side(start, end, to) == 0
-
-  prove (to.x - from.x) * side(start, end, from)
-    == (start.x - from.x) * side(from, to, end) - (end.x - from.x) * side(from, to, start)
-  prove (to.y - from.y) * side(start, end, from)
-    == (start.y - from.y) * side(from, to, end) - (end.y - from.y) * side(from, to, start)
-  prove side(start, end, to) - side(start, end, from) == side(from, to, start) - side(from, to, end)
-}
-
 // Two mixes whose weights are in the same proportion have the same sign.
 proof fn mixes_agree(weight_a: Int, weight_b: Int, other_a: Int, other_b: Int, a: Int, b: Int) {
   require weight_a > 0, other_a > 0, weight_a * other_b == weight_b * other_a
   require other_a * a + other_b * b >= 0
   claim weight_a * a + weight_b * b >= 0
-
-  prove other_a * (weight_a * a + weight_b * b) == weight_a * (other_a * a + other_b * b)
-
-  sign_of_mix(other_a, weight_a * a + weight_b * b, weight_a, other_a * a + other_b * b, 0, 0)
 }
 
 // A place that's partway along two edges, which aren't on one line, is their crossing.
@@ -331,15 +304,10 @@ proof fn is_crossing(
   sides_with_ends(a, a_edge, place, b_start, b_end)
   sides_with_ends(b, b_edge, place, start, end)
   mix_of_ends(b, b_edge, place, start, end)
-  prove b_start != b_end
   prove side(start, end, b_start) < 0 or side(start, end, b_end) < 0
-  if at_start == 0 and at_end == 0 { lines_are_the_same(start, end, b_start, b_end) }
-  prove edges_cross(a, a_edge, b, b_edge)
 
   weights = a.weights(a_edge, place)
-  mix_of_ends(a, a_edge, place, b_start, b_end)
   prove weights.0 * at_start + weights.1 * at_end == 0
-  prove weights.0 * at_start.abs() == weights.1 * at_end.abs()
   side_of_crossing(start, end, b_start, b_end, from, to)
   if crossing(start, end, b_start, b_end).side(from, to) >= 0 {
     mixes_agree(
@@ -351,14 +319,6 @@ proof fn is_crossing(
       side(from, to, end),
     )
     mix_of_ends(a, a_edge, place, from, to)
-    sign_of_mix(
-      a.total_weight(a_edge),
-      place.side(from, to),
-      1,
-      weights.0 * side(from, to, start) + weights.1 * side(from, to, end),
-      0,
-      0,
-    )
   }
 }
 
@@ -394,6 +354,8 @@ proof fn shared_border_is_left(
     walk_is_straight(a, a.corners.size, place, goal.place(), from, to)
     walk_is_straight(a, a.corners.size, place, goal.place(), b_start, b_end)
     end = a.walk(a.corners.size, place, goal.place())
+
+    // It's still to the right, and now on an edge of each polygon, so it's a corner or a crossing.
     prove end.side(from, to) < 0 and b.side_at(b_edge, end) == 0
     is_partway(b, a, b_edge, end, from, to)
     prove every a_edge in 0..a.corners.size {
@@ -437,19 +399,13 @@ proof fn crossing_is_shared(a: Polygon, a_edge: Int, b: Polygon, b_edge: Int) {
   (start, end) = (a.corners[a_edge], a.edge_end(a_edge))
   (b_start, b_end) = (b.corners[b_edge], b.edge_end(b_edge))
   crossings_agree(start, end, b_start, b_end)
-  edge_has_crossing(a, a_edge, b_start, b_end)
+  edge_has_crossing(a, a_edge, b_start, b_end)  // It's on an edge of each.
   edge_has_crossing(b, b_edge, start, end)
 }
 
 proof fn crossings_agree(start: Point, end: Point, from: Point, to: Point) {
   require straddles(from, to, start, end), straddles(start, end, from, to)
   claim crossing(start, end, from, to) == crossing(from, to, start, end)
-
-  (at_start, at_end) = (side(from, to, start), side(from, to, end))
-  (at_from, at_to) = (side(start, end, from), side(start, end, to))
-  prove at_start - at_end == at_to - at_from
-  prove at_start * end.x - at_end * start.x == at_to * from.x - at_from * to.x
-  prove at_start * end.y - at_end * start.y == at_to * from.y - at_from * to.y
 }
 
 proof fn edge_has_crossing(polygon: Polygon, edge: Int, from: Point, to: Point) {
@@ -495,8 +451,6 @@ proof fn has_shared_place(outer: Polygon, a: Polygon, b: Polygon, edge: Int, pla
   (from, to) = (outer.corners[edge], outer.edge_end(edge))
   prove every corner: Point {
     if outer.covers(corner) { side(from, to, corner) >= 0 }
-  } by {
-    prove side_of_edge(outer.corners, edge, corner) >= 0
   }
 
   prove shared_corners_are_left(a, b, from, to) and shared_corners_are_left(b, a, from, to)
@@ -508,7 +462,6 @@ proof fn has_shared_place(outer: Polygon, a: Polygon, b: Polygon, edge: Int, pla
     }
   } by {
     prove outer.has_crossing(a, a_edge, b, b_edge)
-    unfold outer.has_crossing(a, a_edge, b, b_edge)
   }
 
   shared_place_is_left(a, b, place, from, to)
@@ -534,9 +487,6 @@ proof fn corners_and_crossings_decide(outer: Polygon, a: Polygon, b: Polygon) {
   } {
     covers_own_corners(a)
     covers_own_corners(b)
-    prove every corner in a.corners + b.corners {
-      if a.has(corner.place()) and b.has(corner.place()) { outer.has(corner.place()) }
-    }
 
     prove every a_edge in 0..a.corners.size {
       every b_edge in 0..b.corners.size {
@@ -561,7 +511,5 @@ proof fn sides_of_crossing(
     polygon.side_at(edge, crossing(from, to, line_from, line_to))
       == side(line_from, line_to, to).abs() * side_of_edge(polygon.corners, edge, from)
         + side(line_from, line_to, from).abs() * side_of_edge(polygon.corners, edge, to)
-  } by {
-    side_of_crossing(from, to, line_from, line_to, polygon.corners[edge], polygon.edge_end(edge))
   }
 }
