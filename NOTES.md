@@ -11,6 +11,9 @@ SPEC.md is silent on these. Each has the answer that the service gives today.
   it away from people with no record, so the administrator waits until the warning has ended.
 - **May a neighbor take back an answer?** No. They get a new say only when an extension adds ground
   or time in their zones.
+- **What if the clock is set back past a warning's expiration?** It's live again, since the clock
+  may have been fast. If a zone under it changed hands meanwhile, it goes by the new map, and a
+  neighbor that it now reaches isn't asked until its next revision. Rules 7 and 8 go by the clock.
 
 ## Rules that must always hold
 1. An update never adds ground or time to a warning. Only an extension does, and the history shows
@@ -21,8 +24,8 @@ SPEC.md is silent on these. Each has the answer that the service gives today.
 5. Past versions never change, and are never lost.
 6. Only our forecasters issue or revise our warnings, and only administrators assign zones.
 7. A warning that has expired or been canceled gets no more versions or answers.
-8. We're asked about all the ground and time that a warning adds in our zones, however little, and
-   can accept it while the warning is live.
+8. We're asked about all the ground and time that a warning adds inside our zones, however little,
+   and can accept it while the warning is live.
 
 ## Other rules
 - A warning and a zone each include their border. A point on the border of several zones is covered

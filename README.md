@@ -62,29 +62,63 @@ The map is flat, and its coordinates are whole numbers, such as meters, within 1
 
 ## What's proved
 
+"Ground" here means every place on the map, including slivers between the whole-number points.
+
+**Revisions**
 - A version adds ground or time just when it's recorded as an extension, and an extension has a
-  reason. Only a forecaster of the warning's office makes a version. This holds for every point on
-  the map, and not only for corners.
+  reason. Only a forecaster of the warning's office makes a version.
+- An issue, an update, an extension, a cancellation and an answer each succeed just when the rules
+  allow it, are recorded as they were given, and change nothing if they're refused. A live warning
+  can always be canceled by its office, and accepted by an office that it's waiting for.
 - A new warning is in effect at once in its own office's zones and in unzoned ground, and nowhere
-  else. Every neighbor that it reaches into is asked.
+  else. A canceled one is in effect nowhere.
 - An update or an extension puts the warning into effect nowhere new in a neighbor's zones, and for
   no longer. It takes away only what the new outline and expiration leave out.
+
+**Neighbors**
+- A new warning asks every neighbor that has any of its ground inside a zone. An extension asks
+  every neighbor inside whose zones it adds ground or time, whatever they said before.
+- An update doesn't ask a neighbor again. Nor does an extension that adds no time, and no ground in
+  their zones or on their borders.
 - An answer adds coverage only if it's an acceptance, in the answering office's zones, and within
   the version that it names. Accepting the current version covers all of it there.
-- The answer for a point has every warning that's in effect there, and no other.
+- Ground of a live warning that's inside a neighbor's zone is in effect, or is waiting for that
+  neighbor, or was declined by them. If their spillover shows as accepted, it's all in effect.
+
+**What people are shown**
+- The answer for a point has every warning that's in effect there, and no other. Its `until` is just
+  when the warning stops being in effect there, unless it's revised or answered first.
+- A history has every version and answer as it was recorded. `adds_ground` and `adds_time` are true
+  just when that version added some, and `asks` has just the offices that it asked.
+- A warning is shown with its latest version's number, outline and expiration, its status, and each
+  spillover's status. An office's list of spillovers has just the live warnings that wait for it.
+
+**Every route, including any that's added later**
 - No route changes or removes a past version or answer, records one under another's name or at
   another time, or changes offices, zones or users without the administrator's role.
-- No route makes zones overlap, or changes a zone that has a point of a live warning.
+- No route changes a warning that has expired or been canceled.
+- No route puts any ground inside two zones, or changes a zone that has ground of a live warning.
 
-The proofs trust the library's store and sign-in.
+The store also checks these last three at each change, and a warning's own rules when it's loaded.
+
+### Where the proofs stop
+
+- They trust the library's store and sign-in. They begin once a request has been read into values,
+  and end before a reply is written as JSON.
+- That a polygon's ground is what's on the inner side of all its edges is taken as a definition.
+- What's said of asking is about the inside of a zone. An outline that only touches one asks nobody.
+- That no neighbor is overlooked is proved from an empty desk onward, and isn't checked as the
+  server runs. It supposes that the clock is never set back past a warning's expiration (NOTES.md).
 
 ## What's only tested
 
-- The test of whether one point is in one polygon, which the proofs take as the meaning of "covers".
-- Which neighbors an update or an extension asks, or stops asking, and that shapes which only touch
-  don't count as overlapping. These are compared with plain models.
-- That each route passes on the request's values and the stored zones, and writes its reply rightly,
-  including the time in `until`.
-- Tokens, who may read what, requests at the same time, retries, crashes and failing disks.
-- Speed. At the limits in NOTES.md, with 10,000 live warnings, a point takes about 7 ms and the
-  slowest extension about 250 ms (slow/largest.stet).
+- That shapes which only touch, or are apart, don't count as overlapping. A slip there would refuse
+  a fair zone or ask a neighbor needlessly. It's compared with a plain model.
+- That an outline is saved as it was drawn, and that a convex one is accepted.
+- That each route passes on the request's values and writes its reply rightly, and the
+  `last_accepted` that it shows. The server is compared with two models, one of upright boxes and
+  one of slanted shapes, with slivers and points on borders.
+- Tokens, that no later reply or log shows one, who may read what, requests at the same time,
+  retries, crashes and failing disks.
+- The limits on offices and zones, and speed. At the limits in NOTES.md, with 10,000 live warnings,
+  a point takes about 7 ms and the slowest extension about 250 ms (slow/largest.stet).

@@ -1,5 +1,8 @@
-import server/scenarios { anonymous, wait }
-import ./desk { admin, assign_zone, covered_until, issue, refusal, set_up_desk, with_server }
+import server/scenarios { anonymous, move_clock, wait }
+import ./desk {
+  admin, assign_zone, change, covered_until, issue, refusal, revise, set_up_desk, spillovers_of,
+  with_server,
+}
 import ./shapes { at, box }
 
 with scenarios
@@ -55,5 +58,20 @@ test "a zone can't change under a live warning, which would extend or cut it wit
 
     wait(1h, jumps: 2)
     expect assign_zone("E1", "WEST", box(10, 0, 20, 10)).status() == 200
+  })
+}
+
+// The proof that every neighbor is asked stops here, since it supposes that time goes forward.
+test "a warning that a clock change revives asks a zone's new office at its next revision" {
+  with_server(() => {
+    staff = set_up_desk()
+    id = issue(staff.wes, box(2, 2, 8, 8), at("10:00")).text_at("id")
+    move_clock(2h)
+    expect assign_zone("W1", "EAST", box(0, 0, 10, 10)).status() == 200
+
+    move_clock(-2h)
+    expect staff.rae.get("/warnings/{id}").text_at("status") == "live"
+    expect covered_until(staff.rae, 5, 5) == []
+    expect spillovers_of(revise(staff.wes, id, "update", change(1))) == ["EAST pending"]
   })
 }
