@@ -4,7 +4,7 @@
 import exec
 import json
 import ../test/driver {
-  add_office, admin, assign_zone, bowl, check, count_covering, forecaster, is_conflict, issue, post,
+  add_office, admin, assign_zone, bowl, check, count_covering, forecaster, is_refused, issue, post,
   revision, start,
 }
 
@@ -24,7 +24,7 @@ fn main() {
   var server = start()
   timed("add an office", office_count, i => add_office(i))
   timed("assign a zone", zone_count, i => assign_zone(i, i % office_count))
-  check(is_conflict(() => assign_zone(zone_count, 0)), "one zone too many")
+  check(is_refused(409, () => assign_zone(zone_count, 0)), "one zone too many")
   assign_zone(0, 0)  // A zone that's already there may still be sent.
   (home, neighbor) = (forecaster(0), forecaster(1))
 
@@ -41,7 +41,7 @@ fn main() {
 
   one_more = revision(version_count, bowl(0, -1_000_003, 10_000))
   check(
-    is_conflict(() => { _ = post(home, "/warnings/{id}/update", one_more) }),
+    is_refused(409, () => { _ = post(home, "/warnings/{id}/update", one_more) }),
     "one version too many",
   )
 

@@ -14,18 +14,21 @@ pub fn check(holds: Bool, what: Literal) {
   if not holds { panic("wrong: {what}") }
 }
 
-// Returns whether the server refuses this request with a 409.
-pub fn is_conflict(request: fn() fails error.Error | settings.Invalid) -> Bool {
-  request() catch error.Error(e) { return e.source is :peer and e.code == "409" }
+// Returns whether the server refuses this request with that status.
+pub fn is_refused(
+  status: Int,
+  request: fn() fails error.Error | json.Error | settings.Invalid,
+) -> Bool {
+  request() catch error.Error(e) { return e.source is :peer and e.code == "{status}" }
   false
 }
 
 // Starts the server, and waits until it says that it's ready.
-pub fn start() -> exec.Child {
+pub fn start(extra_env: [exec.Variable] = []) -> exec.Child {
   program = settings.program("PROGRAM") else panic("PROGRAM isn't set")
   options = exec.Start {
     output: :pipe,
-    env: [exec.Variable { name: "ADMIN_TOKENS", value: "root:{admin_token}" }],
+    env: [exec.Variable { name: "ADMIN_TOKENS", value: "root:{admin_token}" }] + extra_env,
     overrides: exec.any_environment(),
   }
 
