@@ -11,7 +11,8 @@ zones takes effect only once that office accepts it. NOTES.md has the choices th
     ADMIN_TOKENS=root:$ADMIN tmp/main &
 
 `ADMIN_TOKENS` lists the administrators, as `name:token` pairs with commas between them. `HOST` and
-`PORT` default to 127.0.0.1 and 8080, and the data is saved in `DATA`, which defaults to data/.
+`PORT` default to 127.0.0.1 and 8080, and the data is saved in `DATA`, which defaults to data/. All of
+it is kept in memory too, and may fill three quarters of `STET_MEMORY`, or else of the machine's.
 
 This sets up two offices, and has one warn across their border:
 
@@ -104,7 +105,8 @@ The store also checks these last three at each change, and a warning's own rules
 ### Where the proofs stop
 
 - They trust the library's store and sign-in. They begin once a request has been read into values,
-  and end before a reply is written as JSON.
+  and end before a reply is written as JSON. So the store may still refuse what the rules allow, as
+  when its disk fails.
 - That a polygon's ground is what's on the inner side of all its edges is taken as a definition.
 - What's said of asking is about the inside of a zone. An outline that only touches one asks nobody.
 - That no neighbor is overlooked is proved from an empty desk onward, and isn't checked as the
@@ -120,5 +122,6 @@ The store also checks these last three at each change, and a warning's own rules
   one of slanted shapes, with slivers and points on borders.
 - Tokens, that no later reply or log shows one, who may read what, requests at the same time,
   retries, crashes and failing disks.
+- That a warning can be answered and canceled when memory has no room for more (test/full.stet).
 - The limits on offices and zones, and speed. At the limits in NOTES.md, with 10,000 live warnings,
   a point takes about 7 ms and the slowest extension about 250 ms (slow/largest.stet).

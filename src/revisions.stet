@@ -64,6 +64,7 @@ fn cancel(caller: SignedIn<Text>, request: Request, id: Str, sent: Cancellation)
     var found = copy error.found(state.warnings.get(id)).value
     revision = Revision { based_on: sent.based_on, reason: sent.reason, signed }
     found.cancel(revision) catch e { fail refusal_error(e) }
+    tx.allow_when_full()  // Otherwise a false warning would stay in effect.
     state.warnings.put(id, Frozen.of(found))
     http.json_of(200, warning_json(id, found, tx.now))
   })

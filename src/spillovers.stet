@@ -69,6 +69,8 @@ fn answer(
       fail refusal_error(e)
     }
 
+    // Only so many answers can follow, since a full store takes no version that asks for more.
+    tx.allow_when_full()
     state.warnings.put(id, Frozen.of(found))
     http.json_of(200, warning_json(id, found, tx.now))
   })
