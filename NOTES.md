@@ -12,8 +12,14 @@ SPEC.md is silent on these. Each has the answer that the service gives today.
 - **May a neighbor take back an answer?** No. They get a new say only when an extension adds ground
   or time in their zones.
 - **What if the clock is set back past a warning's expiration?** It's live again, since the clock
-  may have been fast. If a zone under it changed hands meanwhile, it goes by the new map, and a
-  neighbor that it now reaches isn't asked until its next revision. Rules 7 and 8 go by the clock.
+  may have been fast. Rules 7 and 8 go by the clock. There are two catches:
+  - If a zone under it changed meanwhile, it goes by the new map, with no record. Ground that was
+    declined is covered if it's now at home or unzoned. A new neighbor isn't asked until the next
+    revision. One that already had a spillover isn't asked until an extension adds time, or ground
+    in their zones, so they may show as accepted while some of their new ground goes unwarned. The
+    alternative is that a zone change makes the expired warnings under it stay ended.
+  - If the step is a minute or less, readers may see it as live for that long, while nobody can
+    revise, answer or cancel it.
 
 ## Rules that must always hold
 1. An update never adds ground or time to a warning. Only an extension does, and the history shows

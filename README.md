@@ -109,8 +109,11 @@ The store also checks these last three at each change, and a warning's own rules
   when its disk fails.
 - That a polygon's ground is what's on the inner side of all its edges is taken as a definition.
 - What's said of asking is about the inside of a zone. An outline that only touches one asks nobody.
-- That no neighbor is overlooked is proved from an empty desk onward, and isn't checked as the
-  server runs. It supposes that the clock is never set back past a warning's expiration (NOTES.md).
+- They suppose that the clock is never set back past a warning's expiration. If it is, a spillover
+  may show as accepted and not all be in effect, and a warning may show as live and refuse to be
+  answered or canceled (NOTES.md).
+- The last rule under Neighbors is proved from an empty desk onward, and isn't checked as the server
+  runs.
 
 ## What's only tested
 

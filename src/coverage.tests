@@ -1,7 +1,7 @@
 import server/scenarios { anonymous, move_clock, wait }
 import ./desk {
-  admin, assign_zone, change, covered_until, issue, refusal, revise, set_up_desk, spillovers_of,
-  with_server,
+  admin, assign_zone, change, covered_until, issue, refusal, respond, revise, set_up_desk,
+  spillovers_of, with_server,
 }
 import ./shapes { at, box }
 
@@ -73,5 +73,55 @@ test "a warning that a clock change revives asks a zone's new office at its next
     expect staff.rae.get("/warnings/{id}").text_at("status") == "live"
     expect covered_until(staff.rae, 5, 5) == []
     expect spillovers_of(revise(staff.wes, id, "update", change(1))) == ["EAST pending"]
+  })
+}
+
+test "a revived warning doesn't ask again an office that had answered, until it's extended there" {
+  with_server(() => {
+    staff = set_up_desk()
+    id = issue(staff.wes, box(8, 2, 15, 8), at("10:00")).text_at("id")
+    _ = respond(staff.eve, id, "accept", 1)
+    _ = revise(staff.wes, id, "extend", change(1, box(2, 2, 15, 8)))
+    move_clock(2h)
+    expect assign_zone("W1", "EAST", box(0, 0, 10, 10)).status() == 200
+
+    move_clock(-2h)
+    expect spillovers_of(revise(staff.wes, id, "update", change(2))) == ["EAST accepted"]
+    expect covered_until(staff.rae, 3, 5) == []
+
+    _ = revise(staff.wes, id, "extend", change(3, expires: at("10:01")))
+    expect respond(staff.eve, id, "accept", 4).status() == 200
+    expect covered_until(staff.rae, 3, 5) == ["10:01"]
+  })
+}
+
+test "a revived warning covers declined ground that has since become its own office's" {
+  with_server(() => {
+    staff = set_up_desk()
+    id = issue(staff.wes, box(2, 2, 15, 8), at("10:00")).text_at("id")
+    _ = respond(staff.eve, id, "decline", 1)
+    move_clock(2h)
+    expect assign_zone("E1", "WEST", box(10, 0, 20, 10)).status() == 200
+
+    move_clock(-2h)
+    expect covered_until(staff.rae, 12, 5) == ["10:00"]
+  })
+}
+
+// The store's time stands still through so small a step, but reads go by the machine's clock.
+test "a clock that steps back under a minute revives a warning only for readers" {
+  with_server(() => {
+    staff = set_up_desk()
+    id = issue(staff.wes, box(2, 2, 15, 8), at("10:00")).text_at("id")
+    move_clock(1h + 10s)
+    _ = issue(staff.nora, box(2, 12, 8, 18), at("11:00"))  // So the store has seen that time.
+
+    move_clock(-40s)
+    expect covered_until(staff.rae, 5, 5) == ["10:00"]
+    expect refusal(respond(staff.eve, id, "accept", 1)) == "409 not_live"
+    expect refusal(revise(staff.wes, id, "cancel", change(1))) == "409 not_live"
+
+    wait(40s)
+    expect covered_until(staff.rae, 5, 5) == []
   })
 }
