@@ -47,7 +47,8 @@ SPEC.md is silent on these. Each has the answer that the service gives today.
 - All of a warning's ground in one office's zones is one spillover, with one answer.
 - A neighbor may answer about an earlier version, if nothing has been added in their zones since.
 - While a neighbor is asked again, and if they then decline, what they accepted before stays in
-  effect. The spillover's `last_accepted` names that version.
+  effect, as far as every version since has kept it. The spillover's `last_accepted` names that
+  version even if none of it is left, so only `/coverage` says whether a point is warned.
 - Ground or time that's given up and then added again needs a new acceptance.
 - Anyone who's signed in can read every warning and its history, with the forecasters' names.
 - An administrator can't act as a forecaster with their own token.

@@ -59,7 +59,7 @@ This sets up two offices, and has one warn across their border:
 The map is flat, and its coordinates are whole numbers, such as meters, within 100,000,000 of 0. An
 `outline` is a list of points around a convex shape, in either direction. Times are in RFC 3339.
 `based_on` is the version that the forecaster was looking at. A refusal has an `error` code and a
-`message`. A write that repeats an `Idempotency-Key` header isn't done twice.
+`message`. A write that repeats an `Idempotency-Key` header within a day isn't done twice.
 
 ## What's proved
 

@@ -71,6 +71,18 @@ test "ground that's given up and added again needs a new acceptance" {
   })
 }
 
+test "`last_accepted` still names a version whose ground has all been given up since" {
+  with_server(() => {
+    staff = set_up_desk()
+    id = accepted_warning(staff)
+    _ = revise(staff.wes, id, "update", change(1, box(5, 2, 9, 8)))
+    extended = revise(staff.wes, id, "extend", change(2, box(5, 2, 13, 8)))
+    expect spillovers_of(extended) == ["EAST pending"]
+    expect extended.int_at("spillovers.0.last_accepted") == 1
+    expect covered_until(staff.rae, 11, 5) == []
+  })
+}
+
 test "an acceptance ends when the version that was accepted would have" {
   with_server(() => {
     staff = set_up_desk()

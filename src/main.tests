@@ -2,7 +2,7 @@
 import tasks
 import server/access_test { Customer }
 import server/request_search
-import server/scenarios { Reply, TestClient, as_user }
+import server/scenarios { Reply, TestClient, as_user, wait }
 import ./desk {
   Staff, add_forecaster, add_office, admin, assign_zone, change, covered_until, forecaster, issue,
   reader, refusal, respond, revise, set_up_desk, spillovers_of, with_server,
@@ -39,6 +39,18 @@ test "whatever fails, what was acknowledged is kept, and a retry doesn't do it t
     history = staff.rae.get("/warnings/{id}/history")
     expect history.int_at("versions.size") == 2 and history.int_at("answers.size") == 1
     expect staff.rae.get("/warnings").int_at("items.size") == 2
+  })
+}
+
+test "an idempotency key lasts for a day" {
+  with_server(() => {
+    wes = with_key(set_up_desk().wes, "issue")
+    (area, expires) = (box(2, 2, 8, 8), at("10:00") + 48h)
+    id = issue(wes, area, expires).text_at("id")
+    wait(23h, jumps: 2)
+    expect issue(wes, area, expires).text_at("id") == id
+    wait(2h, jumps: 2)
+    expect issue(wes, area, expires).text_at("id") != id
   })
 }
 

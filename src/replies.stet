@@ -12,7 +12,8 @@ fn status(shown: Warning, now: Moment) -> Status {
 
 type SpilloverStatus = pending | accepted | declined
 
-// An earlier acceptance, of version `last_accepted`, stays in effect whatever the status is now.
+// Whatever the status is now, what version `last_accepted` shares with every version since stays in
+// effect. That may be nothing.
 data SpilloverJson { office: Text, status: SpilloverStatus, asked_in: Int, last_accepted: Int? }
 
 fn spillover_json(shown: Warning, spillover: Spillover) -> SpilloverJson {
