@@ -9,6 +9,7 @@ SPEC.md is silent on these. Each has the answer that the service gives today.
   leave people unwarned, so it's covered at once, like the home portion.
 - **May a zone change under a live warning?** No. Any such change could extend the warning or take
   it away from people with no record, so the administrator waits until the warning has ended.
+  That holds even if it was declined there, or expires in 9999. Only its own office can cancel it.
 - **May a neighbor take back an answer?** No. They get a new say only when an extension adds ground
   or time in their zones.
 - **What if the clock is set back past a warning's expiration?** It's live again, since the clock
@@ -20,6 +21,13 @@ SPEC.md is silent on these. Each has the answer that the service gives today.
     alternative is that a zone change makes the expired warnings under it stay ended.
   - If the step is a minute or less, readers may see it as live for that long, while nobody can
     revise, answer or cancel it.
+- **How many live warnings may an office have?** Any number. So one runaway client can make
+  `/spillovers` too large to send, and its neighbors then get 507 and have to page through
+  `/warnings`. That takes between 3,000 and 5,000 warnings that each reach 500 offices. The
+  alternatives are a quota, which could refuse a real warning, or sending that list in pages.
+- **May old warnings leave memory?** No, so the desk fills in the end, and refuses new warnings
+  until it's given more. 256 MB holds about 120,000 that have one version and 64 corners. The
+  alternative is to keep those that have ended only on disk.
 
 ## Rules that must always hold
 1. An update never adds ground or time to a warning. Only an extension does, and the history shows
