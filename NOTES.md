@@ -1,7 +1,10 @@
 # Notes
 
 ## Open questions
-SPEC.md is silent on these. Each has the answer that the service gives today.
+None.
+
+### Settled
+SPEC.md is silent on these, and the owner has confirmed each answer.
 
 - **Does an acceptance cover time that's added later?** SPEC.md only rules out added ground. Here
   it covers neither: it ends at the expiration that the neighbor saw, and they're asked again.
@@ -10,29 +13,29 @@ SPEC.md is silent on these. Each has the answer that the service gives today.
 - **May a zone change under a live warning?** No. Any such change could extend the warning or take
   it away from people with no record, so the administrator waits until the warning has ended.
   That holds even if it was declined there, or expires in 9999. Only its own office can cancel it.
-- **May a neighbor take back an answer?** No. They get a new say only when an extension adds ground
-  or time in their zones.
+- **May a neighbor take back an answer?** Yes, zone by zone. They may withdraw a zone, and accept one
+  that they declined or withdrew.
 - **What if the clock is set back past a warning's expiration?** It's live again, since the clock
   may have been fast. Rules 7 and 8 go by the clock. There are two catches:
   - If a zone under it changed meanwhile, it goes by the new map, with no record. Ground that was
-    declined is covered if it's now at home or unzoned. A new neighbor isn't asked until the next
-    revision. One that already had a spillover isn't asked until an extension adds time, or ground
-    in their zones, so they may show as accepted while some of their new ground goes unwarned. The
-    alternative is that a zone change makes the expired warnings under it stay ended.
+    declined or withdrawn is covered if it's now at home or unzoned. A new neighbor isn't asked until
+    the next revision. One that already had a spillover isn't asked about a new zone until an
+    extension adds time, or ground in that zone, so they may show as accepted while some of their new
+    ground goes unwarned. A zone that hasn't been asked about is listed as pending with no
+    `asked_in`, and can't be answered.
   - If the step is a minute or less, readers may see it as live for that long, while nobody can
     revise, answer or cancel it.
 - **How many live warnings may an office have?** Any number. So one runaway client can make
   `/spillovers` too large to send, and its neighbors then get 507 and have to page through
-  `/warnings`. That takes between 3,000 and 5,000 warnings that each reach 500 offices. The
-  alternatives are a quota, which could refuse a real warning, or sending that list in pages.
+  `/warnings`. That takes between 3,000 and 5,000 warnings that each reach 500 offices.
 - **May old warnings leave memory?** No, so the desk fills in the end, and refuses new warnings
-  until it's given more. 256 MB holds about 120,000 that have one version and 64 corners. The
-  alternative is to keep those that have ended only on disk.
+  until it's given more. 256 MB holds about 120,000 that have one version and 64 corners.
 
 ## Rules that must always hold
 1. An update never adds ground or time to a warning. Only an extension does, and the history shows
    it as one, with who made it and why.
-2. Another office's warning never takes effect in our zones until one of our forecasters accepts it.
+2. Another office's warning never takes effect inside one of our zones until one of our forecasters
+   accepts that zone.
 3. Our acceptance never covers ground that was added after the version that we saw.
 4. The home portion of a warning is live at once, whatever the neighbors say.
 5. Past versions never change, and are never lost.
@@ -40,11 +43,16 @@ SPEC.md is silent on these. Each has the answer that the service gives today.
 7. A warning that has expired or been canceled gets no more versions or answers.
 8. We're asked about all the ground and time that a warning adds inside our zones, however little,
    and can accept it while the warning is live.
+9. Once we withdraw a zone, the warning is in effect nowhere inside it until one of our forecasters
+   accepts that zone again.
+10. An answer changes nothing inside a zone that it didn't answer.
+11. The zone list has `until` just when some place inside that zone is covered, and gives the same
+    time as that place does.
 
 ## Other rules
 - A warning and a zone each include their border. A point on the border of several zones is covered
-  if any one of them allows it. An outline that only touches a zone is no spillover, but does keep
-  that zone from being changed.
+  if any one of them allows it. An outline that only touches a zone doesn't ask about it, but does
+  keep that zone from being changed.
 - A warning ends at the instant that it expires. Expiry goes by the machine's clock, but a
   cancellation outlasts a clock change.
 - A warning has to expire before the year 10000, and has no other limit on how long it lasts.
@@ -52,11 +60,28 @@ SPEC.md is silent on these. Each has the answer that the service gives today.
 - An office may issue a warning that has no part in its own zones.
 - A revision that isn't based on the latest version is refused.
 - An extension may also give up ground or time, but is refused if it adds neither.
-- All of a warning's ground in one office's zones is one spillover, with one answer.
-- A neighbor may answer about an earlier version, if nothing has been added in their zones since.
-- While a neighbor is asked again, and if they then decline, what they accepted before stays in
-  effect, as far as every version since has kept it. The spillover's `last_accepted` names that
-  version even if none of it is left, so only `/coverage` says whether a point is warned.
+- All of a warning's ground in one office's zones is one spillover. Each of its zones has its own
+  `asked_in` and status, and an extension makes one pending just when it adds ground or time inside
+  it, even if it was withdrawn.
+- A spillover is pending if any of its zones is, and otherwise has the status that they share, or is
+  `mixed`. Its `asked_in` is their highest, so that can fall when an update leaves a zone.
+- An answer is all or nothing. Without `zones` it's for the office's pending zones. A decline takes
+  only pending zones, and a withdrawal any that aren't withdrawn.
+- Accepting a declined or withdrawn zone is a reversal, and needs a reason. A request counts as one
+  reversal however many zones it names, and an office gets 100 for each warning.
+- A neighbor may answer about an earlier version, if nothing has been added since in the zones that
+  they answer.
+- An answer with several faults is refused for the first of these: a bad body (which includes a
+  withdrawal's `needs_reason`), `not_live`, `no_spillover`, `already_answered`, `stale_version`, a
+  reversal's `needs_reason`, and `too_many_reversals`.
+- While a zone is asked about again, and if it's then declined, what was accepted there before stays
+  in effect, as far as every version since has kept it, even if that's only a line or a point.
+- A spillover's `last_accepted` is the latest version that the office accepted for any zone, even if
+  none of it is left or it's been withdrawn. Only `/coverage` and the zone list say what's warned.
+- `waiting` and an answer's `zones` are in the order of their codes.
+- An answer that was saved before zones were asked separately counts for all of its office's zones,
+  even those that the outline only touches. Each zone of such a warning starts with its office's
+  status and `asked_in`.
 - Ground or time that's given up and then added again needs a new acceptance.
 - Anyone who's signed in can read every warning and its history, with the forecasters' names.
 - An administrator can't act as a forecaster with their own token.
