@@ -7,8 +7,10 @@ import ./shapes { box }
 
 const admin_token = "a-long-token-for-the-administrator"
 
-pub fn with_server(scene: fn()) {
-  scenarios.run(main.main, settings: ["ADMIN_TOKENS=root:{admin_token}"], scene)
+pub fn with_server(scene: fn()) { with_files([], scene) }
+
+pub fn with_files(files: [(Str, [u8])], scene: fn()) {
+  scenarios.run(main.main, settings: ["ADMIN_TOKENS=root:{admin_token}"], files: files, scene)
 }
 
 pub fn admin() -> TestClient {
