@@ -24,7 +24,7 @@ fn show(_: SignedIn<Text>, request: Request, asked: PointQuery) -> Covers {
 
 fn covers(state: State, point: Point, now: Moment) -> List<Cover> {
   // A reader is told of every warning that's in effect, and no other.
-  spec spot = Spot { place: point.place(), owners: state.owners_of(point), time: now }
+  spec spot = Spot { place: point.place(), zones: state.zones_at(point), time: now }
   claim every cover in result {
     state.warnings.row(cover.id) is some(row) and row.is_in_effect(spot)
   }
@@ -49,9 +49,9 @@ fn covers(state: State, point: Point, now: Moment) -> List<Cover> {
       and cover.version == row.versions.size
   }
 
-  owners = state.owners_of(point)
+  zones = state.zones_at(point)
   state.live_warnings(now).filter_map(((id, live)) => {
-    until = try live.covered_until(point, owners)
+    until = try live.covered_until(point, zones)
     if until <= now { return none }
     Cover { id, office: live.office, hazard: live.hazard, version: live.versions.size, until }
   })

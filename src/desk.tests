@@ -96,6 +96,16 @@ pub fn spillovers_of(reply: Reply) -> List<Text> {
   })
 }
 
+// Returns the zones that are waiting for this forecaster, as in ["E1 E2"], for each warning.
+pub fn waiting(client: TestClient) -> List<Text> {
+  reply = client.get("/spillovers")
+  List.filled_by(reply.int_at("warnings.size"), i => codes_at(reply, "warnings.{i}.waiting"))
+}
+
+pub fn codes_at(reply: Reply, path: Str) -> Text {
+  List.filled_by(reply.int_at("{path}.size"), i => reply.text_at("{path}.{i}")).join(" ")
+}
+
 // Returns when each warning that covers the point ends there, as in ["09:30", "10:00"].
 pub fn covered_until(client: TestClient, x: Int, y: Int) -> List<Text> {
   reply = client.get("/coverage?x={x}&y={y}")

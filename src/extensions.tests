@@ -1,8 +1,8 @@
 import tasks
 import server/scenarios { wait }
 import ./desk {
-  Change, Staff, change, covered_until, issue, refusal, respond, revise, set_up_desk, spillovers_of,
-  with_server,
+  Change, Staff, assign_zone, waiting, change, covered_until, issue, refusal, respond, revise,
+  set_up_desk, spillovers_of, with_server,
 }
 import ./shapes { at, box, polygon }
 
@@ -106,6 +106,29 @@ test "a neighbor isn't asked again about an extension that adds nothing in their
     expect spillovers_of(revise(staff.wes, id, "extend", change(1, box(1, 2, 13, 8))))
       == ["EAST accepted"]
     expect covered_until(staff.rae, 13, 8) == ["10:00"]
+  })
+}
+
+test "an extension asks again only about the zones that it adds to" {
+  with_server(() => {
+    staff = set_up_desk()
+    _ = assign_zone("E2", "EAST", box(20, 0, 30, 10))
+    id = issue(staff.wes, box(5, 2, 25, 8), at("10:00")).text_at("id")
+    expect waiting(staff.eve) == ["E1 E2"]
+    _ = respond(staff.eve, id, "decline", 1)
+
+    _ = revise(staff.wes, id, "extend", change(1, box(5, 2, 28, 8)))
+    expect waiting(staff.eve) == ["E2"]
+    accepted = respond(staff.eve, id, "accept", 2)
+    expect spillovers_of(accepted) == ["EAST mixed"]
+      and accepted.int_at("spillovers.0.asked_in") == 2
+    expect covered_until(staff.rae, 15, 5) == [] and covered_until(staff.rae, 20, 5) == ["10:00"]
+    expect waiting(staff.eve) == []
+
+    // A spillover goes by the zones that it has left.
+    updated = revise(staff.wes, id, "update", change(2, box(5, 2, 18, 8)))
+    expect spillovers_of(updated) == ["EAST declined"]
+      and updated.int_at("spillovers.0.asked_in") == 1
   })
 }
 

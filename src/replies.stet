@@ -10,22 +10,22 @@ fn status(shown: Warning, now: Moment) -> Status {
   if shown.is_canceled() { :canceled } else if shown.is_live(now) { :live } else { :expired }
 }
 
-type SpilloverStatus = pending | accepted | declined
+type SpilloverStatus = pending | accepted | declined | mixed
 
-// Whatever the status is now, what version `last_accepted` shares with every version since stays in
-// effect. That may be nothing.
+// `last_accepted` is the latest version that was accepted for any zone. None of it may be left.
 data SpilloverJson { office: Text, status: SpilloverStatus, asked_in: Int, last_accepted: Int? }
 
 fn spillover_json(shown: Warning, spillover: Spillover) -> SpilloverJson {
   SpilloverJson {
     office: spillover.office,
-    status: match shown.verdict_on(spillover) {
-      none => :pending
+    status: match shown.status_of(spillover) {
+      none => :mixed
+      some(:pending) => :pending
       some(:accepted) => :accepted
       some(:declined) => :declined
     },
     asked_in: spillover.asked_in,
-    last_accepted: shown.last_accepted_by([spillover.office]),
+    last_accepted: shown.last_accepted_by(spillover.office),
   }
 }
 
@@ -49,14 +49,13 @@ pub fn warning_json(id: Str, shown: Warning, now: Moment) -> WarningJson {
   claim (result.status is :live) == shown.is_live(now)
     and (result.status is :canceled) == shown.is_canceled()
 
-  // Each spillover is shown, with the answer that settles it.
+  // Each spillover is shown, with its status.
   claim result.spillovers.size == shown.current().spillovers.size
   claim every at, entry in result.spillovers {
     shown.current().spillovers.get(at) is some(spillover)
       and entry.office == spillover.office
       and entry.asked_in == spillover.asked_in
-      and (entry.status is :accepted) == (shown.verdict_on(spillover) == :accepted)
-      and (entry.status is :declined) == (shown.verdict_on(spillover) == :declined)
+      and entry.status.name == (shown.status_of(spillover)?.name else "mixed")
   }
 
   extent = shown.current().extent

@@ -38,7 +38,7 @@ fn update(caller: SignedIn<Text>, request: Request, id: Str, sent: Redrawing) ->
     var found = copy error.found(state.warnings.get(id)).value
     revision = Revision { based_on: sent.based_on, reason: sent.reason, signed }
     extent = sent.applied_to(found)
-    found.update(revision, extent, state.zones.all().values()) catch e { fail refusal_error(e) }
+    found.update(revision, extent, state.zones.all().to_map()) catch e { fail refusal_error(e) }
     state.warnings.put(id, Frozen.of(found))
     http.json_of(200, warning_json(id, found, tx.now))
   })
@@ -50,7 +50,7 @@ fn extend(caller: SignedIn<Text>, request: Request, id: Str, sent: Redrawing) ->
     var found = copy error.found(state.warnings.get(id)).value
     revision = Revision { based_on: sent.based_on, reason: sent.reason, signed }
     extent = sent.applied_to(found)
-    found.extend(revision, extent, state.zones.all().values()) catch e { fail refusal_error(e) }
+    found.extend(revision, extent, state.zones.all().to_map()) catch e { fail refusal_error(e) }
     state.warnings.put(id, Frozen.of(found))
     http.json_of(200, warning_json(id, found, tx.now))
   })

@@ -5,7 +5,7 @@ import random
 import server/scenarios { TestClient }
 import ./desk {
   add_office, assign_zone, change, covered_until, forecaster, issue, respond, revise, spillovers_of,
-  with_server,
+  waiting, with_server,
 }
 import ./geometry { Point, Polygon }
 import ./plain_geometry { has, has_all_shared, overlap, random_shape }
@@ -36,8 +36,8 @@ data Standing { status: Text, asked_in: Int }
 
 type Model {
   drawings: List<Drawing> = [],
-  standings: Map<Text, Standing> = Map(),
-  granted: Map<(Text, Int, Int), Int> = Map(),  // until when an office has allowed a point
+  standings: Map<Int, Standing> = Map(),       // by the zone's position in `zones`
+  granted: Map<(Int, Int, Int), Int> = Map(),  // until when a zone has allowed a point
 }
 
 fn Model.latest(self) -> Drawing { @drawings[@drawings.size - 1] }
@@ -53,15 +53,12 @@ fn Model.adds_ground(self, next: Drawing, within: Polygon) -> Bool {
 // Returns the neighbors that this asks.
 fn Model.redraw(edit self, next: Drawing) -> List<Text> {
   var asked = List<Text>()
-  for office in neighbors {
-    reached = zones.filter(((owner, zone)) => owner == office and overlap(next.outline, zone))
-    if reached.is_empty() {
-      _ = @standings.swap_remove(office)
-    } else if @drawings.is_empty()
-        or @adds_time(next)
-        or reached.any(((_, zone)) => @adds_ground(next, zone)) {
-      @standings[office] = Standing { status: "pending", asked_in: @drawings.size + 1 }
-      asked.push(office)
+  for i, (office, zone) in zones {
+    if office == "WEST" or not overlap(next.outline, zone) {
+      _ = @standings.swap_remove(i)
+    } else if @drawings.is_empty() or @adds_time(next) or @adds_ground(next, zone) {
+      @standings[i] = Standing { status: "pending", asked_in: @drawings.size + 1 }
+      asked.push_unique(office)
     }
   }
 
@@ -73,27 +70,58 @@ fn Model.redraw(edit self, next: Drawing) -> List<Text> {
   asked
 }
 
+fn Model.zones_of(self, office: Text) -> List<Int> {
+  @standings.keys().filter(i => zones[i].0 == office).sorted()
+}
+
+fn Model.pending(self, office: Text) -> List<Int> {
+  @zones_of(office).filter(i => @standings[i].status == "pending")
+}
+
+// As in "EAST mixed 3", where the number is its `asked_in`.
+fn Model.spillover(self, office: Text) -> Text? {
+  own = @zones_of(office).map(i => @standings[i])
+  asked_in = try own.map(standing => standing.asked_in).max()
+  status = if not @pending(office).is_empty() {
+    "pending"
+  } else if own.all(standing => standing.status == own[0].status) {
+    own[0].status
+  } else {
+    "mixed"
+  }
+
+  "{office} {status} {asked_in}"
+}
+
 // Returns whether the server should allow it.
 fn Model.respond(edit self, office: Text, accepts: Bool, seen: Int) -> Bool {
-  edit standing = @standings.get(office) else return false
-  if standing.status != "pending" or seen < standing.asked_in { return false }
-  standing.status = if accepts { "accepted" } else { "declined" }
-  if not accepts { return true }
-  for x in 0..map_size {
-    for y in 0..map_size {
-      ends = @drawings[seen - 1..].map(drawing => drawing.ends_at(x, y))
-      @granted[(office, x, y)] = ends.min() else panic("it saw some version")
-    }
+  answered = @pending(office)
+  if answered.is_empty() or answered.any(i => seen < @standings[i].asked_in) { return false }
+  for i in answered {
+    @standings[i].status = if accepts { "accepted" } else { "declined" }
+    if accepts { @grant(i, seen) }
   }
 
   true
 }
 
+fn Model.grant(edit self, zone: Int, seen: Int) {
+  for x in 0..map_size {
+    for y in 0..map_size {
+      ends = @drawings[seen - 1..].map(drawing => drawing.ends_at(x, y))
+      @granted[(zone, x, y)] = ends.min() else panic("it saw some version")
+    }
+  }
+}
+
 fn Model.covered_until(self, x: Int, y: Int) -> List<Text> {
-  owners = zones.filter(((_, zone)) => has(zone, x, y)).map(((office, _)) => office)
-  allowed = owners.map(office => {
-    if office == "WEST" { @latest().ends_at(x, y) } else { @granted.get((office, x, y)) else 0 }
-  })
+  var allowed = List<Int>()
+  for i, (office, zone) in zones {
+    if not has(zone, x, y) { continue }
+    allowed.push(
+      if office == "WEST" { @latest().ends_at(x, y) } else { @granted.get((i, x, y)) else 0 }
+    )
+  }
 
   ends = allowed.max() else @latest().ends_at(x, y)
   if ends == 0 { [] } else { [copy "{at("09:00") + 1m * ends}"[11..16]] }
@@ -137,6 +165,20 @@ fn revise_both(edit model: Model, next: Drawing, wes: TestClient, id: Str) {
   expect history.json_at("versions.{version}.asks") == json.encode(asked)
 }
 
+fn expect_same_statuses(model: Model, clients: [TestClient], id: Str) {
+  shown = clients[0].get("/warnings/{id}")
+  spillovers = List.filled_by(shown.int_at("spillovers.size"), i => {
+    "{spillovers_of(shown)[i]} {shown.int_at("spillovers.{i}.asked_in")}"
+  })
+
+  expect spillovers == neighbors.filter_map(office => model.spillover(office))
+  for who, office in neighbors {
+    codes = model.pending(office).map(i => "Z{i}").join(" ")
+    expected: List<Text> = if codes.is_empty() { [] } else { [codes] }
+    expect waiting(clients[who]) == expected
+  }
+}
+
 test "the server agrees with the model of a slanted map after every step" with scenarios {
   set_time_limit(120s)
   var rng = random.new(each(0..20))
@@ -159,12 +201,7 @@ test "the server agrees with the model of a slanted map after every step" with s
         expect (reply.status() == 200) == model.respond(neighbors[who], accepts, seen)
       }
 
-      expect spillovers_of(wes.get("/warnings/{id}"))
-        == model.standings.map((office, standing) => "{office} {standing.status}").sorted()
-      for who, office in neighbors {
-        is_waiting = model.standings.get(office)?.status == "pending"
-        expect clients[who].get("/spillovers").contains(id) == is_waiting
-      }
+      expect_same_statuses(model, clients, id)
 
       // One row of the map each time keeps this quick.
       y = rng.below(map_size)

@@ -1,12 +1,13 @@
 // The routes by which an office finds and answers the warnings that reach into its zones.
 import error
+import format { Flat }
 import json { Json }
 import server/http { Request, Response, SignedIn }
 import server/verbs { Verbs }
 import ./access
 import ./replies { WarningJson, refusal_error, warning_json }
 import ./state { database, State }
-import ./warning { Answer, Verdict }
+import ./warning { Decision, pending_zones, Verdict }
 
 pub fn add_routes(edit router: http.Router<Text>) {
   router.read("GET /spillovers", list_pending)
@@ -14,8 +15,11 @@ pub fn add_routes(edit router: http.Router<Text>) {
   router.write("POST /warnings/:id/decline", decline)
 }
 
+// `waiting` has the codes of the caller's pending zones.
+data Waiting { warning: Flat<WarningJson>, waiting: List<Text> }
+
 // This isn't sent in pages, where a revision could move a warning past the cursor unseen.
-data Pending is Json { warnings: List<WarningJson> }
+data Pending is Json { warnings: List<Waiting> }
 
 fn list_pending(caller: SignedIn<Text>, request: Request) -> Pending {
   now = Clock.now()
@@ -25,22 +29,31 @@ fn list_pending(caller: SignedIn<Text>, request: Request) -> Pending {
 }
 
 // Returns the live warnings that are waiting for the office, soonest to expire first.
-fn waiting_for(state: State, office: Str, now: Moment) -> List<WarningJson> {
+fn waiting_for(state: State, office: Str, now: Moment) -> List<Waiting> {
   claim every id: Text {
-    if state.warnings.row(id) is some(row) and row.is_live(now) and row.is_waiting_for(office) {
-      any listed in result { listed.id == id }
+    every code: Text {
+      if state.warnings.row(id) is some(row)
+          and row.is_live(now)
+          and row.is_waiting_for(office, code, state.zones.row(code)) {
+        any listed in result { listed.warning.value.id == id and listed.waiting.has(code) }
+      }
     }
   }
 
   claim every listed in result {
-    state.warnings.row(listed.id) is some(row)
+    state.warnings.row(listed.warning.value.id) is some(row)
       and row.is_live(now)
-      and row.is_waiting_for(office)
-      and listed == warning_json(listed.id, row, now)
+      and listed.warning.value == warning_json(listed.warning.value.id, row, now)
+      and not listed.waiting.is_empty()
+      and listed.waiting.is_sorted()
+      and every code in listed.waiting { row.is_waiting_for(office, code, state.zones.row(code)) }
   }
 
+  own = state.zones.all().to_map().filter((_, zone) => zone.office == office)
   state.live_warnings(now).filter_map(((id, live)) => {
-    if live.is_waiting_for(office) { warning_json(id, live, now) } else { none }
+    waiting = pending_zones(live.standings_in(office, own)).sorted()
+    if waiting.is_empty() { return none }
+    Waiting { warning: Flat(warning_json(id, live, now)), waiting }
   })
 }
 
@@ -65,9 +78,8 @@ fn answer(
   database.write(request, caller, (state, tx) => {
     signed = access.signature(state, tx)
     var found = copy error.found(state.warnings.get(id)).value
-    found.answer(Answer { version: seen.based_on, verdict, signed }) catch e {
-      fail refusal_error(e)
-    }
+    decision = Decision { based_on: seen.based_on, verdict, signed }
+    found.answer(decision, state.zones.all().to_map()) catch e { fail refusal_error(e) }
 
     // Only so many answers can follow, since a full store takes no version that asks for more.
     tx.allow_when_full()

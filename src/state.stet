@@ -6,7 +6,7 @@ import server/store
 import ./geometry { Place, Point, Polygon }
 import ./names { Name }
 import ./warning { Signature, Warning }
-import ./zone { Zone }
+import ./zone { Zone, ZoneId }
 
 // The sign-in role of administrators, whose tokens come from a setting.
 pub const admin_role = 1
@@ -60,14 +60,18 @@ pub fn State.overlaps_another_zone(self, code: Str, outline: Polygon) -> Bool {
   @zones.all().to_list().any(((other, zone)) => other != code and outline.overlaps(zone.outline))
 }
 
-// Returns the offices whose zones have this point. A zone includes its border.
-pub fn State.owners_of(self, point: Point) -> List<Text> {
-  claim every office: Text {
-    result.has(office)
-      == any zone in @zones.all().values() { zone.office == office and zone.outline.covers(point) }
+// Returns the zones that have this point. A zone includes its border.
+pub fn State.zones_at(self, point: Point) -> List<ZoneId> {
+  claim every id: ZoneId {
+    result.has(id)
+      == (@zones.row(id.code) is some(zone)
+        and zone.office == id.office
+        and zone.outline.covers(point))
   }
 
-  @zones.all().values().filter(zone => zone.outline.covers(point)).map(zone => zone.office)
+  @zones.all().to_list().filter_map(((code, zone)) => {
+    if zone.outline.covers(point) { ZoneId { office: zone.office, code } } else { none }
+  })
 }
 
 // Returns each live warning with its id, soonest to expire first.
@@ -118,7 +122,7 @@ spec fn State.has_asked_everyone(self, now: Moment) -> Bool {
   every id: Text {
     every code: Text {
       if @warnings.row(id) is some(row) and row.is_live(now) and @zones.row(code) is some(zone) {
-        row.has_asked_about(zone)
+        row.has_asked_about(code, zone)
       }
     }
   }

@@ -4,15 +4,18 @@ import ./shapes { at, box, signed_by, until }
 
 fn zone_of(office: Str, outline: Polygon) -> Frozen<Zone> { Frozen.of(Zone { office, outline }) }
 
+fn east_zones() -> Map<Text, Frozen<Zone>> {
+  Map.of_pairs([("E1", zone_of("EAST", box(10, 0, 20, 10)))])
+}
+
 // A warning that reaches into EAST.
 fn tornado(signed: Signature, east: Int = 15) -> Frozen<Warning> {
-  zones = [zone_of("EAST", box(10, 0, 20, 10))]
-  Frozen.of(warning.issue("Tornado", until("10:00", box(2, -2, east, 8)), signed, zones))
+  Frozen.of(warning.issue("Tornado", until("10:00", box(2, -2, east, 8)), signed, east_zones()))
 }
 
 fn answered_tornado(verdict: warning.Verdict) -> Frozen<Warning> {
   var answered = copy tornado(signed_by("Wes")).value
-  answered.answer(warning.Answer { version: 1, verdict, signed: signed_by("Eve") })
+  answered.answer(warning.Decision { based_on: 1, verdict, signed: signed_by("Eve") }, east_zones())
   Frozen.of(answered)
 }
 

@@ -3,7 +3,8 @@
 // WEST has W1 (x 0 to 100). EAST has E1 (100 to 200), E2 (200 to 300) and E4 (500 to 600), all from
 // y 0 to 100, and E3 (300 to 400) from y 100 to 200. WEST issued each warning, until 10:00.
 import server/scenarios { TestClient }
-import ./desk { forecaster, spillovers_of, with_files }
+import ./desk { admin, change, forecaster, respond, revise, spillovers_of, waiting, with_files }
+import ./shapes { box }
 
 with scenarios
 
@@ -34,5 +35,27 @@ test "saved warnings keep their coverage and statuses" {
     expect covers(eve, declined, 100) and not covers(eve, declined, 150)
     expect covers(eve, extended, 220) and not covers(eve, extended, 270)
     expect covers(eve, touching, 320, 100)
+  })
+}
+
+test "each zone of a saved warning starts with its office's status" {
+  with_old_data(() => {
+    (wes, eve) = (forecaster("Wes", "WEST"), forecaster("Eve", "EAST"))
+    expect waiting(eve) == ["E1 E2"]
+    expect respond(eve, extended, "accept", 1).text_at("error") == "stale_version"
+    expect spillovers_of(respond(eve, extended, "decline", 2)) == ["EAST declined"]
+    expect covers(eve, extended, 150) and covers(eve, extended, 220)
+
+    _ = revise(wes, declined, "extend", change(1, box(50, 0, 280, 100)))
+    expect waiting(eve) == ["E2"]
+    expect spillovers_of(respond(eve, declined, "accept", 2)) == ["EAST mixed"]
+    expect covers(eve, declined, 270) and not covers(eve, declined, 150)
+  })
+}
+
+test "a saved warning that has ended keeps its status when its zone is gone" {
+  with_old_data(() => {
+    expect admin().delete("/zones/E4").status() == 204
+    expect spillovers_of(admin().get("/warnings/{expired}")) == ["EAST accepted"]
   })
 }

@@ -2,7 +2,7 @@
 import server/store
 import ./geometry { Place, Point, Polygon }
 import ./names { Name }
-import ./zone { gains_no_ground, neighbors_reached, offices_gaining_ground, Zone }
+import ./zone { Zone, ZoneId, Zones }
 
 // A later time can be sent, by way of its offset, but can't be shown to readers in RFC 3339.
 pub type Expiration = Moment where it.seconds() < 253_402_300_800, "must be before the year 10000"
@@ -33,8 +33,8 @@ pub type Action = issue | update | extension | cancellation
 
 pub type VersionNumber = Int where it >= 1
 
-// The part of a warning that's in another office's zones. `asked_in` is the version that last added
-// to it, and an answer about any earlier version doesn't settle it.
+// The part of a warning that's in another office's zones. `asked_in` is the highest of those
+// zones'.
 pub data Spillover { office: Text, asked_in: VersionNumber }
 
 pub data Version {
@@ -47,8 +47,18 @@ pub data Version {
 
 pub type Verdict = accepted | declined
 
-// What the signer's office said about its part of one version.
-pub data Answer { version: Int, verdict: Verdict, signed: Signature }
+// What the signer's office said about some of its zones in one version. An answer that was saved
+// before zones were asked separately has no `zones`, and counts for all of them.
+pub data Answer { version: Int, verdict: Verdict, signed: Signature, zones: Set<Text>? = none }
+
+pub type Status = pending | accepted | declined
+
+// Where a neighbor's zone stands. `asked_in` is the version that last added ground or time in it,
+// and an answer about any earlier version is refused.
+pub data Standing { asked_in: VersionNumber, status: Status }
+
+// By office, and then by the zone's code.
+pub type Standings = Map<Text, Map<Text, Standing>>
 
 // Each change saves the whole history again, so it needs some limit.
 pub const max_versions = 500
@@ -59,6 +69,9 @@ pub type Warning {
   pub readonly hazard: Name,
   pub readonly versions: List<Version>,
   pub readonly answers: List<Answer> = [],
+  // These are for the current version alone, since 5,000 for each of 500 would be too many to save.
+  // An office that was asked as a whole has none until it answers or the warning is revised.
+  pub readonly standings: Standings = Map(),
 } where versions.size >= 1
   // Only the warning's own office has ever revised it.
   claim every version in @versions { version.signed.office == @office }
@@ -76,6 +89,9 @@ pub type Warning {
     every spillover in version.spillovers {
       spillover.office != @office and spillover.asked_in <= at + 1
     }
+  }
+  claim every office, zones in @standings {
+    office != @office and every _, standing in zones { standing.asked_in <= @versions.size }
   }
   // It got no version once it had expired or been canceled.
   claim every at in 1..@versions.size {
@@ -102,7 +118,7 @@ pub type Refusal =
 // they can't undo a colleague's change without having seen it.
 pub data Revision { based_on: Int, reason: Reason?, signed: Signature }
 
-pub fn issue(hazard: Name, extent: Extent, signed: Signature, zones: [Frozen<Zone>]) -> Warning {
+pub fn issue(hazard: Name, extent: Extent, signed: Signature, zones: Zones) -> Warning {
   claim succeeds == (signed.at < extent.expires)
   claim if succeeds {
     result.hazard == hazard
@@ -120,28 +136,29 @@ pub fn issue(hazard: Name, extent: Extent, signed: Signature, zones: [Frozen<Zon
     }
   }
 
-  // Every neighbor that it reaches is asked, even about the thinnest sliver.
+  // Every neighbor's zone that it reaches is asked about, even for the thinnest sliver.
   claim if succeeds {
-    every zone in zones {
+    every code, zone in zones {
       every place: Place {
         if zone.office != signed.office
             and zone.outline.surrounds(place)
             and extent.outline.has(place) {
-          result.asks(zone.office, 1) and result.is_waiting_for(zone.office)
+          result.has_just_asked(zone.office, code)
         }
       }
     }
   }
 
   claim if succeeds {
-    every zone in zones { result.has_asked_about(zone) }
+    every code, zone in zones { result.has_asked_about(code, zone) }
   }
 
   if extent.expires <= signed.at { fail Refusal.expires_in_past }
-  neighbors = neighbors_reached(zones, signed.office, extent.outline)
-  spillovers = neighbors.map(office => Spillover { office, asked_in: 1 })
+  asked = Standing { asked_in: 1, status: :pending }
+  standings = standings_of(zones, signed.office, extent.outline, (_, _) => some(asked))
+  spillovers = spillovers_of(standings)
   first = Version { action: :issue, extent, spillovers, reason: none, signed }
-  Warning { office: signed.office, hazard, versions: [first] }
+  Warning { office: signed.office, hazard, versions: [first], standings }
 }
 
 pub fn Warning.current(self) -> read Version { @versions[@versions.size - 1] }
@@ -192,7 +209,7 @@ fn Warning.check_next_extent(self, extent: Extent, now: Moment) {
   if @versions.size >= max_versions { fail Refusal.too_many_versions }
 }
 
-pub fn Warning.update(edit self, revision: Revision, extent: Extent, zones: [Frozen<Zone>]) {
+pub fn Warning.update(edit self, revision: Revision, extent: Extent, zones: Zones) {
   claim succeeds
     == ((old self).allows(revision, extent) and (old self).current().extent.contains(extent))
   claim if fails { identical(self, old self) }
@@ -207,26 +224,35 @@ pub fn Warning.update(edit self, revision: Revision, extent: Extent, zones: [Fro
     }
   }
 
-  // It doesn't ask a neighbor again, so their answer stands.
+  // It doesn't ask about a zone again, so the answer there stands.
   claim if succeeds {
-    every spillover in @current().spillovers {
-      if (old self).spillover_into(spillover.office) is some(earlier) { spillover == earlier }
+    every code, zone in zones {
+      if extent.outline.overlaps(zone.outline) { @keeps_standing(old self, zone.office, code) }
     }
   }
 
-  claim every zone in zones {
-    if (old self).has_asked_about(zone) { @has_asked_about(zone) }
+  // It doesn't ask a neighbor again, even about a zone that's new to them.
+  claim if succeeds {
+    every spillover in @current().spillovers {
+      if (old self).spillover_into(spillover.office) is not none {
+        spillover.asked_in < @versions.size
+      }
+    }
+  }
+
+  claim every code, zone in zones {
+    if (old self).has_asked_about(code, zone) { @has_asked_about(code, zone) }
   }
 
   @check_revision(revision)
   @check_next_extent(extent, revision.signed.at)
   if not @current().extent.outline.contains(extent.outline) { fail Refusal.adds_ground }
   if extent.expires > @current().extent.expires { fail Refusal.adds_time }
-  @versions.push(revision.version(:update, extent, @spillovers_for(extent, zones)))
+  @add_version(:update, revision, extent, @standings_for(extent, zones))
 }
 
 // An extension may give up some ground as it adds more, to follow a storm that's moving.
-pub fn Warning.extend(edit self, revision: Revision, extent: Extent, zones: [Frozen<Zone>]) {
+pub fn Warning.extend(edit self, revision: Revision, extent: Extent, zones: Zones) {
   claim succeeds
     == ((old self).allows(revision, extent)
       and revision.reason is not none
@@ -244,40 +270,41 @@ pub fn Warning.extend(edit self, revision: Revision, extent: Extent, zones: [Fro
     }
   }
 
-  // Each neighbor in whose zones it adds any ground or time is asked, whatever they said before.
+  // Each neighbor's zone in which it adds any ground or time is asked about, whatever its status.
   spec was = (old self).current().extent
   claim if succeeds {
-    every zone in zones {
+    every code, zone in zones {
       every spot: Spot {
         if zone.office != @office
             and zone.outline.surrounds(spot.place)
             and extent.covers(spot)
             and not was.covers(spot) {
-          @asks(zone.office, @versions.size) and @is_waiting_for(zone.office)
+          @has_just_asked(zone.office, code)
         }
       }
     }
   }
 
-  // If it adds no time, a neighbor who gains no ground isn't asked again, so their answer stands.
+  // If it adds no time, a zone that gains no ground isn't asked about again.
   claim if succeeds and extent.expires <= was.expires {
-    every spillover in @current().spillovers {
-      if gains_no_ground(zones, spillover.office, was.outline, extent.outline)
-          and (old self).spillover_into(spillover.office) is some(earlier) {
-        spillover == earlier
+    every code, zone in zones {
+      if extent.outline.overlaps(zone.outline) and every place: Place {
+        if extent.outline.has(place) and zone.outline.has(place) { was.outline.has(place) }
+      } {
+        @keeps_standing(old self, zone.office, code)
       }
     }
   }
 
-  claim every zone in zones {
-    if (old self).has_asked_about(zone) { @has_asked_about(zone) }
+  claim every code, zone in zones {
+    if (old self).has_asked_about(code, zone) { @has_asked_about(code, zone) }
   }
 
   @check_revision(revision)
   @check_next_extent(extent, revision.signed.at)
   if revision.reason is none { fail Refusal.needs_reason }
   if @current().extent.contains(extent) { fail Refusal.adds_nothing }
-  @versions.push(revision.version(:extension, extent, @spillovers_for(extent, zones)))
+  @add_version(:extension, revision, extent, @standings_for(extent, zones))
 }
 
 pub fn Warning.cancel(edit self, revision: Revision) {
@@ -291,30 +318,63 @@ pub fn Warning.cancel(edit self, revision: Revision) {
 
   @check_revision(revision)
   extent = Extent { outline: @current().extent.outline, expires: revision.signed.at }
-  @versions.push(revision.version(:cancellation, extent, []))
+  @add_version(:cancellation, revision, extent, Map())
 }
 
-fn Revision.version(
-  self,
+fn Warning.add_version(
+  edit self,
   action: Action,
+  revision: Revision,
   extent: Extent,
-  take spillovers: List<Spillover>,
-) -> Version {
-  Version { action, extent, spillovers, reason: @reason, signed: @signed }
+  take standings: Standings,
+) {
+  (reason, signed) = (revision.reason, revision.signed)
+  @versions.push(Version { action, extent, spillovers: spillovers_of(standings), reason, signed })
+  @standings = standings
 }
 
 // ## Spillovers
 
-// Returns the spillovers of a next version that has this extent. A neighbor is asked again only if
-// it adds ground or time in their zones.
-fn Warning.spillovers_for(self, extent: Extent, zones: [Frozen<Zone>]) -> List<Spillover> {
-  was = @current().extent
-  gaining = offices_gaining_ground(zones, was.outline, extent.outline)
-  neighbors_reached(zones, @office, extent.outline).map(office => {
-    is_added_to = extent.expires > was.expires or gaining.has(office)
-    if not is_added_to and @spillover_into(office) is some(kept) { return kept }
-    Spillover { office, asked_in: @versions.size + 1 }
+// Collects what `standing_in` says of each zone but `home`'s that the outline reaches into. An
+// outline that only touches a zone's border doesn't reach into it.
+fn standings_of(
+  zones: Zones,
+  home: Str,
+  outline: Polygon,
+  standing_in: fn(Text, Zone) -> Standing?,
+) -> Standings {
+  var standings: Standings = Map()
+  for code, zone in zones {
+    if zone.office == home or not outline.overlaps(zone.outline) { continue }
+    standing = standing_in(code, zone) else continue
+    standings.get_or_insert(zone.office, Map())[code] = standing
+  }
+
+  standings
+}
+
+fn spillovers_of(standings: Standings) -> List<Spillover> {
+  standings.map((office, zones) => {
+    highest = zones.values().map(standing => standing.asked_in).max()
+    Spillover { office, asked_in: highest else panic("an office has a standing for some zone") }
   })
+}
+
+// Returns the standings of a next version that has this extent. A zone is asked about again only if
+// that adds ground or time in it.
+fn Warning.standings_for(self, extent: Extent, zones: Zones) -> Standings {
+  was = @current().extent
+  adds_ground = not was.outline.contains(extent.outline)
+  standings_of(zones, @office, extent.outline, (code, zone) => {
+    is_added_to = extent.expires > was.expires
+      or (adds_ground and not was.outline.contains_overlap(extent.outline, zone.outline))
+    if not is_added_to and @is_asking(zone.office) { return @standing(zone.office, code) }
+    Standing { asked_in: @versions.size + 1, status: :pending }
+  })
+}
+
+fn Warning.is_asking(self, office: Str) -> Bool {
+  @standings.has(office) or @spillover_into(office) is not none
 }
 
 fn Warning.spillover_into(self, office: Str) -> read Spillover? {
@@ -328,100 +388,207 @@ pub spec fn Warning.asks(self, office: Text, number: Int) -> Bool {
   }
 }
 
-spec fn Answer.settles(self, spillover: Spillover) -> Bool {
-  @signed.office == spillover.office and @version >= spillover.asked_in
+// The current version made this zone pending, and says that it asks the zone's office.
+spec fn Warning.has_just_asked(self, office: Text, code: Text) -> Bool {
+  @asks(office, @versions.size)
+    and @standing(office, code) is some(standing)
+    and standing.asked_in == @versions.size
+    and standing.status is :pending
 }
 
-// Returns none if the spillover is still waiting for its answer.
-pub fn Warning.verdict_on(self, spillover: Spillover) -> Verdict? {
-  claim (result is none) == every answer in @answers { not answer.settles(spillover) }
-  claim if result is some(verdict) {
-    any answer in @answers { answer.settles(spillover) and answer.verdict == verdict }
-  }
+spec fn Warning.keeps_standing(self, was: Warning, office: Text, code: Text) -> Bool {
+  was.standing(office, code) is none or @standing(office, code) == was.standing(office, code)
+}
 
+table Verdict.status(self) -> Status {
+  :accepted => :accepted
+  :declined => :declined
+}
+
+// Returns the standing of a spillover that was saved before zones were asked separately.
+fn Warning.standing_as_a_whole(self, spillover: Spillover) -> Standing {
   settling = @answers.last_where(answer => {
     answer.version >= spillover.asked_in and answer.signed.office == spillover.office
   })
 
-  settling?.verdict
+  Standing { asked_in: spillover.asked_in, status: settling?.verdict.status() else :pending }
 }
 
-pub fn Warning.is_waiting_for(self, office: Str) -> Bool {
-  @spillover_into(office) is some(spillover) and @verdict_on(spillover) is none
+// Returns the standing of a zone that the outline reaches into, or none if it wasn't asked about.
+pub fn Warning.standing(self, office: Str, code: Str) -> Standing? {
+  if @standings.get(office) is some(own) { return own.get(code) }
+  @standing_as_a_whole(try @spillover_into(office))
 }
 
-// The answer may be about an earlier version, as long as nothing has been added to the spillover
-// since. So a neighbor isn't turned away because the warning shrank while they looked at it.
-pub fn Warning.answer(edit self, answer: Answer) {
-  spec office = answer.signed.office
-  spec is_awaited = (old self).is_live(answer.signed.at) and (old self).is_waiting_for(office)
-  claim succeeds
-    == (is_awaited
-      and (old self).spillover_into(office) is some(asked)
-      and asked.asked_in <= answer.version <= old @versions.size)
-  claim if fails { identical(self, old self) }
-
-  // An office that a live warning is waiting for is never turned away from its latest version.
-  claim if is_awaited and answer.version == old @versions.size { succeeds }
-
-  // The answer is recorded, and settles that office's spillover and no other.
-  claim if succeeds {
-    @answers == old @answers + [answer] and @versions == old @versions
-  }
-
-  claim if succeeds {
-    every spillover in @current().spillovers {
-      if spillover.office != office { @verdict_on(spillover) == (old self).verdict_on(spillover) }
+// Returns the standing of each zone in the office's spillover, if it has one.
+pub fn Warning.standings_in(self, office: Str, zones: Zones) -> Map<Text, Standing> {
+  if @standings.get(office) is some(own) { return own }
+  whole = @standing_as_a_whole(@spillover_into(office) else return Map())
+  var standings = Map<Text, Standing>()
+  for code, zone in zones {
+    if zone.office == office and @current().extent.outline.overlaps(zone.outline) {
+      standings[code] = whole
     }
   }
 
+  standings
+}
+
+// The code is that of a pending zone in the office's spillover. `zone` is what the map has for it.
+pub spec fn Warning.is_waiting_for(self, office: Text, code: Text, zone: Frozen<Zone>?) -> Bool {
+  @standing(office, code)?.status == :pending
+    and (@standings.has(office)
+      or (zone is some(own)
+        and own.office == office
+        and @current().extent.outline.overlaps(own.outline)))
+}
+
+pub fn pending_zones(standings: Map<Text, Standing>) -> List<Text> {
+  standings.filter_map((code, standing) => if standing.status is :pending { code } else { none })
+}
+
+// Returns none if the spillover is mixed.
+pub fn Warning.status_of(self, spillover: Spillover) -> Status? {
+  own = @standings.get(spillover.office) else return @standing_as_a_whole(spillover).status
+  if own.any((_, standing) => standing.status is :pending) { return :pending }
+  Status.all.first_where(status => own.all((_, standing) => standing.status == status))
+}
+
+// ## Answers
+
+// An answer as a forecaster gives it. `based_on` may be an earlier version, as long as nothing has
+// been added in those zones since. So they aren't turned away because the warning shrank while they
+// looked at it.
+pub data Decision { based_on: Int, verdict: Verdict, signed: Signature }
+
+// The decision is about this zone.
+spec fn Warning.is_answering(self, decision: Decision, zones: Zones, code: Text) -> Bool {
+  @standings_in(decision.signed.office, zones).get(code)?.status == :pending
+}
+
+// The decision may be made about this zone.
+spec fn Warning.takes(self, decision: Decision, zones: Zones, code: Text) -> Bool {
+  @standings_in(decision.signed.office, zones).get(code) is some(standing)
+    and standing.asked_in <= decision.based_on <= @versions.size
+}
+
+pub fn Warning.answer(edit self, decision: Decision, zones: Zones) {
+  spec was = old self
+  spec office = decision.signed.office
+  spec is_live = was.is_live(decision.signed.at)
+  claim succeeds
+    == (is_live
+      and (any code: Text { was.is_answering(decision, zones, code) })
+      and every code: Text {
+        if was.is_answering(decision, zones, code) { was.takes(decision, zones, code) }
+      })
+
+  claim if fails { identical(self, old self) }
+
+  // An office that a live warning is waiting for is never turned away from its latest version.
+  claim if is_live
+      and not pending_zones(was.standings_in(office, zones)).is_empty()
+      and decision.based_on == was.versions.size {
+    succeeds
+  }
+
+  // The answer is recorded, with the zones that it answered.
   claim if succeeds {
-    @spillover_into(office) is some(settled) and @verdict_on(settled) == answer.verdict
+    @versions == was.versions
+      and @answers.last() is some(answer)
+      and @answers == was.answers + [answer]
+      and answer.version == decision.based_on
+      and answer.verdict == decision.verdict
+      and answer.signed == decision.signed
+      and answer.zones is some(answered)
+      and every code: Text {
+        answered.has(code) == was.is_answering(decision, zones, code)
+      }
+  }
+
+  // It settles those zones, and no others.
+  claim if succeeds {
+    every code, before in was.standings_in(office, zones) {
+      @standing(office, code) is some(after)
+        and after.asked_in == before.asked_in
+        and if was.is_answering(decision, zones, code) {
+          after.status.name == decision.verdict.name
+        } else {
+          after.status == before.status
+        }
+    }
+  }
+
+  claim every other: ZoneId {
+    other.office == office
+      or @standing(other.office, other.code) == was.standing(other.office, other.code)
   }
 
   // No answer takes the warning away from anyone.
   claim every spot: Spot {
-    if (old self).is_in_effect(spot) { @is_in_effect(spot) }
+    if was.is_in_effect(spot) { @is_in_effect(spot) }
   }
 
-  // It takes effect somewhere new only by an acceptance, in the signer's own zones, and within the
-  // version that they saw.
+  // It changes nothing outside the zones that it answered.
   claim every spot: Spot {
-    if @is_in_effect(spot) and not (old self).is_in_effect(spot) {
-      answer.verdict is :accepted
-        and spot.owners.has(answer.signed.office)
-        and @versions.get(answer.version - 1) is some(seen)
+    if @is_in_effect(spot) != was.is_in_effect(spot) {
+      any zone in spot.zones {
+        zone.office == office and was.is_answering(decision, zones, zone.code)
+      }
+    }
+  }
+
+  // It takes effect somewhere new only by an acceptance, and within the version that they saw.
+  claim every spot: Spot {
+    if @is_in_effect(spot) and not was.is_in_effect(spot) {
+      decision.verdict is :accepted
+        and @versions.get(decision.based_on - 1) is some(seen)
         and seen.extent.covers(spot)
     }
   }
 
   // Accepting the current version puts all of it into effect in those zones.
-  claim if succeeds and answer.verdict is :accepted and answer.version == @versions.size {
+  claim if succeeds and decision.verdict is :accepted and decision.based_on == @versions.size {
     every spot: Spot {
-      if spot.owners.has(answer.signed.office) and @current().extent.covers(spot) {
-        @is_in_effect(spot)
+      every zone in spot.zones {
+        if zone.office == office
+            and was.is_answering(decision, zones, zone.code)
+            and @current().extent.covers(spot) {
+          @is_in_effect(spot)
+        }
       }
     }
   }
 
-  claim every zone: Zone {
-    if (old self).has_asked_about(zone) { @has_asked_about(zone) }
+  claim every code, zone in zones {
+    if was.has_asked_about(code, zone) { @has_asked_about(code, zone) }
   }
 
-  if not @is_live(answer.signed.at) { fail Refusal.not_live }
-  spillover = @spillover_into(answer.signed.office) else fail Refusal.no_spillover
-  if not spillover.asked_in <= answer.version <= @versions.size { fail Refusal.stale_version }
-  if @verdict_on(spillover) is not none { fail Refusal.already_answered }
-  @answers.push(answer)
+  Decision { based_on, verdict, signed } = decision
+  if not @is_live(signed.at) { fail Refusal.not_live }
+  var standings = @standings_in(signed.office, zones)
+  if standings.is_empty() { fail Refusal.no_spillover }
+
+  answered = Set.of(pending_zones(standings))
+  if answered.is_empty() { fail Refusal.already_answered }
+  if not answered.all(code => standings[code].asked_in <= based_on <= @versions.size) {
+    fail Refusal.stale_version
+  }
+
+  for code in answered { standings[code].status = verdict.status() }
+  @standings[signed.office] = standings
+  @answers.push(Answer { version: based_on, verdict, signed, zones: answered })
 }
 
 // ## Coverage
 
-// A place and a time. `owners` are the offices whose zones have the place: none in unzoned ground,
-// and several only on a border.
-pub spec data Spot { place: Place, owners: List<Text>, time: Moment }
+// A place and a time. `zones` are those that have the place: none in unzoned ground, and several
+// only on a border.
+pub spec data Spot { place: Place, zones: List<ZoneId>, time: Moment }
 
-spec fn Spot.is_home_to(self, office: Text) -> Bool { @owners.is_empty() or @owners.has(office) }
+spec fn Spot.is_home_to(self, office: Text) -> Bool {
+  @zones.is_empty() or any zone in @zones { zone.office == office }
+}
 
 // What it means for a warning to be in effect. A neighbor's acceptance covers what the version that
 // they saw has in common with every version since. So it shrinks with the warning, and never grows
@@ -429,61 +596,60 @@ spec fn Spot.is_home_to(self, office: Text) -> Bool { @owners.is_empty() or @own
 pub spec fn Warning.is_in_effect(self, spot: Spot) -> Bool {
   not @is_canceled()
     and @current().extent.covers(spot)
-    and (spot.is_home_to(@office) or any answer in @answers { @is_granted_by(answer, spot) })
+    and (spot.is_home_to(@office) or any zone in spot.zones { @is_granted_in(zone, spot) })
 }
 
-spec fn Warning.is_granted_by(self, answer: Answer, spot: Spot) -> Bool {
-  answer.verdict is :accepted
-    and spot.owners.has(answer.signed.office)
-    and every at in 0..@versions.size {
-      at < answer.version - 1 or @versions[at].extent.covers(spot)
-    }
+spec fn Warning.is_granted_in(self, zone: ZoneId, spot: Spot) -> Bool {
+  any answer in @answers {
+    answer.verdict is :accepted and answer.counts_for(zone) and @has_kept(answer.version, spot)
+  }
 }
 
-// The office has a spillover, and every version that it may answer about has this spot.
-spec fn Warning.has_asked(self, office: Text, spot: Spot) -> Bool {
-  (any spillover in @current().spillovers { spillover.office == office })
-    and every spillover in @current().spillovers {
-      every at in 0..@versions.size {
-        if spillover.office == office and at >= spillover.asked_in - 1 {
-          @versions[at].extent.covers(spot)
-        }
-      }
-    }
+spec fn Answer.counts_for(self, zone: ZoneId) -> Bool {
+  @signed.office == zone.office
+    and (@zones is none or (@zones is some(codes) and codes.has(zone.code)))
 }
 
-// If the zone is a neighbor's, they've been asked about all that the warning has inside it.
-pub spec fn Warning.has_asked_about(self, zone: Zone) -> Bool {
+// The version with this number has the spot, and so has every version since.
+spec fn Warning.has_kept(self, number: Int, spot: Spot) -> Bool {
+  every at in 0..@versions.size { at < number - 1 or @versions[at].extent.covers(spot) }
+}
+
+// If the zone is a neighbor's, they've been asked about all that the warning has inside it, and if
+// it shows as accepted then they've granted all of that.
+pub spec fn Warning.has_asked_about(self, code: Text, zone: Zone) -> Bool {
   opaque
   zone.office == @office or @is_canceled() or every spot: Spot {
     if zone.outline.surrounds(spot.place) and @current().extent.covers(spot) {
-      @has_asked(zone.office, spot)
+      @standing(zone.office, code) is some(standing)
+        and @has_kept(standing.asked_in, spot)
+        and (standing.status is not :accepted
+          or @is_granted_in(ZoneId { office: zone.office, code }, spot))
     }
   }
 }
 
-// People inside a warning's outline go unwarned only if their own office has declined it, or has it
-// waiting for an answer. `State.rules` proves `has_asked_about` of every live warning and zone.
-pub proof fn nobody_is_overlooked(live: Warning, zone: Zone, spot: Spot) {
-  require live.has_asked_about(zone), live.is_live(spot.time), live.current().extent.covers(spot)
-  require zone.outline.surrounds(spot.place), spot.owners.has(zone.office)
+// People inside a warning's outline go unwarned only if their own zone shows as pending or
+// declined. `State.rules` proves `has_asked_about` of every live warning and zone.
+pub proof fn nobody_is_overlooked(live: Warning, code: Text, zone: Zone, spot: Spot) {
+  require live.has_asked_about(code, zone), live.is_live(spot.time)
+  require live.current().extent.covers(spot), zone.outline.surrounds(spot.place)
+  require spot.zones.has(ZoneId { office: zone.office, code })
   claim live.is_in_effect(spot)
-    or live.is_waiting_for(zone.office)
-    or (live.spillover_into(zone.office) is some(spillover)
-      and live.verdict_on(spillover) == :declined)
+    or (live.standing(zone.office, code) is some(standing) and standing.status is not :accepted)
 
   // So if a spillover shows as accepted, all of it is in effect.
   claim every spillover in live.current().spillovers {
-    if spillover.office == zone.office and live.verdict_on(spillover) == :accepted {
+    if spillover.office == zone.office and live.status_of(spillover) == :accepted {
       live.is_in_effect(spot)
     }
   }
 }
 
-// Returns the latest version that any of these offices has accepted.
-pub fn Warning.last_accepted_by(self, offices: [Text]) -> Int? {
+// Returns the latest version that the office has accepted, for any of its zones.
+pub fn Warning.last_accepted_by(self, office: Str) -> Int? {
   accepted = @answers.filter_map(answer => {
-    if answer.verdict is :accepted and offices.has(answer.signed.office) {
+    if answer.verdict is :accepted and answer.signed.office == office {
       answer.version
     } else {
       none
@@ -493,18 +659,35 @@ pub fn Warning.last_accepted_by(self, offices: [Text]) -> Int? {
   accepted.max()
 }
 
-// Returns when this warning ends at a point, or none if it doesn't cover that point. `owners` are
-// the offices whose zones have the point.
-pub fn Warning.covered_until(self, point: Point, owners: [Text]) -> Moment? {
+// Returns the latest version whose acceptance holds in the zone.
+fn Warning.accepted_in(self, zone: ZoneId) -> Int? {
+  var latest: Int? = none
+  for answer in @answers {
+    if answer.signed.office != zone.office { continue }
+    if answer.zones is some(codes) and not codes.has(zone.code) { continue }
+    match answer.verdict {
+      :accepted => latest = max(latest else answer.version, answer.version)
+      :declined => {}
+    }
+  }
+
+  latest
+}
+
+// Returns when this warning ends at a point, or none if it doesn't cover that point. `zones` are
+// those that have the point.
+pub fn Warning.covered_until(self, point: Point, zones: [ZoneId]) -> Moment? {
   claim every time: Moment {
     (result is some(until) and time < until)
-      == @is_in_effect(Spot { place: point.place(), owners, time })
+      == @is_in_effect(Spot { place: point.place(), zones, time })
   }
 
   if @is_canceled() or not @current().extent.outline.covers(point) { return none }
-  if owners.is_empty() or owners.has(@office) { return @current().extent.expires }
+  if zones.is_empty() or zones.any(zone => zone.office == @office) {
+    return @current().extent.expires
+  }
 
-  since = @versions[(try @last_accepted_by(owners)) - 1..]
+  since = @versions[(try zones.filter_map(zone => @accepted_in(zone)).max()) - 1..]
   if not since.all(version => version.extent.outline.covers(point)) { return none }
   since.map(version => version.extent.expires).min()
 }

@@ -24,7 +24,7 @@ fn add(caller: SignedIn<Text>, request: Request, new: NewWarning) -> Response {
   extent = Extent { outline: outlines.read(new.outline), expires: new.expires }
   database.write(request, caller, (state, tx) => {
     signed = access.signature(state, tx)
-    zones = state.zones.all().values()
+    zones = state.zones.all().to_map()
     issued = warning.issue(new.hazard, extent, signed, zones) catch e { fail refusal_error(e) }
     id = tx.new_id()
     state.warnings.insert(id, Frozen.of(issued))
