@@ -89,6 +89,29 @@ pub fn respond(client: TestClient, id: Str, verb: Str, based_on: Int) -> Reply {
   client.post("/warnings/{id}/{verb}", json.object().put("based_on", based_on).finish())
 }
 
+data Answer is json.Json { based_on: Int, zones: List<Text>?, reason: Text? }
+
+// Answers the zones whose codes are in `zones`, with spaces between them.
+pub fn answer(
+  client: TestClient,
+  id: Str,
+  verb: Str,
+  based_on: Int,
+  zones: Str?,
+  reason: Str? = "We looked at the radar.",
+) -> Reply {
+  codes = zones.map(text => text.words().map(code => copy code))
+  client.post("/warnings/{id}/{verb}", json.encode(Answer { based_on, zones: codes, reason }))
+}
+
+// Returns a warning's answers, as in ["accepted E1 E2"].
+pub fn answers_of(client: TestClient, id: Str) -> List<Text> {
+  history = client.get("/warnings/{id}/history")
+  List.filled_by(history.int_at("answers.size"), i => {
+    "{history.text_at("answers.{i}.verdict")} {codes_at(history, "answers.{i}.zones")}"
+  })
+}
+
 // Returns a warning's spillovers, as in ["EAST pending"].
 pub fn spillovers_of(reply: Reply) -> List<Text> {
   List.filled_by(reply.int_at("spillovers.size"), i => {
@@ -102,7 +125,7 @@ pub fn waiting(client: TestClient) -> List<Text> {
   List.filled_by(reply.int_at("warnings.size"), i => codes_at(reply, "warnings.{i}.waiting"))
 }
 
-pub fn codes_at(reply: Reply, path: Str) -> Text {
+fn codes_at(reply: Reply, path: Str) -> Text {
   List.filled_by(reply.int_at("{path}.size"), i => reply.text_at("{path}.{i}")).join(" ")
 }
 

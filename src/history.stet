@@ -25,7 +25,15 @@ data VersionJson {
   asks: List<Text>,
 }
 
-data AnswerJson { based_on: Int, verdict: Verdict, at: Moment, by: Signer }
+// An answer that was saved before zones were asked separately has no `zones`.
+data AnswerJson {
+  based_on: Int,
+  verdict: Verdict,
+  at: Moment,
+  by: Signer,
+  reason: Text?,
+  zones: List<Text>?,
+}
 
 data History is Json { versions: List<VersionJson>, answers: List<AnswerJson> }
 
@@ -35,6 +43,13 @@ fn show(_: SignedIn<Text>, request: Request, id: Str) -> History {
 
 spec fn Signer.shows(self, signed: Signature) -> Bool {
   @id == signed.user_id and @name == signed.name and @office == signed.office
+}
+
+spec fn AnswerJson.shows_zones(self, answer: Answer) -> Bool {
+  answered = answer.zones else return @zones is none
+  @zones is some(codes)
+    and codes.is_sorted()
+    and every code: Text { codes.has(code) == answered.has(code) }
 }
 
 fn history_of(shown: Warning) -> History {
@@ -57,6 +72,8 @@ fn history_of(shown: Warning) -> History {
       and entry.verdict == answer.verdict
       and entry.at == answer.signed.at
       and entry.by.shows(answer.signed)
+      and entry.reason == answer.reason
+      and entry.shows_zones(answer)
   }
 
   // It says just which versions added ground or time, and whom each asked.
@@ -123,5 +140,7 @@ fn answer_json(answer: Answer) -> AnswerJson {
     verdict: answer.verdict,
     at: answer.signed.at,
     by: signer(answer.signed),
+    reason: answer.reason,
+    zones: answer.zones.map(codes => codes.keys().sorted()),
   }
 }

@@ -83,7 +83,8 @@ pub fn refusal_error(refusal: Refusal) -> error.Error {
     :adds_time => error.conflict("That adds time, which takes an extension.", code)
     :adds_nothing => error.conflict("That adds no ground or time, so send it as an update.", code)
     :needs_reason => error.bad_request("An extension needs a reason.", code)
-    :no_spillover => error.forbidden("It has no spillover into your office's zones.", code)
+    :no_spillover =>
+      error.forbidden("It has no spillover into that zone, or into your office's.", code)
     :already_answered => error.conflict("Your office has already answered.", code)
   }
 }

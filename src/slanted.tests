@@ -4,7 +4,7 @@ import json
 import random
 import server/scenarios { TestClient }
 import ./desk {
-  add_office, assign_zone, change, covered_until, forecaster, issue, respond, revise, spillovers_of,
+  add_office, answer, assign_zone, change, covered_until, forecaster, issue, revise, spillovers_of,
   waiting, with_server,
 }
 import ./geometry { Point, Polygon }
@@ -94,9 +94,10 @@ fn Model.spillover(self, office: Text) -> Text? {
 }
 
 // Returns whether the server should allow it.
-fn Model.respond(edit self, office: Text, accepts: Bool, seen: Int) -> Bool {
-  answered = @pending(office)
-  if answered.is_empty() or answered.any(i => seen < @standings[i].asked_in) { return false }
+fn Model.respond(edit self, office: Text, accepts: Bool, seen: Int, named: List<Int>?) -> Bool {
+  answered = named else @pending(office)
+  if answered.is_empty() or not answered.all(i => @pending(office).has(i)) { return false }
+  if answered.any(i => seen < @standings[i].asked_in) { return false }
   for i in answered {
     @standings[i].status = if accepts { "accepted" } else { "declined" }
     if accepts { @grant(i, seen) }
@@ -165,6 +166,20 @@ fn revise_both(edit model: Model, next: Drawing, wes: TestClient, id: Str) {
   expect history.json_at("versions.{version}.asks") == json.encode(asked)
 }
 
+// Which zones each neighbor may name. The last of each has one that isn't theirs.
+const choices: List<List<List<Int>?>> = [
+  [none, none, some([1]), some([1]), some([2]), some([2]), some([2, 1]), some([1, 3])],
+  [none, none, some([3]), some([3]), some([3]), some([0, 3])],
+]
+
+fn answer_both(edit model: Model, edit rng: random.Rng, clients: [TestClient], id: Str) {
+  (who, accepts, seen) = (rng.below(2), rng.below(4) > 0, model.drawings.size - rng.below(2))
+  named = choices[who][rng.below(choices[who].size)]
+  codes = named.map(list => list.map(i => "Z{i}").join(" "))
+  reply = answer(clients[who], id, if accepts { "accept" } else { "decline" }, seen, codes)
+  expect (reply.status() == 200) == model.respond(neighbors[who], accepts, seen, named)
+}
+
 fn expect_same_statuses(model: Model, clients: [TestClient], id: Str) {
   shown = clients[0].get("/warnings/{id}")
   spillovers = List.filled_by(shown.int_at("spillovers.size"), i => {
@@ -196,9 +211,7 @@ test "the server agrees with the model of a slanted map after every step" with s
       if rng.below(2) == 0 {
         revise_both(edit model, redrawn(edit rng, model.latest()), wes, id)
       } else {
-        (who, accepts, seen) = (rng.below(2), rng.below(4) > 0, model.drawings.size - rng.below(2))
-        reply = respond(clients[who], id, if accepts { "accept" } else { "decline" }, seen)
-        expect (reply.status() == 200) == model.respond(neighbors[who], accepts, seen)
+        answer_both(edit model, edit rng, clients, id)
       }
 
       expect_same_statuses(model, clients, id)

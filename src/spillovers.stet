@@ -7,7 +7,7 @@ import server/verbs { Verbs }
 import ./access
 import ./replies { WarningJson, refusal_error, warning_json }
 import ./state { database, State }
-import ./warning { Decision, pending_zones, Verdict }
+import ./warning { Decision, pending_zones, Reason, Verdict }
 
 pub fn add_routes(edit router: http.Router<Text>) {
   router.read("GET /spillovers", list_pending)
@@ -57,28 +57,38 @@ fn waiting_for(state: State, office: Str, now: Moment) -> List<Waiting> {
   })
 }
 
-// The version that the forecaster was looking at.
-data Seen is Json { based_on: Int }
+// `based_on` is the version that the forecaster was looking at.
+data Sent is Json { based_on: Int, zones: List<Text>?, reason: Reason? }
 
-fn accept(caller: SignedIn<Text>, request: Request, id: Str, seen: Seen) -> Response {
-  answer(caller, request, id, seen, :accepted)
+fn accept(caller: SignedIn<Text>, request: Request, id: Str, sent: Sent) -> Response {
+  answer(caller, request, id, sent, :accepted)
 }
 
-fn decline(caller: SignedIn<Text>, request: Request, id: Str, seen: Seen) -> Response {
-  answer(caller, request, id, seen, :declined)
+fn decline(caller: SignedIn<Text>, request: Request, id: Str, sent: Sent) -> Response {
+  answer(caller, request, id, sent, :declined)
+}
+
+fn read_zones(codes: [Text]) -> Set<Text> {
+  named = Set.of(codes)
+  error.check_field(
+    "zones",
+    if named.is_empty() or named.size < codes.size { none } else { some(named) },
+    "must have at least one code, and none twice",
+  )
 }
 
 fn answer(
   caller: SignedIn<Text>,
   request: Request,
   id: Str,
-  seen: Seen,
+  sent: Sent,
   verdict: Verdict,
 ) -> Response {
+  zones = sent.zones.map(codes => read_zones(codes))
   database.write(request, caller, (state, tx) => {
     signed = access.signature(state, tx)
     var found = copy error.found(state.warnings.get(id)).value
-    decision = Decision { based_on: seen.based_on, verdict, signed }
+    decision = Decision { based_on: sent.based_on, verdict, zones, reason: sent.reason, signed }
     found.answer(decision, state.zones.all().to_map()) catch e { fail refusal_error(e) }
 
     // Only so many answers can follow, since a full store takes no version that asks for more.

@@ -49,7 +49,13 @@ pub type Verdict = accepted | declined
 
 // What the signer's office said about some of its zones in one version. An answer that was saved
 // before zones were asked separately has no `zones`, and counts for all of them.
-pub data Answer { version: Int, verdict: Verdict, signed: Signature, zones: Set<Text>? = none }
+pub data Answer {
+  version: Int,
+  verdict: Verdict,
+  signed: Signature,
+  zones: Set<Text>? = none,
+  reason: Reason? = none,
+}
 
 pub type Status = pending | accepted | declined
 
@@ -458,11 +464,18 @@ pub fn Warning.status_of(self, spillover: Spillover) -> Status? {
 
 // An answer as a forecaster gives it. `based_on` may be an earlier version, as long as nothing has
 // been added in those zones since. So they aren't turned away because the warning shrank while they
-// looked at it.
-pub data Decision { based_on: Int, verdict: Verdict, signed: Signature }
+// looked at it. Without `zones`, it's about their office's pending zones.
+pub data Decision {
+  based_on: Int,
+  verdict: Verdict,
+  zones: Set<Text>? = none,
+  reason: Reason? = none,
+  signed: Signature,
+}
 
 // The decision is about this zone.
 spec fn Warning.is_answering(self, decision: Decision, zones: Zones, code: Text) -> Bool {
+  if decision.zones is some(named) { return named.has(code) }
   @standings_in(decision.signed.office, zones).get(code)?.status == :pending
 }
 
@@ -470,6 +483,7 @@ spec fn Warning.is_answering(self, decision: Decision, zones: Zones, code: Text)
 spec fn Warning.takes(self, decision: Decision, zones: Zones, code: Text) -> Bool {
   @standings_in(decision.signed.office, zones).get(code) is some(standing)
     and standing.asked_in <= decision.based_on <= @versions.size
+    and standing.status is :pending
 }
 
 pub fn Warning.answer(edit self, decision: Decision, zones: Zones) {
@@ -487,6 +501,7 @@ pub fn Warning.answer(edit self, decision: Decision, zones: Zones) {
 
   // An office that a live warning is waiting for is never turned away from its latest version.
   claim if is_live
+      and decision.zones is none
       and not pending_zones(was.standings_in(office, zones)).is_empty()
       and decision.based_on == was.versions.size {
     succeeds
@@ -500,6 +515,7 @@ pub fn Warning.answer(edit self, decision: Decision, zones: Zones) {
       and answer.version == decision.based_on
       and answer.verdict == decision.verdict
       and answer.signed == decision.signed
+      and answer.reason == decision.reason
       and answer.zones is some(answered)
       and every code: Text {
         answered.has(code) == was.is_answering(decision, zones, code)
@@ -564,20 +580,24 @@ pub fn Warning.answer(edit self, decision: Decision, zones: Zones) {
     if was.has_asked_about(code, zone) { @has_asked_about(code, zone) }
   }
 
-  Decision { based_on, verdict, signed } = decision
+  Decision { based_on, verdict, zones: named, reason, signed } = decision
   if not @is_live(signed.at) { fail Refusal.not_live }
   var standings = @standings_in(signed.office, zones)
   if standings.is_empty() { fail Refusal.no_spillover }
 
-  answered = Set.of(pending_zones(standings))
-  if answered.is_empty() { fail Refusal.already_answered }
+  answered = named else Set.of(pending_zones(standings))
+  if not answered.all(code => standings.has(code)) { fail Refusal.no_spillover }
+  if answered.is_empty() or answered.any(code => standings[code].status is not :pending) {
+    fail Refusal.already_answered
+  }
+
   if not answered.all(code => standings[code].asked_in <= based_on <= @versions.size) {
     fail Refusal.stale_version
   }
 
   for code in answered { standings[code].status = verdict.status() }
   @standings[signed.office] = standings
-  @answers.push(Answer { version: based_on, verdict, signed, zones: answered })
+  @answers.push(Answer { version: based_on, verdict, signed, zones: answered, reason })
 }
 
 // ## Coverage
