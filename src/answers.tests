@@ -75,6 +75,20 @@ test "a zone that the outline only touches can't be answered, and allows nothing
   })
 }
 
+test "a decline can be reversed, by naming the zone and giving a reason" {
+  with_warning((staff, id) => {
+    _ = answer(staff.eve, id, "decline", 1, "E1")
+    expect refusal(answer(staff.eve, id, "accept", 1, "E1 E2", none)) == "400 needs_reason"
+    expect waiting(staff.eve) == ["E2"]
+
+    expect spillovers_of(answer(staff.eve, id, "accept", 1, "E1 E2")) == ["EAST accepted"]
+    expect covered_until(staff.rae, 15, 5) == ["10:00"]
+    for verb in ["accept", "decline"] {
+      expect refusal(answer(staff.eve, id, verb, 1, "E1")) == "409 already_answered"
+    }
+  })
+}
+
 test "the history shows an answer's reason, and its zones in order" {
   with_warning((staff, id) => {
     _ = answer(staff.eve, id, "decline", 1, "E2 E1", "It's dry here.")

@@ -2,7 +2,7 @@
 import error
 import json { Json }
 import ./geometry { Point }
-import ./warning { max_versions, Refusal, Spillover, Warning }
+import ./warning { max_reversals, max_versions, Refusal, Spillover, Warning }
 
 type Status = live | expired | canceled
 
@@ -82,9 +82,10 @@ pub fn refusal_error(refusal: Refusal) -> error.Error {
     :adds_ground => error.conflict("That adds ground, which takes an extension.", code)
     :adds_time => error.conflict("That adds time, which takes an extension.", code)
     :adds_nothing => error.conflict("That adds no ground or time, so send it as an update.", code)
-    :needs_reason => error.bad_request("An extension needs a reason.", code)
+    :needs_reason => error.bad_request("An extension or a change of answer needs a reason.", code)
     :no_spillover =>
       error.forbidden("It has no spillover into that zone, or into your office's.", code)
     :already_answered => error.conflict("Your office has already answered.", code)
+    :too_many_reversals => error.conflict("Your office has had {max_reversals} reversals.", code)
   }
 }

@@ -96,7 +96,9 @@ fn Model.spillover(self, office: Text) -> Text? {
 // Returns whether the server should allow it.
 fn Model.respond(edit self, office: Text, accepts: Bool, seen: Int, named: List<Int>?) -> Bool {
   answered = named else @pending(office)
-  if answered.is_empty() or not answered.all(i => @pending(office).has(i)) { return false }
+  takes: List<Text> = if accepts { ["pending", "declined"] } else { ["pending"] }
+  if answered.is_empty() or not answered.all(i => @zones_of(office).has(i)) { return false }
+  if not answered.all(i => takes.has(@standings[i].status)) { return false }
   if answered.any(i => seen < @standings[i].asked_in) { return false }
   for i in answered {
     @standings[i].status = if accepts { "accepted" } else { "declined" }

@@ -55,6 +55,7 @@ pub data Answer {
   signed: Signature,
   zones: Set<Text>? = none,
   reason: Reason? = none,
+  is_reversal: Bool = false,  // It accepted some zone that the office had turned down.
 }
 
 pub type Status = pending | accepted | declined
@@ -68,6 +69,9 @@ pub type Standings = Map<Text, Map<Text, Standing>>
 
 // Each change saves the whole history again, so it needs some limit.
 pub const max_versions = 500
+
+// This is for each office. Without it, one could go on answering when nothing has been asked.
+pub const max_reversals = 100
 
 // Versions and answers are only ever added. Version n is `versions[n - 1]`.
 pub type Warning {
@@ -119,6 +123,7 @@ pub type Refusal =
   | needs_reason
   | no_spillover
   | already_answered
+  | too_many_reversals
 
 // Who is revising a warning, and why. `based_on` is the version that they were looking at, so that
 // they can't undo a colleague's change without having seen it.
@@ -483,15 +488,38 @@ spec fn Warning.is_answering(self, decision: Decision, zones: Zones, code: Text)
 spec fn Warning.takes(self, decision: Decision, zones: Zones, code: Text) -> Bool {
   @standings_in(decision.signed.office, zones).get(code) is some(standing)
     and standing.asked_in <= decision.based_on <= @versions.size
-    and standing.status is :pending
+    and match decision.verdict {
+      :accepted => standing.status is not :accepted
+      :declined => standing.status is :pending
+    }
+}
+
+// The decision accepts some zone that isn't pending.
+spec fn Warning.is_reversed_by(self, decision: Decision, zones: Zones) -> Bool {
+  decision.verdict is :accepted and decision.zones is some(named) and any code in named {
+    @standings_in(decision.signed.office, zones).get(code)?.status != :pending
+  }
+}
+
+table may_answer(verdict: Verdict, status: Status) -> Bool {
+  _         | :pending  => true
+  :accepted | :declined => true
+  _         | _         => false
+}
+
+fn Warning.reversals_by(self, office: Str) -> Int {
+  @answers.count(answer => answer.is_reversal and answer.signed.office == office)
 }
 
 pub fn Warning.answer(edit self, decision: Decision, zones: Zones) {
   spec was = old self
   spec office = decision.signed.office
   spec is_live = was.is_live(decision.signed.at)
+  spec reverses = was.is_reversed_by(decision, zones)
+  spec reversals = was.answers.count(each => each.is_reversal and each.signed.office == office)
   claim succeeds
     == (is_live
+      and (not reverses or (decision.reason is not none and reversals < 100))
       and (any code: Text { was.is_answering(decision, zones, code) })
       and every code: Text {
         if was.is_answering(decision, zones, code) { was.takes(decision, zones, code) }
@@ -516,6 +544,7 @@ pub fn Warning.answer(edit self, decision: Decision, zones: Zones) {
       and answer.verdict == decision.verdict
       and answer.signed == decision.signed
       and answer.reason == decision.reason
+      and answer.is_reversal == reverses
       and answer.zones is some(answered)
       and every code: Text {
         answered.has(code) == was.is_answering(decision, zones, code)
@@ -587,7 +616,7 @@ pub fn Warning.answer(edit self, decision: Decision, zones: Zones) {
 
   answered = named else Set.of(pending_zones(standings))
   if not answered.all(code => standings.has(code)) { fail Refusal.no_spillover }
-  if answered.is_empty() or answered.any(code => standings[code].status is not :pending) {
+  if answered.is_empty() or not answered.all(code => may_answer(verdict, standings[code].status)) {
     fail Refusal.already_answered
   }
 
@@ -595,9 +624,16 @@ pub fn Warning.answer(edit self, decision: Decision, zones: Zones) {
     fail Refusal.stale_version
   }
 
+  is_reversal =
+    verdict is :accepted and answered.any(code => standings[code].status is not :pending)
+  if is_reversal and reason is none { fail Refusal.needs_reason }
+  if is_reversal and @reversals_by(signed.office) >= max_reversals {
+    fail Refusal.too_many_reversals
+  }
+
   for code in answered { standings[code].status = verdict.status() }
   @standings[signed.office] = standings
-  @answers.push(Answer { version: based_on, verdict, signed, zones: answered, reason })
+  @answers.push(Answer { version: based_on, verdict, signed, zones: answered, reason, is_reversal })
 }
 
 // ## Coverage
