@@ -1,6 +1,6 @@
 // Answers that name their zones.
 import tasks
-import server/scenarios
+import server/scenarios { wait }
 import ./desk {
   Staff, answer, answers_of, assign_zone, change, covered_until, forecaster, issue, refusal,
   respond, revise, set_up_desk, spillovers_of, waiting, with_server,
@@ -86,6 +86,65 @@ test "a decline can be reversed, by naming the zone and giving a reason" {
     for verb in ["accept", "decline"] {
       expect refusal(answer(staff.eve, id, verb, 1, "E1")) == "409 already_answered"
     }
+  })
+}
+
+test "a withdrawal ends all that was accepted in a zone, until it's accepted again" {
+  with_warning((staff, id) => {
+    _ = respond(staff.eve, id, "accept", 1)
+    _ = revise(staff.wes, id, "extend", change(1, expires: at("11:00")))
+    expect spillovers_of(answer(staff.eve, id, "withdraw", 2, "E1")) == ["EAST pending"]
+    expect covered_until(staff.rae, 15, 5) == []
+    expect covered_until(staff.rae, 10, 5) == ["11:00"]
+      and covered_until(staff.rae, 20, 5) == ["10:00"]
+
+    // Neither leaving the zone, asking again nor a decline brings back the first acceptance.
+    _ = revise(staff.wes, id, "update", change(2, box(20, 2, 25, 8)))
+    _ = revise(staff.wes, id, "extend", change(3, box(5, 2, 25, 8)))
+    _ = answer(staff.eve, id, "decline", 4, "E1")
+    expect spillovers_of(answer(staff.eve, id, "withdraw", 4, "E1 E2")) == ["EAST withdrawn"]
+    expect covered_until(staff.rae, 15, 5) == [] and covered_until(staff.rae, 20, 5) == []
+
+    expect refusal(answer(staff.eve, id, "accept", 4, "E1", none)) == "400 needs_reason"
+    _ = answer(staff.eve, id, "accept", 4, "E1")
+    expect covered_until(staff.rae, 15, 5) == ["11:00"] and covered_until(staff.rae, 22, 5) == []
+    expect staff.rae.get("/warnings/{id}").int_at("version") == 4
+  })
+}
+
+test "a withdrawal needs zones, a reason, the neighbor and a live warning" {
+  with_warning((staff, id) => {
+    expect answer(staff.eve, id, "withdraw", 1, none).text_at("field") == "zones"
+    expect refusal(answer(staff.eve, id, "withdraw", 1, "E1", none)) == "400 needs_reason"
+    expect refusal(answer(staff.wes, id, "withdraw", 1, "W1")) == "403 no_spillover"
+    expect refusal(answer(staff.nora, id, "withdraw", 1, "E1")) == "403 no_spillover"
+    expect refusal(answer(staff.rae, id, "withdraw", 1, "E1")) == "403 not_a_forecaster"
+
+    expect answer(staff.eve, id, "withdraw", 1, "E1").status() == 200
+    for verb in ["withdraw", "decline"] {
+      expect refusal(answer(staff.eve, id, verb, 1, "E1 E2")) == "409 already_answered"
+    }
+
+    wait(1h, jumps: 2)
+    expect refusal(answer(staff.eve, id, "withdraw", 1, "E2")) == "409 not_live"
+  })
+}
+
+test "when a withdrawal races with an acceptance and an extension, coverage follows the history" {
+  with_warning((staff, id) => {
+    colleague = forecaster("Ed", "EAST")
+    _ = simulate(
+      only: [],
+      () => tasks.all(
+        () => answer(staff.eve, id, "accept", 1, "E1"),
+        () => answer(colleague, id, "withdraw", 1, "E1"),
+        () => revise(staff.wes, id, "extend", change(1, box(5, 2, 28, 8))),
+      ),
+    )
+
+    answers = answers_of(staff.rae, id)
+    expect answers.sorted() == ["accepted E1", "withdrawn E1"] and waiting(staff.eve) == ["E2"]
+    expect covered_until(staff.rae, 15, 5).is_empty() == (answers[1] == "withdrawn E1")
   })
 }
 

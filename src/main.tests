@@ -4,8 +4,8 @@ import server/access_test { Customer }
 import server/request_search
 import server/scenarios { Reply, TestClient, as_user, wait }
 import ./desk {
-  Staff, add_forecaster, add_office, admin, assign_zone, change, covered_until, forecaster, issue,
-  reader, refusal, respond, revise, set_up_desk, spillovers_of, with_server,
+  Staff, add_forecaster, add_office, admin, answer, answers_of, assign_zone, change, covered_until,
+  forecaster, issue, reader, refusal, respond, revise, set_up_desk, spillovers_of, with_server,
 }
 import ./shapes { at, box }
 
@@ -39,6 +39,23 @@ test "whatever fails, what was acknowledged is kept, and a retry doesn't do it t
     history = staff.rae.get("/warnings/{id}/history")
     expect history.int_at("versions.size") == 2 and history.int_at("answers.size") == 1
     expect staff.rae.get("/warnings").int_at("items.size") == 2
+  })
+}
+
+fn withdraw_e1(staff: Staff, id: Str) -> Reply {
+  answer(with_key(staff.eve, "withdraw"), id, "withdraw", 1, "E1")
+}
+
+test "whatever fails, a withdrawal that was acknowledged is kept, and is recorded once" {
+  with_server(() => {
+    staff = set_up_desk()
+    id = issue(staff.wes, box(5, 2, 13, 8), at("10:00")).text_at("id")
+    _ = respond(staff.eve, id, "accept", 1)
+    reply = simulate(() => withdraw_e1(staff, id))
+    if reply.end is :status(200) { expect covered_until(staff.rae, 12, 5) == [] }
+
+    expect withdraw_e1(staff, id).status() == 200
+    expect answers_of(staff.rae, id) == ["accepted E1", "withdrawn E1"]
   })
 }
 
@@ -80,7 +97,8 @@ fn set_up_region(name: Str) -> Customer {
   (home, neighbor, south) = ("HOME-{region}", "NEXT-{region}", 20 * region)
   for code in [home, neighbor] { _ = add_office(code) }
   _ = assign_zone(home, home, box(0, south, 10, south + 10))
-  _ = assign_zone(neighbor, neighbor, box(10, south, 20, south + 10))
+  _ = assign_zone(neighbor, neighbor, box(10, south, 14, south + 10))
+  _ = assign_zone("FAR-{region}", neighbor, box(14, south, 20, south + 10))
   (issuer, answerer) = (forecaster("{name} issuer", home), forecaster("{name} answerer", neighbor))
   watcher = reader("{name} reader")
   added = add_forecaster("{name} spare", home)
@@ -93,6 +111,11 @@ fn set_up_region(name: Str) -> Customer {
   _ = revise(issuer, ids[0], "update", change(1, narrow, at("22:00")))
   _ = revise(issuer, ids[0], "extend", change(2, wide, at("23:00")))
   _ = respond(answerer, ids[0], "decline", 3)
+  for verb in ["withdraw", "accept"] {
+    _ = answer(answerer, ids[0], verb, 3, "{neighbor} FAR-{region}")
+  }
+
+  _ = answer(answerer, ids[0], "withdraw", 3, neighbor)
   _ = revise(issuer, ids[1], "cancel", change(1))
 
   Customer {

@@ -10,7 +10,7 @@ fn status(shown: Warning, now: Moment) -> Status {
   if shown.is_canceled() { :canceled } else if shown.is_live(now) { :live } else { :expired }
 }
 
-type SpilloverStatus = pending | accepted | declined | mixed
+type SpilloverStatus = pending | accepted | declined | withdrawn | mixed
 
 // `last_accepted` is the latest version that was accepted for any zone. None of it may be left.
 data SpilloverJson { office: Text, status: SpilloverStatus, asked_in: Int, last_accepted: Int? }
@@ -23,6 +23,7 @@ fn spillover_json(shown: Warning, spillover: Spillover) -> SpilloverJson {
       some(:pending) => :pending
       some(:accepted) => :accepted
       some(:declined) => :declined
+      some(:withdrawn) => :withdrawn
     },
     asked_in: spillover.asked_in,
     last_accepted: shown.last_accepted_by(spillover.office),
@@ -82,7 +83,8 @@ pub fn refusal_error(refusal: Refusal) -> error.Error {
     :adds_ground => error.conflict("That adds ground, which takes an extension.", code)
     :adds_time => error.conflict("That adds time, which takes an extension.", code)
     :adds_nothing => error.conflict("That adds no ground or time, so send it as an update.", code)
-    :needs_reason => error.bad_request("An extension or a change of answer needs a reason.", code)
+    :needs_reason =>
+      error.bad_request("An extension, a reversal or a withdrawal needs a reason.", code)
     :no_spillover =>
       error.forbidden("It has no spillover into that zone, or into your office's.", code)
     :already_answered => error.conflict("Your office has already answered.", code)

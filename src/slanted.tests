@@ -94,15 +94,22 @@ fn Model.spillover(self, office: Text) -> Text? {
 }
 
 // Returns whether the server should allow it.
-fn Model.respond(edit self, office: Text, accepts: Bool, seen: Int, named: List<Int>?) -> Bool {
+fn Model.respond(edit self, office: Text, verb: Str, seen: Int, named: List<Int>?) -> Bool {
   answered = named else @pending(office)
-  takes: List<Text> = if accepts { ["pending", "declined"] } else { ["pending"] }
+  (takes, becomes) = match verb {
+    "accept" => ("pending declined withdrawn", "accepted")
+    "decline" => ("pending", "declined")
+    else => ("pending accepted declined", "withdrawn")
+  }
+
+  if verb == "withdraw" and named is none { return false }
   if answered.is_empty() or not answered.all(i => @zones_of(office).has(i)) { return false }
-  if not answered.all(i => takes.has(@standings[i].status)) { return false }
+  if not answered.all(i => takes.contains(@standings[i].status)) { return false }
   if answered.any(i => seen < @standings[i].asked_in) { return false }
   for i in answered {
-    @standings[i].status = if accepts { "accepted" } else { "declined" }
-    if accepts { @grant(i, seen) }
+    @standings[i].status = copy becomes
+    if verb == "accept" { @grant(i, seen) }
+    if verb == "withdraw" { @granted.retain((key, _) => key.0 != i) }
   }
 
   true
@@ -175,11 +182,12 @@ const choices: List<List<List<Int>?>> = [
 ]
 
 fn answer_both(edit model: Model, edit rng: random.Rng, clients: [TestClient], id: Str) {
-  (who, accepts, seen) = (rng.below(2), rng.below(4) > 0, model.drawings.size - rng.below(2))
+  (who, seen) = (rng.below(2), model.drawings.size - rng.below(2))
+  verb = ["accept", "accept", "accept", "decline", "withdraw"][rng.below(5)]
   named = choices[who][rng.below(choices[who].size)]
   codes = named.map(list => list.map(i => "Z{i}").join(" "))
-  reply = answer(clients[who], id, if accepts { "accept" } else { "decline" }, seen, codes)
-  expect (reply.status() == 200) == model.respond(neighbors[who], accepts, seen, named)
+  reply = answer(clients[who], id, verb, seen, codes)
+  expect (reply.status() == 200) == model.respond(neighbors[who], verb, seen, named)
 }
 
 fn expect_same_statuses(model: Model, clients: [TestClient], id: Str) {

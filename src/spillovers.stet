@@ -13,6 +13,7 @@ pub fn add_routes(edit router: http.Router<Text>) {
   router.read("GET /spillovers", list_pending)
   router.write("POST /warnings/:id/accept", accept)
   router.write("POST /warnings/:id/decline", decline)
+  router.write("POST /warnings/:id/withdraw", withdraw)
 }
 
 // `waiting` has the codes of the caller's pending zones.
@@ -68,6 +69,11 @@ fn decline(caller: SignedIn<Text>, request: Request, id: Str, sent: Sent) -> Res
   answer(caller, request, id, sent, :declined)
 }
 
+fn withdraw(caller: SignedIn<Text>, request: Request, id: Str, sent: Sent) -> Response {
+  _ = error.check_field("zones", sent.zones, "is needed")
+  answer(caller, request, id, sent, :withdrawn)
+}
+
 fn read_zones(codes: [Text]) -> Set<Text> {
   named = Set.of(codes)
   error.check_field(
@@ -91,7 +97,8 @@ fn answer(
     decision = Decision { based_on: sent.based_on, verdict, zones, reason: sent.reason, signed }
     found.answer(decision, state.zones.all().to_map()) catch e { fail refusal_error(e) }
 
-    // Only so many answers can follow, since a full store takes no version that asks for more.
+    // Only so many answers can follow, since reversals are limited, and a full store takes no
+    // version that asks for more.
     tx.allow_when_full()
     state.warnings.put(id, Frozen.of(found))
     http.json_of(200, warning_json(id, found, tx.now))

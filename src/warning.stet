@@ -45,7 +45,7 @@ pub data Version {
   signed: Signature,
 }
 
-pub type Verdict = accepted | declined
+pub type Verdict = accepted | declined | withdrawn
 
 // What the signer's office said about some of its zones in one version. An answer that was saved
 // before zones were asked separately has no `zones`, and counts for all of them.
@@ -58,7 +58,7 @@ pub data Answer {
   is_reversal: Bool = false,  // It accepted some zone that the office had turned down.
 }
 
-pub type Status = pending | accepted | declined
+pub type Status = pending | accepted | declined | withdrawn
 
 // Where a neighbor's zone stands. `asked_in` is the version that last added ground or time in it,
 // and an answer about any earlier version is refused.
@@ -412,8 +412,9 @@ spec fn Warning.keeps_standing(self, was: Warning, office: Text, code: Text) -> 
 }
 
 table Verdict.status(self) -> Status {
-  :accepted => :accepted
-  :declined => :declined
+  :accepted  => :accepted
+  :declined  => :declined
+  :withdrawn => :withdrawn
 }
 
 // Returns the standing of a spillover that was saved before zones were asked separately.
@@ -491,6 +492,7 @@ spec fn Warning.takes(self, decision: Decision, zones: Zones, code: Text) -> Boo
     and match decision.verdict {
       :accepted => standing.status is not :accepted
       :declined => standing.status is :pending
+      :withdrawn => standing.status is not :withdrawn
     }
 }
 
@@ -502,9 +504,10 @@ spec fn Warning.is_reversed_by(self, decision: Decision, zones: Zones) -> Bool {
 }
 
 table may_answer(verdict: Verdict, status: Status) -> Bool {
-  _         | :pending  => true
-  :accepted | :declined => true
-  _         | _         => false
+  _          | :pending                => true
+  :accepted  | :declined or :withdrawn => true
+  :withdrawn | :accepted or :declined  => true
+  _          | _                       => false
 }
 
 fn Warning.reversals_by(self, office: Str) -> Int {
@@ -519,6 +522,7 @@ pub fn Warning.answer(edit self, decision: Decision, zones: Zones) {
   spec reversals = was.answers.count(each => each.is_reversal and each.signed.office == office)
   claim succeeds
     == (is_live
+      and (decision.verdict is not :withdrawn or decision.reason is not none)
       and (not reverses or (decision.reason is not none and reversals < 100))
       and (any code: Text { was.is_answering(decision, zones, code) })
       and every code: Text {
@@ -529,6 +533,7 @@ pub fn Warning.answer(edit self, decision: Decision, zones: Zones) {
 
   // An office that a live warning is waiting for is never turned away from its latest version.
   claim if is_live
+      and decision.verdict is not :withdrawn
       and decision.zones is none
       and not pending_zones(was.standings_in(office, zones)).is_empty()
       and decision.based_on == was.versions.size {
@@ -569,9 +574,20 @@ pub fn Warning.answer(edit self, decision: Decision, zones: Zones) {
       or @standing(other.office, other.code) == was.standing(other.office, other.code)
   }
 
-  // No answer takes the warning away from anyone.
+  // Only a withdrawal takes the warning away from anyone.
   claim every spot: Spot {
-    if was.is_in_effect(spot) { @is_in_effect(spot) }
+    if was.is_in_effect(spot) and decision.verdict is not :withdrawn { @is_in_effect(spot) }
+  }
+
+  // A withdrawal ends it at once wherever no other zone could allow it.
+  claim if succeeds and decision.verdict is :withdrawn {
+    every spot: Spot {
+      if not spot.zones.is_empty() and every zone in spot.zones {
+        zone.office == office and was.is_answering(decision, zones, zone.code)
+      } {
+        not @is_in_effect(spot)
+      }
+    }
   }
 
   // It changes nothing outside the zones that it answered.
@@ -610,6 +626,7 @@ pub fn Warning.answer(edit self, decision: Decision, zones: Zones) {
   }
 
   Decision { based_on, verdict, zones: named, reason, signed } = decision
+  if verdict is :withdrawn and reason is none { fail Refusal.needs_reason }
   if not @is_live(signed.at) { fail Refusal.not_live }
   var standings = @standings_in(signed.office, zones)
   if standings.is_empty() { fail Refusal.no_spillover }
@@ -648,7 +665,7 @@ spec fn Spot.is_home_to(self, office: Text) -> Bool {
 
 // What it means for a warning to be in effect. A neighbor's acceptance covers what the version that
 // they saw has in common with every version since. So it shrinks with the warning, and never grows
-// back.
+// back. It holds in each zone that it counts for, until they withdraw that zone.
 pub spec fn Warning.is_in_effect(self, spot: Spot) -> Bool {
   not @is_canceled()
     and @current().extent.covers(spot)
@@ -656,9 +673,20 @@ pub spec fn Warning.is_in_effect(self, spot: Spot) -> Bool {
 }
 
 spec fn Warning.is_granted_in(self, zone: ZoneId, spot: Spot) -> Bool {
-  any answer in @answers {
-    answer.verdict is :accepted and answer.counts_for(zone) and @has_kept(answer.version, spot)
+  any at in 0..@answers.size {
+    @holds_in(zone, at, @answers.size) and @has_kept(@answers[at].version, spot)
   }
+}
+
+// The answer at this position accepts the zone, and no later one of the first `count` withdraws it.
+spec fn Warning.holds_in(self, zone: ZoneId, at: Int, count: Int) -> Bool {
+  require 0 <= at < count <= @answers.size
+
+  @answers[at].verdict is :accepted
+    and @answers[at].counts_for(zone)
+    and every later in at + 1..count {
+      not (@answers[later].verdict is :withdrawn and @answers[later].counts_for(zone))
+    }
 }
 
 spec fn Answer.counts_for(self, zone: ZoneId) -> Bool {
@@ -685,8 +713,8 @@ pub spec fn Warning.has_asked_about(self, code: Text, zone: Zone) -> Bool {
   }
 }
 
-// People inside a warning's outline go unwarned only if their own zone shows as pending or
-// declined. `State.rules` proves `has_asked_about` of every live warning and zone.
+// People inside a warning's outline go unwarned only if their own zone shows as pending, declined
+// or withdrawn. `State.rules` proves `has_asked_about` of every live warning and zone.
 pub proof fn nobody_is_overlooked(live: Warning, code: Text, zone: Zone, spot: Spot) {
   require live.has_asked_about(code, zone), live.is_live(spot.time)
   require live.current().extent.covers(spot), zone.outline.surrounds(spot.place)
@@ -699,6 +727,17 @@ pub proof fn nobody_is_overlooked(live: Warning, code: Text, zone: Zone, spot: S
     if spillover.office == zone.office and live.status_of(spillover) == :accepted {
       live.is_in_effect(spot)
     }
+  }
+}
+
+// Whatever versions and other answers follow a withdrawal, only accepting that zone undoes it.
+pub proof fn withdrawal_lasts(withdrawn: Warning, at: Int, zone: ZoneId, spot: Spot) {
+  require withdrawn.answers.get(at) is some(answer)
+    and answer.verdict is :withdrawn
+    and answer.counts_for(zone)
+  require spot.zones == [zone], zone.office != withdrawn.office
+  claim not withdrawn.is_in_effect(spot) or any later in at + 1..withdrawn.answers.size {
+    withdrawn.answers[later].verdict is :accepted and withdrawn.answers[later].counts_for(zone)
   }
 }
 
@@ -724,6 +763,7 @@ fn Warning.accepted_in(self, zone: ZoneId) -> Int? {
     match answer.verdict {
       :accepted => latest = max(latest else answer.version, answer.version)
       :declined => {}
+      :withdrawn => latest = none
     }
   }
 

@@ -9,6 +9,8 @@ import ./driver {
 // A warning that reaches this many offices is large, so a few thousand fill the memory.
 const office_count = 200
 
+const first_zone = `{"based_on":1,"zones":["Z1"],"reason":"We looked at the radar."}`
+
 fn issue_everywhere(home: web.Client) -> Text { issue(home, bowl(0, -1_000_000, 10_000)) }
 
 // Issues warnings until there's no room for another.
@@ -21,9 +23,14 @@ fn fill(home: web.Client) {
 }
 
 // The server frees a little memory now and then, so this fills it again first.
-fn works_when_full(home: web.Client, client: web.Client, path: Url) -> Bool {
+fn works_when_full(
+  home: web.Client,
+  client: web.Client,
+  path: Url,
+  body: Str = `{"based_on":1}`,
+) -> Bool {
   fill(home)
-  not is_refused(507, () => { _ = post(client, path, `{"based_on":1}`) })
+  not is_refused(507, () => { _ = post(client, path, body) })
 }
 
 fn main() {
@@ -39,6 +46,10 @@ fn main() {
     check(works_when_full(home, accepting, "/warnings/{id}/accept"), "accepting")
     check(works_when_full(home, declining, "/warnings/{id}/decline"), "declining")
     check(count_covering(home, 1) == 1 and count_covering(home, 2) == 0, "after the answers")
+    check(works_when_full(home, accepting, "/warnings/{id}/withdraw", first_zone), "withdrawing")
+    check(count_covering(home, 1) == 0, "after the withdrawal")
+    check(works_when_full(home, accepting, "/warnings/{id}/accept", first_zone), "reversing")
+    check(count_covering(home, 1) == 1, "after the reversal")
     check(works_when_full(home, home, "/warnings/{id}/cancel"), "canceling")
     check(count_covering(home, 1) == 0, "after the cancellation")
   }
