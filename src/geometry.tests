@@ -119,3 +119,39 @@ test "what two shapes share agrees with solving for every two of their lines" (s
     expect outer.contains_overlap(a, b) == plain_geometry.has_all_shared(outer, a, b)
   }
 }
+
+test "a line or a point that shapes share counts, unless it's on the zone's border" {
+  (left, right) = (box(0, 0, 5, 9), box(5, 0, 9, 9))
+  expect box(4, 4, 6, 6).surrounds_ground_of_all([left, right])
+  expect not box(5, 4, 7, 6).surrounds_ground_of_all([left, right])
+  expect not box(4, 9, 6, 12).surrounds_ground_of_all([left, right])
+
+  // These share only (1/2, 1/2).
+  halves = [
+    polygon([(0, 0), (1, 1), (0, 1)]),
+    polygon([(0, 0), (1, 0), (1, 1)]),
+    polygon([(0, 0), (1, 0), (0, 1)]),
+    polygon([(1, 0), (1, 1), (0, 1)]),
+  ]
+
+  expect box(0, 0, 1, 1).surrounds_ground_of_all(halves)
+  expect not polygon([(0, 0), (1, 0), (0, 1)]).surrounds_ground_of_all(halves)
+}
+
+test "what many shapes share inside a zone agrees with solving for every two lines" (seed: u64) {
+  var rng = random.new(seed)
+  for _ in 0..20 {
+    zone = random_shape(edit rng, 5)
+    var shapes = List<Polygon>()
+    for _ in 0..rng.below(5) { shapes.push(random_shape(edit rng, 5)) }
+    expected = plain_geometry.share_inside(zone, shapes)
+    expect zone.surrounds_ground_of_all(shapes) == expected
+    expect stretched(zone).surrounds_ground_of_all(shapes.map(shape => stretched(shape)))
+      == expected
+  }
+}
+
+// Takes a shape whose coordinates are from 0 to 4, and spreads it over the whole map.
+fn stretched(shape: Polygon) -> Polygon {
+  polygon(shape.corners.map(corner => ((corner.x - 2) * 50_000_000, (corner.y - 2) * 49_999_999)))
+}

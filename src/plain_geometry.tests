@@ -20,9 +20,9 @@ fn lines(shape: Polygon) -> List<Line> {
   })
 }
 
-// A plain way to find the corners of the ground that two shapes share: solve for every two lines.
-fn shared_corners(first: Polygon, second: Polygon) -> List<Fractional> {
-  all = lines(first) + lines(second)
+// A plain way to find the corners of the ground that shapes share: solve for every two lines.
+fn shared_corners(shapes: [Polygon]) -> List<Fractional> {
+  all = shapes.flat_map(shape => lines(shape))
   var found = List<Fractional>()
   for m in all {
     for n in all {
@@ -43,18 +43,26 @@ pub fn has(shape: Polygon, x: Int, y: Int) -> Bool {
   lines(shape).all(line => line.allows(Fractional { x, y, scale: 1 }))
 }
 
-pub fn meet(a: Polygon, b: Polygon) -> Bool { not shared_corners(a, b).is_empty() }
+pub fn meet(a: Polygon, b: Polygon) -> Bool { not shared_corners([a, b]).is_empty() }
 
 // They overlap unless all that they share is on one edge.
 pub fn overlap(a: Polygon, b: Polygon) -> Bool {
-  corners = shared_corners(a, b)
+  corners = shared_corners([a, b])
   not (lines(a) + lines(b)).any(line => {
     corners.all(corner => Line { a: -line.a, b: -line.b, c: -line.c }.allows(corner))
   })
 }
 
+// They share a place inside the zone unless all that they share with it is on one of its edges.
+pub fn share_inside(zone: Polygon, shapes: [Polygon]) -> Bool {
+  corners = shared_corners(shapes + [zone])
+  lines(zone).all(line => {
+    corners.any(corner => not Line { a: -line.a, b: -line.b, c: -line.c }.allows(corner))
+  })
+}
+
 pub fn has_all_shared(outer: Polygon, a: Polygon, b: Polygon) -> Bool {
-  shared_corners(a, b).all(corner => lines(outer).all(line => line.allows(corner)))
+  shared_corners([a, b]).all(corner => lines(outer).all(line => line.allows(corner)))
 }
 
 // Its coordinates are from 0 to `size - 1`.
