@@ -125,6 +125,19 @@ pub fn waiting(client: TestClient) -> List<Text> {
   List.filled_by(reply.int_at("warnings.size"), i => codes_at(reply, "warnings.{i}.waiting"))
 }
 
+data ListedZone { code: Text, status: Text, asked_in: Int?, until: Text? }
+data ZoneList is json.Json { zones: List<ListedZone> }
+
+// Returns a warning's zone list, as in ["E1 pending 2", "W1 home 10:00"], where 2 is `asked_in`.
+pub fn zones_of(client: TestClient, id: Str) -> List<Text> {
+  listed = json.try_decode<ZoneList>(client.get("/warnings/{id}/zones").body) else panic("no list")
+  listed.zones.map(zone => {
+    asked_in = zone.asked_in.map(number => " {number}") else ""
+    until = zone.until.map(moment => " {moment[11..16]}") else ""
+    "{zone.code} {zone.status}{asked_in}{until}"
+  })
+}
+
 fn codes_at(reply: Reply, path: Str) -> Text {
   List.filled_by(reply.int_at("{path}.size"), i => reply.text_at("{path}.{i}")).join(" ")
 }

@@ -15,6 +15,7 @@ import ./revisions
 import ./spillovers
 import ./state { admin_role, database }
 import ./users
+import ./warned_zones
 import ./warnings
 import ./zones
 
@@ -26,6 +27,7 @@ fn add_routes(edit router: http.Router<Text>) {
   revisions.add_routes(edit router)
   spillovers.add_routes(edit router)
   history.add_routes(edit router)
+  warned_zones.add_routes(edit router)
   coverage.add_routes(edit router)
   router.health("/healthz", () => true)
 }

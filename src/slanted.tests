@@ -5,10 +5,10 @@ import random
 import server/scenarios { TestClient }
 import ./desk {
   add_office, answer, assign_zone, change, covered_until, forecaster, issue, revise, spillovers_of,
-  waiting, with_server,
+  waiting, with_server, zones_of,
 }
 import ./geometry { Point, Polygon }
-import ./plain_geometry { has, has_all_shared, overlap, random_shape }
+import ./plain_geometry { has, has_all_shared, overlap, random_shape, share_inside }
 import ./shapes { at, polygon }
 
 const map_size = 13
@@ -36,6 +36,7 @@ data Standing { status: Text, asked_in: Int }
 
 type Model {
   drawings: List<Drawing> = [],
+  kept: Map<Int, List<Drawing>> = Map(),       // what a zone has accepted, and each drawing since
   standings: Map<Int, Standing> = Map(),       // by the zone's position in `zones`
   granted: Map<(Int, Int, Int), Int> = Map(),  // until when a zone has allowed a point
 }
@@ -66,6 +67,7 @@ fn Model.redraw(edit self, next: Drawing) -> List<Text> {
     @granted[key] = min(@granted[key], next.ends_at(key.1, key.2))
   }
 
+  for i in @kept.keys() { @kept[i].push(next) }
   @drawings.push(next)
   asked
 }
@@ -109,13 +111,17 @@ fn Model.respond(edit self, office: Text, verb: Str, seen: Int, named: List<Int>
   for i in answered {
     @standings[i].status = copy becomes
     if verb == "accept" { @grant(i, seen) }
-    if verb == "withdraw" { @granted.retain((key, _) => key.0 != i) }
+    if verb == "withdraw" {
+      @granted.retain((key, _) => key.0 != i)
+      _ = @kept.swap_remove(i)
+    }
   }
 
   true
 }
 
 fn Model.grant(edit self, zone: Int, seen: Int) {
+  @kept[zone] = copy @drawings[seen - 1..]
   for x in 0..map_size {
     for y in 0..map_size {
       ends = @drawings[seen - 1..].map(drawing => drawing.ends_at(x, y))
@@ -134,7 +140,21 @@ fn Model.covered_until(self, x: Int, y: Int) -> List<Text> {
   }
 
   ends = allowed.max() else @latest().ends_at(x, y)
-  if ends == 0 { [] } else { [copy "{at("09:00") + 1m * ends}"[11..16]] }
+  if ends == 0 { [] } else { [clock(ends)] }
+}
+
+fn clock(minutes: Int) -> Text { copy "{at("09:00") + 1m * minutes}"[11..16] }
+
+// Returns the zone's line in the zone list, if it has one.
+fn Model.listed(self, i: Int) -> Text? {
+  (office, zone) = zones[i]
+  if not overlap(@latest().outline, zone) { return none }
+  if office == "WEST" { return "Z{i} home {clock(@latest().ends)}" }
+
+  line = "Z{i} {@standings[i].status} {@standings[i].asked_in}"
+  kept = @kept.get(i) else return line
+  if not share_inside(zone, kept.map(drawing => drawing.outline)) { return line }
+  "{line} {clock(try kept.map(drawing => drawing.ends).min())}"
 }
 
 // Usually moves one corner by one step, which adds or gives up a sliver.
@@ -197,6 +217,7 @@ fn expect_same_statuses(model: Model, clients: [TestClient], id: Str) {
   })
 
   expect spillovers == neighbors.filter_map(office => model.spillover(office))
+  expect zones_of(clients[0], id) == [0, 1, 2, 3].filter_map(i => model.listed(i))
   for who, office in neighbors {
     codes = model.pending(office).map(i => "Z{i}").join(" ")
     expected: List<Text> = if codes.is_empty() { [] } else { [codes] }

@@ -787,3 +787,17 @@ pub fn Warning.covered_until(self, point: Point, zones: [ZoneId]) -> Moment? {
   if not since.all(version => version.extent.outline.covers(point)) { return none }
   since.map(version => version.extent.expires).min()
 }
+
+// Returns when this warning ends inside a zone, or none if it covers no place there now. The zone's
+// border doesn't count, since that may be covered for a neighboring zone's sake.
+pub fn Warning.covered_inside_until(self, code: Text, zone: Zone, now: Moment) -> Moment? {
+  if @is_canceled() { return none }
+  id = ZoneId { office: zone.office, code }
+  first = if zone.office == @office { @versions.size } else { try @accepted_in(id) }
+  since = @versions[first - 1..]
+  until = try since.map(version => version.extent.expires).min()
+  if until <= now { return none }
+
+  outlines = since.map(version => version.extent.outline)
+  if zone.outline.surrounds_ground_of_all(outlines) { until } else { none }
+}
