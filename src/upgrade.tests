@@ -2,8 +2,10 @@
 //
 // WEST has W1 (x 0 to 100). EAST has E1 (100 to 200), E2 (200 to 300) and E4 (500 to 600), all from
 // y 0 to 100, and E3 (300 to 400) from y 100 to 200. WEST issued each warning, until 10:00.
-import server/scenarios { TestClient }
-import ./desk { admin, change, forecaster, respond, revise, spillovers_of, waiting, with_files }
+import server/scenarios { TestClient, kill, start }
+import ./desk {
+  admin, answer, change, forecaster, respond, revise, spillovers_of, waiting, with_files, zones_of,
+}
 import ./shapes { box }
 
 with scenarios
@@ -57,5 +59,33 @@ test "a saved warning that has ended keeps its status when its zone is gone" {
   with_old_data(() => {
     expect admin().delete("/zones/E4").status() == 204
     expect spillovers_of(admin().get("/warnings/{expired}")) == ["EAST accepted"]
+  })
+}
+
+test "a saved acceptance counts for each zone, and one can be withdrawn" {
+  with_old_data(() => {
+    eve = forecaster("Eve", "EAST")
+    expect zones_of(eve, accepted)
+      == ["E1 accepted 1 10:00", "E2 accepted 1 10:00", "W1 home 10:00"]
+    expect zones_of(eve, extended) == ["E1 pending 2 10:00", "E2 pending 2 10:00", "W1 home 10:00"]
+    expect spillovers_of(answer(eve, accepted, "withdraw", 1, "E1")) == ["EAST mixed"]
+
+    kill()
+    start([])
+    expect not covers(eve, accepted, 150) and covers(eve, accepted, 220)
+    expect zones_of(eve, accepted) == ["E1 withdrawn 1", "E2 accepted 1 10:00", "W1 home 10:00"]
+    expect eve.get("/warnings/{accepted}/history").json_at("answers.0")
+      == `{"based_on":1,"verdict":"accepted","at":"2027-01-06T09:37:30.859Z",`
+        + `"by":{"id":"06646378c31e28ae0805f29ea20f2b3a","name":"Eve","office":"EAST"}}`
+  })
+}
+
+test "a saved decline can be reversed in one zone, and only in those that the outline reaches" {
+  with_old_data(() => {
+    eve = forecaster("Eve", "EAST")
+    expect answer(eve, declined, "accept", 1, "E3").text_at("error") == "no_spillover"
+    expect answer(eve, declined, "accept", 1, "E2", none).text_at("error") == "needs_reason"
+    expect spillovers_of(answer(eve, declined, "accept", 1, "E2")) == ["EAST mixed"]
+    expect covers(eve, declined, 220) and not covers(eve, declined, 150)
   })
 }
