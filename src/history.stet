@@ -45,11 +45,11 @@ spec fn Signer.shows(self, signed: Signature) -> Bool {
   @id == signed.user_id and @name == signed.name and @office == signed.office
 }
 
-spec fn AnswerJson.shows_zones(self, answer: Answer) -> Bool {
-  answered = answer.zones else return @zones is none
+spec fn AnswerJson.shows_zones(self, shown: Warning, answer: Answer) -> Bool {
+  if answer.zones is none { return @zones is none }
   @zones is some(codes)
     and codes.is_sorted()
-    and every code: Text { codes.has(code) == answered.has(code) }
+    and every code: Text { codes.has(code) == shown.names(answer, code) }
 }
 
 fn history_of(shown: Warning) -> History {
@@ -73,7 +73,7 @@ fn history_of(shown: Warning) -> History {
       and entry.at == answer.signed.at
       and entry.by.shows(answer.signed)
       and entry.reason == answer.reason
-      and entry.shows_zones(answer)
+      and entry.shows_zones(shown, answer)
   }
 
   // It says just which versions added ground or time, and whom each asked.
@@ -108,7 +108,7 @@ fn history_of(shown: Warning) -> History {
 
   History {
     versions: List.filled_by(shown.versions.size, at => version_json(shown, at)),
-    answers: shown.answers.map(answer => answer_json(answer)),
+    answers: shown.answers.map(answer => answer_json(shown, answer)),
   }
 }
 
@@ -134,13 +134,15 @@ fn version_json(shown: Warning, at: Size) -> VersionJson {
   }
 }
 
-fn answer_json(answer: Answer) -> AnswerJson {
+fn answer_json(shown: Warning, answer: Answer) -> AnswerJson {
   AnswerJson {
     based_on: answer.version,
     verdict: answer.verdict,
     at: answer.signed.at,
     by: signer(answer.signed),
     reason: answer.reason,
-    zones: answer.zones.map(codes => codes.keys().sorted()),
+    zones: answer.zones.map(
+      zones => zones.map(at => copy shown.answered_codes.key_at(at)).sorted()
+    ),
   }
 }

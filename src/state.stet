@@ -213,6 +213,7 @@ fn keeps_history(was: Warning, now: Warning) -> Bool {
     and now.hazard == was.hazard
     and now.versions.first_items(was.versions.size) == was.versions
     and now.answers.first_items(was.answers.size) == was.answers
+    and now.answered_codes.keys().first_items(was.answered_codes.size) == was.answered_codes.keys()
 }
 
 // Returns whether the signature is that of the forecaster who is making this change.

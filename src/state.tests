@@ -108,6 +108,17 @@ test "an answer can't be forged or rewritten" {
     == "past versions and answers never change"
 }
 
+test "an answer can't be moved to another zone" {
+  zones: Map<Text, Frozen<Zone>> = Map.of_pairs([("E2", zone_of("EAST", box(10, 0, 20, 10)))])
+  var moved = warning.issue("Tornado", until("10:00", box(2, -2, 15, 8)), signed_by("Wes"), zones)
+  moved.answer(
+    warning.Decision { based_on: 1, verdict: :declined, signed: signed_by("Eve") },
+    zones,
+  )
+  expect broken_rule("eve", state => state.warnings.put("declined", Frozen.of(moved)))
+    == "past versions and answers never change"
+}
+
 test "a warning gets no version or answer once it has expired or been canceled" {
   rule = "a warning that has ended never changes"
   (accepted, ended) = (answered_tornado(:accepted), canceled(tornado(signed_by("Wes"))))

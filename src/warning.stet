@@ -47,13 +47,14 @@ pub data Version {
 
 pub type Verdict = accepted | declined | withdrawn
 
-// What the signer's office said about some of its zones in one version. An answer that was saved
-// before zones were asked separately has no `zones`, and counts for all of them.
+// What the signer's office said about some of its zones in one version. `zones` has their positions
+// in the warning's `answered_codes`. An answer that was saved before zones were asked separately
+// has none, and counts for all of them.
 pub data Answer {
   version: Int,
   verdict: Verdict,
   signed: Signature,
-  zones: Set<Text>? = none,
+  zones: Frozen<Set<Int>>? = none,
   reason: Reason? = none,
   is_reversal: Bool = false,  // It accepted some zone that the office had turned down.
 }
@@ -73,12 +74,14 @@ pub const max_versions = 500
 // This is for each office. Without it, one could go on answering when nothing has been asked.
 pub const max_reversals = 100
 
-// Versions and answers are only ever added. Version n is `versions[n - 1]`.
+// Versions, answers and their codes are only ever added. Version n is `versions[n - 1]`.
 pub type Warning {
   pub readonly office: Text,
   pub readonly hazard: Name,
   pub readonly versions: List<Version>,
   pub readonly answers: List<Answer> = [],
+  // Each code is saved once, since 500 answers that each had 5,000 would be too large to save.
+  pub readonly answered_codes: Set<Text> = Set(),
   // These are for the current version alone, since 5,000 for each of 500 would be too many to save.
   // An office that was asked as a whole has none until it answers or the warning is revised.
   pub readonly standings: Standings = Map(),
@@ -94,6 +97,11 @@ pub type Warning {
   }
   // Nobody has answered for a version that doesn't exist yet.
   claim every answer in @answers { 1 <= answer.version <= @versions.size }
+  claim every answer in @answers {
+    if answer.zones is some(zones) {
+      every at in zones.value { 0 <= at < @answered_codes.size }
+    }
+  }
   // No version asks its own office, or waits for an answer about a version that doesn't exist yet.
   claim every at, version in @versions {
     every spillover in version.spillovers {
@@ -203,6 +211,7 @@ spec fn Warning.records(self, was: Warning, action: Action, revision: Revision) 
   @office == was.office
     and @hazard == was.hazard
     and @answers == was.answers
+    and identical(@answered_codes, was.answered_codes)
     and @versions == was.versions + [@current()]
     and @current().action == action
     and @current().reason == revision.reason
@@ -550,11 +559,14 @@ pub fn Warning.answer(edit self, decision: Decision, zones: Zones) {
       and answer.signed == decision.signed
       and answer.reason == decision.reason
       and answer.is_reversal == reverses
-      and answer.zones is some(answered)
+      and answer.zones is not none
       and every code: Text {
-        answered.has(code) == was.is_answering(decision, zones, code)
+        @names(answer, code) == was.is_answering(decision, zones, code)
       }
   }
+
+  // Earlier answers are still about the same zones.
+  claim @answered_codes.keys().first_items(was.answered_codes.size) == was.answered_codes.keys()
 
   // It settles those zones, and no others.
   claim if succeeds {
@@ -650,7 +662,21 @@ pub fn Warning.answer(edit self, decision: Decision, zones: Zones) {
 
   for code in answered { standings[code].status = verdict.status() }
   @standings[signed.office] = standings
-  @answers.push(Answer { version: based_on, verdict, signed, zones: answered, reason, is_reversal })
+  @answered_codes.add_all(answered)
+  positions = Frozen.of(Set.of(answered.filter_map(code => @answered_codes.position(code))))
+  @answers.push(Answer {
+    version: based_on,
+    verdict,
+    signed,
+    zones: positions,
+    reason,
+    is_reversal,
+  })
+}
+
+// The answer lists this code.
+pub spec fn Warning.names(self, answer: Answer, code: Text) -> Bool {
+  answer.zones is some(zones) and @answered_codes.position(code) is some(at) and zones.has(at)
 }
 
 // ## Coverage
@@ -683,15 +709,14 @@ spec fn Warning.holds_in(self, zone: ZoneId, at: Int, count: Int) -> Bool {
   require 0 <= at < count <= @answers.size
 
   @answers[at].verdict is :accepted
-    and @answers[at].counts_for(zone)
+    and @counts_for(@answers[at], zone)
     and every later in at + 1..count {
-      not (@answers[later].verdict is :withdrawn and @answers[later].counts_for(zone))
+      not (@answers[later].verdict is :withdrawn and @counts_for(@answers[later], zone))
     }
 }
 
-spec fn Answer.counts_for(self, zone: ZoneId) -> Bool {
-  @signed.office == zone.office
-    and (@zones is none or (@zones is some(codes) and codes.has(zone.code)))
+spec fn Warning.counts_for(self, answer: Answer, zone: ZoneId) -> Bool {
+  answer.signed.office == zone.office and (answer.zones is none or @names(answer, zone.code))
 }
 
 // The version with this number has the spot, and so has every version since.
@@ -734,10 +759,11 @@ pub proof fn nobody_is_overlooked(live: Warning, code: Text, zone: Zone, spot: S
 pub proof fn withdrawal_lasts(withdrawn: Warning, at: Int, zone: ZoneId, spot: Spot) {
   require withdrawn.answers.get(at) is some(answer)
     and answer.verdict is :withdrawn
-    and answer.counts_for(zone)
+    and withdrawn.counts_for(answer, zone)
   require spot.zones == [zone], zone.office != withdrawn.office
   claim not withdrawn.is_in_effect(spot) or any later in at + 1..withdrawn.answers.size {
-    withdrawn.answers[later].verdict is :accepted and withdrawn.answers[later].counts_for(zone)
+    withdrawn.answers[later].verdict is :accepted
+      and withdrawn.counts_for(withdrawn.answers[later], zone)
   }
 }
 
@@ -756,10 +782,11 @@ pub fn Warning.last_accepted_by(self, office: Str) -> Int? {
 
 // Returns the latest version whose acceptance holds in the zone.
 fn Warning.accepted_in(self, zone: ZoneId) -> Int? {
+  position = @answered_codes.position(zone.code)
   var latest: Int? = none
   for answer in @answers {
     if answer.signed.office != zone.office { continue }
-    if answer.zones is some(codes) and not codes.has(zone.code) { continue }
+    if answer.zones is some(zones) and not (position is some(at) and zones.has(at)) { continue }
     match answer.verdict {
       :accepted => latest = max(latest else answer.version, answer.version)
       :declined => {}
