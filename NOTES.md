@@ -90,5 +90,6 @@ SPEC.md is silent on these, and the owner has confirmed each answer.
 - There can be 500 offices and 5,000 zones. An outline has up to 64 corners, and a warning up to 500
   versions, after which it can still be answered or canceled. A code has up to 32 capital letters,
   digits or hyphens, a name or a hazard up to 100 characters, a reason up to 500, and a body 64 KiB.
-- Warnings are kept forever, in memory as well as on disk. Once they fill either, an issue, an
-  update or an extension gets 507. Answers and cancellations go on while a small reserve lasts.
+- Warnings are kept forever, in memory as well as on disk. Once they fill the disk or nearly 70% of the
+  memory, an issue, an update or an extension gets 507. Answers and cancellations go on up to 75%,
+  and after that, or on a full disk, small ones do while a small reserve lasts.

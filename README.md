@@ -12,7 +12,7 @@ zones takes effect only once that office accepts it. NOTES.md has the choices th
 
 `ADMIN_TOKENS` lists the administrators, as `name:token` pairs with commas between them. `HOST` and
 `PORT` default to 127.0.0.1 and 8080, and the data is saved in `DATA`, which defaults to data/. All of
-it is kept in memory too, and may fill three quarters of `STET_MEMORY`, or else of the machine's.
+it is kept in memory too, and new warnings may fill nearly 70% of `STET_MEMORY`, or else of the machine's.
 
 This sets up two offices, and has one warn across their border:
 

@@ -7,6 +7,7 @@ import ./access
 import ./geometry { Point }
 import ./outlines
 import ./replies { refusal_error, warning_json }
+import ./room
 import ./state { database }
 import ./warning { Expiration, Extent, Reason, Revision, Warning }
 
@@ -33,24 +34,28 @@ fn Redrawing.applied_to(self, found: Warning) -> Extent {
 }
 
 fn update(caller: SignedIn<Text>, request: Request, id: Str, sent: Redrawing) -> Response {
+  free = room.measure()
   database.write(request, caller, (state, tx) => {
     signed = access.signature(state, tx)
     var found = copy error.found(state.warnings.get(id)).value
     revision = Revision { based_on: sent.based_on, reason: sent.reason, signed }
     extent = sent.applied_to(found)
     found.update(revision, extent, state.zones.all().to_map()) catch e { fail refusal_error(e) }
+    free.check()
     state.warnings.put(id, Frozen.of(found))
     http.json_of(200, warning_json(id, found, tx.now))
   })
 }
 
 fn extend(caller: SignedIn<Text>, request: Request, id: Str, sent: Redrawing) -> Response {
+  free = room.measure()
   database.write(request, caller, (state, tx) => {
     signed = access.signature(state, tx)
     var found = copy error.found(state.warnings.get(id)).value
     revision = Revision { based_on: sent.based_on, reason: sent.reason, signed }
     extent = sent.applied_to(found)
     found.extend(revision, extent, state.zones.all().to_map()) catch e { fail refusal_error(e) }
+    free.check()
     state.warnings.put(id, Frozen.of(found))
     http.json_of(200, warning_json(id, found, tx.now))
   })

@@ -9,6 +9,7 @@ import ./names { Name }
 import ./outlines
 import ./paging { Listing, Wanted }
 import ./replies { WarningJson, refusal_error, warning_json }
+import ./room
 import ./state { database }
 import ./warning { Expiration, Extent }
 
@@ -22,10 +23,12 @@ data NewWarning is Json { hazard: Name, outline: List<Point>, expires: Expiratio
 
 fn add(caller: SignedIn<Text>, request: Request, new: NewWarning) -> Response {
   extent = Extent { outline: outlines.read(new.outline), expires: new.expires }
+  free = room.measure()
   database.write(request, caller, (state, tx) => {
     signed = access.signature(state, tx)
     zones = state.zones.all().to_map()
     issued = warning.issue(new.hazard, extent, signed, zones) catch e { fail refusal_error(e) }
+    free.check()
     id = tx.new_id()
     state.warnings.insert(id, Frozen.of(issued))
     Created(warning_json(id, issued, tx.now)).respond()

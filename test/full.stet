@@ -1,15 +1,17 @@
 // Fills the built server's memory with warnings, and then answers and cancels some of them. A scene
 // can't do this, since it has no memory limit.
 import exec
+import json
 import web
 import ./driver {
   add_office, assign_zone, bowl, check, count_covering, forecaster, is_refused, issue, post, start,
 }
 
-// A warning that reaches this many offices is large, so a few thousand fill the memory.
+// A warning that reaches this many offices is large, so a few hundred fill the memory.
 const office_count = 200
 
-const first_zone = `{"based_on":1,"zones":["Z1"],"reason":"We looked at the radar."}`
+// The office that accepts has this many more zones.
+const extra_count = 300
 
 fn issue_everywhere(home: web.Client) -> Text { issue(home, bowl(0, -1_000_000, 10_000)) }
 
@@ -40,6 +42,11 @@ fn main() {
     assign_zone(i, i)
   }
 
+  for i in 0..extra_count { assign_zone(office_count + i, 1) }
+  longest = json.object().put("based_on", 1).put("reason", "🌪".repeat(500))
+  cancellation = (copy longest).finish()
+  first_zone = longest.put("zones", ["Z1"]).finish()
+
   (home, accepting, declining) = (forecaster(0), forecaster(1), forecaster(2))
   ids = List.filled_by(10, _ => issue_everywhere(home))
   for id in ids {
@@ -50,7 +57,7 @@ fn main() {
     check(count_covering(home, 1) == 0, "after the withdrawal")
     check(works_when_full(home, accepting, "/warnings/{id}/accept", first_zone), "reversing")
     check(count_covering(home, 1) == 1, "after the reversal")
-    check(works_when_full(home, home, "/warnings/{id}/cancel"), "canceling")
+    check(works_when_full(home, home, "/warnings/{id}/cancel", cancellation), "canceling")
     check(count_covering(home, 1) == 0, "after the cancellation")
   }
 
