@@ -29,7 +29,8 @@ SPEC.md is silent on these, and the owner has confirmed each answer.
   `/spillovers` too large to send, and its neighbors then get 507 and have to page through
   `/warnings`. That takes between 3,000 and 5,000 warnings that each reach 500 offices.
 - **May old warnings leave memory?** No, so the desk fills in the end, and refuses new warnings
-  until it's given more. 256 MB holds about 120,000 that have one version and 64 corners.
+  until it's given more. 256 MB holds about 90,000 that have one version, 64 corners and one
+  neighbor's zone, or a few hundred that each reach 5,000 zones.
 
 ## Rules that must always hold
 1. An update never adds ground or time to a warning. Only an extension does, and the history shows

@@ -5,20 +5,13 @@ import exec
 import json
 import ../test/driver {
   add_office, admin, assign_zone, bowl, check, count_covering, forecaster, is_refused, issue, post,
-  revision, start,
+  count_warned, revision, start, timed,
 }
 
 const office_count = 500
 const zone_count = 5_000
 const version_count = 500
 const small_warning_count = 10_000
-
-// Calls `step` with each number below `count`, and prints how long that took.
-fn timed<E>(what: Str, count: Int, step: fn(Int) fails E) {
-  began = Clock.monotonic()
-  for i in 0..count { step(i) }
-  Console.print("{what}: {(Clock.monotonic() - began) / count} each")
-}
 
 fn main() {
   var server = start()
@@ -56,6 +49,7 @@ fn main() {
     check(pending.items().count() == small_warning_count + 1, "what's pending")
   })
 
+  timed("list its zones", 1, _ => check(count_warned(neighbor, id) == 20, "two offices' zones"))
   timed("read the history", 1, _ => {
     history = neighbor.get_json<json.Tree>("/warnings/{id}/history")
     check(history.at("versions").items().count() == version_count, "the history")

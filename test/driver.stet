@@ -23,6 +23,13 @@ pub fn is_refused(
   false
 }
 
+// Calls `step` with each number below `count`, and prints how long that took.
+pub fn timed<E>(what: Str, count: Int, step: fn(Int) fails E) {
+  began = Clock.monotonic()
+  for i in 0..count { step(i) }
+  Console.print("{what}: {(Clock.monotonic() - began) / count} each")
+}
+
 // Starts the server, and waits until it says that it's ready.
 pub fn start(extra_env: [exec.Variable] = []) -> exec.Child {
   program = settings.program("PROGRAM") else panic("PROGRAM isn't set")
@@ -69,10 +76,14 @@ pub fn bowl(x: Int, y: Int, scale: Int) -> List<Point> {
 // Each zone has a cell that's 100 wide and 2,000 high.
 fn zone_bottom(zone: Int) -> Point { Point { x: zone % 100 * 100, y: zone / 100 * 2_000 } }
 
+// It's as long as a code can be.
+pub fn zone_code(zone: Int) -> Text { "Z{zone.zero_pad(31)}" }
+
 pub fn assign_zone(zone: Int, office: Int) {
   outline = bowl(zone_bottom(zone).x, zone_bottom(zone).y, 1)
   sent = json.object().put("office", "O{office}").put("outline", outline)
-  _ = admin().request("/zones/Z{zone}", web.Request { method: "PUT", body: :json(sent.finish()) })
+  _ = admin()
+    .request("/zones/{zone_code(zone)}", web.Request { method: "PUT", body: :json(sent.finish()) })
 }
 
 // Returns the new warning's id.
@@ -85,6 +96,19 @@ pub fn issue(api: web.Client, outline: [Point]) -> Text {
 pub fn revision(based_on: Int, outline: [Point]) -> Text {
   sent = json.object().put("based_on", based_on).put("outline", outline)
   sent.put("reason", "🌪".repeat(500)).finish()
+}
+
+// The body of an answer about the zones from `first` up to `end`, with the longest reason.
+pub fn answer(based_on: Int, first: Int, end: Int) -> Text {
+  codes = List.filled_by(end - first, i => zone_code(first + i))
+  sent = json.object().put("based_on", based_on).put("zones", codes)
+  sent.put("reason", "🌪".repeat(500)).finish()
+}
+
+// Returns how many zones in a warning's list have an `until`.
+pub fn count_warned(api: web.Client, id: Str) -> Int {
+  listed = api.get_json<json.Tree>("/warnings/{id}/zones").at("zones")
+  listed.items().filter(zone => zone.at("until").opt_text() is not none).size
 }
 
 pub fn count_covering(api: web.Client, zone: Int) -> Int {

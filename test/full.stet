@@ -5,6 +5,7 @@ import json
 import web
 import ./driver {
   add_office, assign_zone, bowl, check, count_covering, forecaster, is_refused, issue, post, start,
+  zone_code,
 }
 
 // A warning that reaches this many offices is large, so a few hundred fill the memory.
@@ -45,7 +46,7 @@ fn main() {
   for i in 0..extra_count { assign_zone(office_count + i, 1) }
   longest = json.object().put("based_on", 1).put("reason", "🌪".repeat(500))
   cancellation = (copy longest).finish()
-  first_zone = longest.put("zones", ["Z1"]).finish()
+  first_zone = longest.put("zones", [zone_code(1)]).finish()
 
   (home, accepting, declining) = (forecaster(0), forecaster(1), forecaster(2))
   ids = List.filled_by(10, _ => issue_everywhere(home))
