@@ -138,7 +138,9 @@ fn Polygon.shuts_out(self, other: Polygon, limit: Int) -> Bool {
 // Returns whether the two share some area. Touching along a border isn't enough.
 pub fn Polygon.overlaps(self, other: Polygon) -> Bool {
   claim every place: Place {
-    if @has(place) and other.surrounds(place) { result }
+    if (@has(place) and other.surrounds(place)) or (@surrounds(place) and other.has(place)) {
+      result
+    }
   }
 
   proof no_edge_parts_a_shared_place(self, other)

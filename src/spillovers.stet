@@ -7,7 +7,8 @@ import server/verbs { Verbs }
 import ./access
 import ./replies { WarningJson, refusal_error, warning_json }
 import ./state { database, State }
-import ./warning { Decision, pending_zones, Reason, Verdict }
+import ./warning { Decision, pending_zones, Reason, Verdict, Warning }
+import ./zone { Zones }
 
 pub fn add_routes(edit router: http.Router<Text>) {
   router.read("GET /spillovers", list_pending)
@@ -35,7 +36,7 @@ fn waiting_for(state: State, office: Str, now: Moment) -> List<Waiting> {
     every code: Text {
       if state.warnings.row(id) is some(row)
           and row.is_live(now)
-          and row.is_waiting_for(office, code, state.zones.row(code)) {
+          and row.listed(office, code, state.zones.row(code))?.status == :pending {
         any listed in result { listed.warning.value.id == id and listed.waiting.has(code) }
       }
     }
@@ -47,15 +48,31 @@ fn waiting_for(state: State, office: Str, now: Moment) -> List<Waiting> {
       and listed.warning.value == warning_json(listed.warning.value.id, row, now)
       and not listed.waiting.is_empty()
       and listed.waiting.is_sorted()
-      and every code in listed.waiting { row.is_waiting_for(office, code, state.zones.row(code)) }
+      and every code in listed.waiting {
+        row.listed(office, code, state.zones.row(code))?.status == :pending
+      }
   }
 
   own = state.zones.all().to_map().filter((_, zone) => zone.office == office)
+  prove every code: Text {
+    own.get(code)
+      == if state.zones.row(code)?.office == office { state.zones.row(code) } else { none }
+  }
+
   state.live_warnings(now).filter_map(((id, live)) => {
-    waiting = pending_zones(live.standings_in(office, own)).sorted()
+    waiting = zones_waiting(live, office, own)
     if waiting.is_empty() { return none }
     Waiting { warning: Flat(warning_json(id, live, now)), waiting }
   })
+}
+
+fn zones_waiting(live: Warning, office: Str, zones: Zones) -> List<Text> {
+  claim result.is_sorted()
+  claim every code: Text {
+    result.has(code) == (live.listed(office, code, zones.get(code))?.status == :pending)
+  }
+
+  pending_zones(live.standings_in(office, zones)).sorted()
 }
 
 // `based_on` is the version that the forecaster was looking at.

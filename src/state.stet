@@ -53,7 +53,12 @@ pub fn State.overlaps_another_zone(self, code: Str, outline: Polygon) -> Bool {
   // Not even a sliver of another zone is missed.
   claim every (other, zone) in @zones.entries() {
     every place: Place {
-      if other != code and zone.outline.surrounds(place) and outline.has(place) { result }
+      if other != code
+          and zone.outline.has(place)
+          and outline.has(place)
+          and (zone.outline.surrounds(place) or outline.surrounds(place)) {
+        result
+      }
     }
   }
 
@@ -76,9 +81,14 @@ pub fn State.zones_at(self, point: Point) -> List<ZoneId> {
 
 // Returns each live warning with its id, soonest to expire first.
 pub fn State.live_warnings(self, now: Moment) -> List<(Text, Frozen<Warning>)> {
-  claim every (id, live) in result { @warnings.row(id) == some(live) and live.is_live(now) }
+  claim every (id, live) in result {
+    @warnings.row(id) is some(row) and identical(row, live) and live.is_live(now)
+  }
+
   claim every id: Text {
-    if @warnings.row(id) is some(row) and row.is_live(now) { result.has((id, row)) }
+    if @warnings.row(id) is some(row) and row.is_live(now) {
+      any (listed, live) in result { listed == id and identical(live, row) }
+    }
   }
 
   @warnings.all_by(it => it.live_until).after(now).to_list()
@@ -102,7 +112,7 @@ pub fn State.has_live_warning_in(self, zone: Frozen<Zone>?, now: Moment) -> Bool
   @live_warnings(now).any(((_, live)) => live.current().extent.outline.meets(outline))
 }
 
-// No place is inside two zones.
+// No zone has a place that's inside another.
 spec fn State.has_zones_apart(self) -> Bool {
   every code: Text {
     every other_code: Text {
@@ -110,10 +120,19 @@ spec fn State.has_zones_apart(self) -> Bool {
           and @zones.row(code) is some(zone)
           and @zones.row(other_code) is some(other) {
         every place: Place {
-          not zone.outline.surrounds(place) or not other.outline.surrounds(place)
+          not zone.outline.surrounds(place) or not other.outline.has(place)
         }
       }
     }
+  }
+}
+
+// So what's said of a place inside a zone is what a reader is told about a point there.
+pub proof fn inside_is_in_one_zone(state: State, code: Text, zone: Frozen<Zone>, point: Point) {
+  require state.has_zones_apart(), state.zones.row(code) == some(zone)
+  require zone.outline.surrounds(point.place())
+  claim every id: ZoneId {
+    state.zones_at(point).has(id) == (id.code == code and id.office == zone.office)
   }
 }
 

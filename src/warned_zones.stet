@@ -3,6 +3,7 @@ import error
 import json { Json }
 import server/http { Request, SignedIn }
 import server/verbs { Verbs }
+import ./geometry { Place }
 import ./state { database, State }
 import ./warning { Warning }
 import ./zone { Zone }
@@ -25,6 +26,25 @@ fn show(_: SignedIn<Text>, request: Request, id: Str) -> WarnedZones {
 }
 
 fn warned_zones(state: State, shown: Warning, now: Moment) -> List<WarnedZone> {
+  claim shown.is_live(now) or result.is_empty()
+  claim every entry in result {
+    state.zones.row(entry.code) is some(zone)
+      and shown.current().extent.outline.overlaps(zone.outline)
+      and entry == warned_zone(shown, entry.code, zone, now)
+  }
+
+  // No zone is left out, however little of it the warning has.
+  claim every code: Text {
+    every place: Place {
+      if shown.is_live(now)
+          and state.zones.row(code) is some(zone)
+          and zone.outline.surrounds(place)
+          and shown.current().extent.outline.has(place) {
+        any entry in result { entry.code == code }
+      }
+    }
+  }
+
   if not shown.is_live(now) { return [] }
   outline = shown.current().extent.outline
   state.zones.all().to_list().filter_map(((code, zone)) => {
@@ -33,6 +53,23 @@ fn warned_zones(state: State, shown: Warning, now: Moment) -> List<WarnedZone> {
 }
 
 fn warned_zone(shown: Warning, code: Text, zone: Zone, now: Moment) -> WarnedZone {
+  claim result.code == code and result.office == zone.office
+  claim (result.status is :home) == (zone.office == shown.office)
+  claim if shown.standing(zone.office, code) is some(asked) {
+    result.status.name == asked.status.name and result.asked_in == asked.asked_in
+  }
+
+  // It has `until` just when some place inside it is covered, and that's when each such place ends.
+  claim (result.until is not none)
+    == any place: Place { shown.is_in_effect_inside(code, zone, place, now) }
+  claim every place: Place {
+    if result.until is some(until) and shown.is_in_effect_inside(code, zone, place, now) {
+      every time: Moment {
+        (time < until) == shown.is_in_effect_inside(code, zone, place, time)
+      }
+    }
+  }
+
   standing = shown.standing(zone.office, code)
   WarnedZone {
     code,

@@ -1,4 +1,6 @@
 // A warning and its history. Nothing here touches the store, the clock or the network.
+part proofs/warning
+
 import server/store
 import ./geometry { Place, Point, Polygon }
 import ./names { Name }
@@ -168,6 +170,7 @@ pub fn issue(hazard: Name, extent: Extent, signed: Signature, zones: Zones) -> W
     }
   }
 
+  claim if succeeds { result.sums_up_zones() }
   claim if succeeds {
     every code, zone in zones { result.has_asked_about(code, zone) }
   }
@@ -234,7 +237,7 @@ pub fn Warning.update(edit self, revision: Revision, extent: Extent, zones: Zone
     == ((old self).allows(revision, extent) and (old self).current().extent.contains(extent))
   claim if fails { identical(self, old self) }
   claim if succeeds {
-    @records(old self, :update, revision) and @current().extent == extent
+    @records(old self, :update, revision) and @current().extent == extent and @sums_up_zones()
   }
 
   // It takes effect nowhere new, and stays in effect wherever the new extent is.
@@ -268,7 +271,9 @@ pub fn Warning.update(edit self, revision: Revision, extent: Extent, zones: Zone
   @check_next_extent(extent, revision.signed.at)
   if not @current().extent.outline.contains(extent.outline) { fail Refusal.adds_ground }
   if extent.expires > @current().extent.expires { fail Refusal.adds_time }
-  @add_version(:update, revision, extent, @standings_for(extent, zones))
+  @standings = @standings_for(extent, zones)
+  @versions.push(revision.version(:update, extent, spillovers_of(@standings)))
+  proof version_asks_all(old self, self, zones)
 }
 
 // An extension may give up some ground as it adds more, to follow a storm that's moving.
@@ -279,7 +284,7 @@ pub fn Warning.extend(edit self, revision: Revision, extent: Extent, zones: Zone
       and not (old self).current().extent.contains(extent))
   claim if fails { identical(self, old self) }
   claim if succeeds {
-    @records(old self, :extension, revision) and @current().extent == extent
+    @records(old self, :extension, revision) and @current().extent == extent and @sums_up_zones()
   }
 
   // At home it takes effect at once. In a neighbor's zones it takes effect nowhere new.
@@ -324,7 +329,9 @@ pub fn Warning.extend(edit self, revision: Revision, extent: Extent, zones: Zone
   @check_next_extent(extent, revision.signed.at)
   if revision.reason is none { fail Refusal.needs_reason }
   if @current().extent.contains(extent) { fail Refusal.adds_nothing }
-  @add_version(:extension, revision, extent, @standings_for(extent, zones))
+  @standings = @standings_for(extent, zones)
+  @versions.push(revision.version(:extension, extent, spillovers_of(@standings)))
+  proof version_asks_all(old self, self, zones)
 }
 
 pub fn Warning.cancel(edit self, revision: Revision) {
@@ -338,19 +345,17 @@ pub fn Warning.cancel(edit self, revision: Revision) {
 
   @check_revision(revision)
   extent = Extent { outline: @current().extent.outline, expires: revision.signed.at }
-  @add_version(:cancellation, revision, extent, Map())
+  @standings.clear()
+  @versions.push(revision.version(:cancellation, extent, []))
 }
 
-fn Warning.add_version(
-  edit self,
+fn Revision.version(
+  self,
   action: Action,
-  revision: Revision,
   extent: Extent,
-  take standings: Standings,
-) {
-  (reason, signed) = (revision.reason, revision.signed)
-  @versions.push(Version { action, extent, spillovers: spillovers_of(standings), reason, signed })
-  @standings = standings
+  take spillovers: List<Spillover>,
+) -> Version {
+  Version { action, extent, spillovers, reason: @reason, signed: @signed }
 }
 
 // ## Spillovers
@@ -361,19 +366,73 @@ fn standings_of(
   zones: Zones,
   home: Str,
   outline: Polygon,
-  standing_in: fn(Text, Zone) -> Standing?,
+  standing_in: pure fn(Text, Zone) -> Standing?,
 ) -> Standings {
+  claim every code, zone in zones {
+    if zone.office != home and outline.overlaps(zone.outline) {
+      look_up(result, zone.office, code) == standing_in(code, zone)
+    }
+  }
+
+  claim every office, own in result {
+    office != home and every code, standing in own {
+      zones.get(code) is some(zone)
+        and zone.office == office
+        and outline.overlaps(zone.outline)
+        and standing_in(code, zone) == standing
+    }
+  }
+
   var standings: Standings = Map()
   for code, zone in zones {
+    invariant every office: Text {
+      every left: Text {
+        not _rest.has(left) or look_up(standings, office, left) is none
+      }
+    }
+
+    invariant every done, earlier in zones {
+      if not _rest.has(done) and earlier.office != home and outline.overlaps(earlier.outline) {
+        look_up(standings, earlier.office, done) == standing_in(done, earlier)
+      }
+    }
+
     if zone.office == home or not outline.overlaps(zone.outline) { continue }
     standing = standing_in(code, zone) else continue
+    spec before = standings
     standings.get_or_insert(zone.office, Map())[code] = standing
+    prove look_up(standings, zone.office, code) == standing
+    prove every office: Text {
+      every other: Text {
+        other == code or look_up(standings, office, other) == look_up(before, office, other)
+      }
+    }
   }
 
   standings
 }
 
+spec fn look_up(standings: Standings, office: Text, code: Text) -> Standing? {
+  (try standings.get(office)).get(code)
+}
+
+// Each office has a spillover, whose `asked_in` is the highest of its zones'.
+spec fn sum_up(spillovers: [Spillover], standings: Standings) -> Bool {
+  (every office, _ in standings {
+    any spillover in spillovers { spillover.office == office }
+  })
+    and every spillover in spillovers {
+      standings.get(spillover.office) is some(own)
+        and (every _, standing in own { standing.asked_in <= spillover.asked_in })
+        and any _, standing in own { standing.asked_in == spillover.asked_in }
+    }
+}
+
+spec fn Warning.sums_up_zones(self) -> Bool { sum_up(@current().spillovers, @standings) }
+
 fn spillovers_of(standings: Standings) -> List<Spillover> {
+  claim sum_up(result, standings)
+
   standings.map((office, zones) => {
     highest = zones.values().map(standing => standing.asked_in).max()
     Spillover { office, asked_in: highest else panic("an office has a standing for some zone") }
@@ -383,6 +442,22 @@ fn spillovers_of(standings: Standings) -> List<Spillover> {
 // Returns the standings of a next version that has this extent. A zone is asked about again only if
 // that adds ground or time in it.
 fn Warning.standings_for(self, extent: Extent, zones: Zones) -> Standings {
+  claim every code, zone in zones {
+    if zone.office != @office and extent.outline.overlaps(zone.outline) {
+      @is_next(look_up(result, zone.office, code), extent, code, zone)
+    }
+  }
+
+  claim every office, own in result {
+    office != @office and every _, standing in own { standing.asked_in <= @versions.size + 1 }
+  }
+
+  claim every office, own in result {
+    if @current().extent.contains(extent) and @is_asking(office) {
+      every _, standing in own { standing.asked_in <= @versions.size }
+    }
+  }
+
   was = @current().extent
   adds_ground = not was.outline.contains(extent.outline)
   standings_of(zones, @office, extent.outline, (code, zone) => {
@@ -441,8 +516,17 @@ pub fn Warning.standing(self, office: Str, code: Str) -> Standing? {
   @standing_as_a_whole(try @spillover_into(office))
 }
 
+// A zone's standing if it's in the office's spillover. `zone` is what the map has for that code.
+pub spec fn Warning.listed(self, office: Text, code: Text, zone: Frozen<Zone>?) -> Standing? {
+  is_reached =
+    zone is some(own) and own.office == office and @current().extent.outline.overlaps(own.outline)
+  if @standings.has(office) or is_reached { @standing(office, code) } else { none }
+}
+
 // Returns the standing of each zone in the office's spillover, if it has one.
 pub fn Warning.standings_in(self, office: Str, zones: Zones) -> Map<Text, Standing> {
+  claim every code: Text { result.get(code) == @listed(office, code, zones.get(code)) }
+
   if @standings.get(office) is some(own) { return own }
   whole = @standing_as_a_whole(@spillover_into(office) else return Map())
   var standings = Map<Text, Standing>()
@@ -455,21 +539,28 @@ pub fn Warning.standings_in(self, office: Str, zones: Zones) -> Map<Text, Standi
   standings
 }
 
-// The code is that of a pending zone in the office's spillover. `zone` is what the map has for it.
-pub spec fn Warning.is_waiting_for(self, office: Text, code: Text, zone: Frozen<Zone>?) -> Bool {
-  @standing(office, code)?.status == :pending
-    and (@standings.has(office)
-      or (zone is some(own)
-        and own.office == office
-        and @current().extent.outline.overlaps(own.outline)))
-}
-
 pub fn pending_zones(standings: Map<Text, Standing>) -> List<Text> {
+  claim every code: Text {
+    result.has(code) == (standings.get(code)?.status == :pending)
+  }
+
   standings.filter_map((code, standing) => if standing.status is :pending { code } else { none })
 }
 
 // Returns none if the spillover is mixed.
 pub fn Warning.status_of(self, spillover: Spillover) -> Status? {
+  claim if @standings.get(spillover.office) is some(own) and not own.is_empty() {
+    if any _, standing in own { standing.status is :pending } {
+      result == :pending
+    } else {
+      every status: Status {
+        (result == status) == every _, standing in own { standing.status == status }
+      }
+    }
+  }
+
+  claim @standings.has(spillover.office) or result == @standing_as_a_whole(spillover).status
+
   own = @standings.get(spillover.office) else return @standing_as_a_whole(spillover).status
   if own.any((_, standing) => standing.status is :pending) { return :pending }
   Status.all.first_where(status => own.all((_, standing) => standing.status == status))
@@ -491,12 +582,12 @@ pub data Decision {
 // The decision is about this zone.
 spec fn Warning.is_answering(self, decision: Decision, zones: Zones, code: Text) -> Bool {
   if decision.zones is some(named) { return named.has(code) }
-  @standings_in(decision.signed.office, zones).get(code)?.status == :pending
+  @listed(decision.signed.office, code, zones.get(code))?.status == :pending
 }
 
 // The decision may be made about this zone.
 spec fn Warning.takes(self, decision: Decision, zones: Zones, code: Text) -> Bool {
-  @standings_in(decision.signed.office, zones).get(code) is some(standing)
+  @listed(decision.signed.office, code, zones.get(code)) is some(standing)
     and standing.asked_in <= decision.based_on <= @versions.size
     and match decision.verdict {
       :accepted => standing.status is not :accepted
@@ -505,10 +596,17 @@ spec fn Warning.takes(self, decision: Decision, zones: Zones, code: Text) -> Boo
     }
 }
 
+// The decision is about some zone, and may be made about each one.
+spec fn Warning.takes_all(self, decision: Decision, zones: Zones) -> Bool {
+  (any code: Text { @is_answering(decision, zones, code) }) and every code: Text {
+    if @is_answering(decision, zones, code) { @takes(decision, zones, code) }
+  }
+}
+
 // The decision accepts some zone that isn't pending.
 spec fn Warning.is_reversed_by(self, decision: Decision, zones: Zones) -> Bool {
   decision.verdict is :accepted and decision.zones is some(named) and any code in named {
-    @standings_in(decision.signed.office, zones).get(code)?.status != :pending
+    @listed(decision.signed.office, code, zones.get(code))?.status != :pending
   }
 }
 
@@ -533,18 +631,16 @@ pub fn Warning.answer(edit self, decision: Decision, zones: Zones) {
     == (is_live
       and (decision.verdict is not :withdrawn or decision.reason is not none)
       and (not reverses or (decision.reason is not none and reversals < 100))
-      and (any code: Text { was.is_answering(decision, zones, code) })
-      and every code: Text {
-        if was.is_answering(decision, zones, code) { was.takes(decision, zones, code) }
-      })
-
+      and was.takes_all(decision, zones))
   claim if fails { identical(self, old self) }
 
   // An office that a live warning is waiting for is never turned away from its latest version.
   claim if is_live
       and decision.verdict is not :withdrawn
       and decision.zones is none
-      and not pending_zones(was.standings_in(office, zones)).is_empty()
+      and (any code: Text {
+        was.listed(office, code, zones.get(code))?.status == :pending
+      })
       and decision.based_on == was.versions.size {
     succeeds
   }
@@ -570,14 +666,22 @@ pub fn Warning.answer(edit self, decision: Decision, zones: Zones) {
 
   // It settles those zones, and no others.
   claim if succeeds {
-    every code, before in was.standings_in(office, zones) {
-      @standing(office, code) is some(after)
-        and after.asked_in == before.asked_in
-        and if was.is_answering(decision, zones, code) {
-          after.status.name == decision.verdict.name
-        } else {
-          after.status == before.status
-        }
+    every code: Text {
+      (was.listed(office, code, zones.get(code)) is none) == (@standing(office, code) is none)
+    }
+  }
+
+  claim if succeeds {
+    every code: Text {
+      if was.listed(office, code, zones.get(code)) is some(before) {
+        @standing(office, code) is some(after)
+          and after.asked_in == before.asked_in
+          and if was.is_answering(decision, zones, code) {
+            after.status.name == decision.verdict.name
+          } else {
+            after.status == before.status
+          }
+      }
     }
   }
 
@@ -637,41 +741,98 @@ pub fn Warning.answer(edit self, decision: Decision, zones: Zones) {
     if was.has_asked_about(code, zone) { @has_asked_about(code, zone) }
   }
 
-  Decision { based_on, verdict, zones: named, reason, signed } = decision
+  Decision { based_on, verdict, reason, signed, .. } = decision
   if verdict is :withdrawn and reason is none { fail Refusal.needs_reason }
   if not @is_live(signed.at) { fail Refusal.not_live }
-  var standings = @standings_in(signed.office, zones)
-  if standings.is_empty() { fail Refusal.no_spillover }
-
-  answered = named else Set.of(pending_zones(standings))
-  if not answered.all(code => standings.has(code)) { fail Refusal.no_spillover }
-  if answered.is_empty() or not answered.all(code => may_answer(verdict, standings[code].status)) {
-    fail Refusal.already_answered
-  }
-
-  if not answered.all(code => standings[code].asked_in <= based_on <= @versions.size) {
-    fail Refusal.stale_version
-  }
-
+  standings = @standings_in(signed.office, zones)
+  answered = @check_zones(decision, zones, standings)
   is_reversal =
     verdict is :accepted and answered.any(code => standings[code].status is not :pending)
+  prove is_reversal == reverses
   if is_reversal and reason is none { fail Refusal.needs_reason }
   if is_reversal and @reversals_by(signed.office) >= max_reversals {
     fail Refusal.too_many_reversals
   }
 
-  for code in answered { standings[code].status = verdict.status() }
-  @standings[signed.office] = standings
-  @answered_codes.add_all(answered)
-  positions = Frozen.of(Set.of(answered.filter_map(code => @answered_codes.position(code))))
-  @answers.push(Answer {
-    version: based_on,
-    verdict,
-    signed,
-    zones: positions,
-    reason,
-    is_reversal,
-  })
+  @standings[signed.office] = settled(standings, answered, verdict.status())
+  positions = Frozen.of(add_codes(edit @answered_codes, answered))
+  answer = Answer { version: based_on, verdict, signed, zones: positions, reason, is_reversal }
+  spec added = answer
+  @answers.push(answer)
+
+  prove adds_answer(was, self, added, answered)
+  prove every zone: ZoneId {
+    every spot: Spot {
+      @is_granted_in(zone, spot) == grants_after(was, added, answered, zone, spot)
+    }
+  } by {
+    grant_after_answer(was, self, added, answered, zone, spot)
+  }
+}
+
+// Returns the zones that a decision is about, or fails unless it may be made about them all.
+fn Warning.check_zones(
+  self,
+  decision: Decision,
+  zones: Zones,
+  standings: Map<Text, Standing>,
+) -> Set<Text> {
+  proved require every code: Text {
+    standings.get(code) == @listed(decision.signed.office, code, zones.get(code))
+  }
+
+  claim succeeds == @takes_all(decision, zones)
+  claim if succeeds {
+    every code: Text { result.has(code) == @is_answering(decision, zones, code) }
+  }
+
+  if standings.is_empty() { fail Refusal.no_spillover }
+  answered = decision.zones else Set.of(pending_zones(standings))
+  prove every code: Text { answered.has(code) == @is_answering(decision, zones, code) }
+  if answered.is_empty() { fail Refusal.already_answered }
+  prove @is_answering(decision, zones, answered.key_at(0))
+  if not answered.all(code => standings.has(code)) { fail Refusal.no_spillover }
+  if not answered.all(code => may_answer(decision.verdict, standings[code].status)) {
+    fail Refusal.already_answered
+  }
+
+  if not answered.all(code => standings[code].asked_in <= decision.based_on <= @versions.size) {
+    fail Refusal.stale_version
+  }
+
+  answered
+}
+
+fn settled(
+  standings: Map<Text, Standing>,
+  answered: Set<Text>,
+  status: Status,
+) -> Map<Text, Standing> {
+  claim every code: Text {
+    result.get(code) == standings.get(code)
+      .map(was => if answered.has(code) { Standing { ..was, status } } else { was })
+  }
+
+  var now = Map<Text, Standing>()
+  for code, was in standings {
+    now[code] = if answered.has(code) { Standing { ..was, status } } else { was }
+  }
+
+  now
+}
+
+// Returns the positions that the `added` codes now have.
+fn add_codes(edit codes: Set<Text>, added: Set<Text>) -> Set<Int> {
+  claim codes.size >= (old codes).size
+    and codes.keys().first_items((old codes).size) == (old codes).keys()
+  claim keeps_positions(old codes, codes)
+  claim every at in result { 0 <= at < codes.size }
+  claim every code: Text {
+    added.has(code) == (codes.position(code) is some(at) and result.has(at))
+  }
+
+  for code in added { codes.add(code) }
+  Set.of(added.filter_map(code => codes.position(code)))
 }
 
 // The answer lists this code.
@@ -724,16 +885,30 @@ spec fn Warning.has_kept(self, number: Int, spot: Spot) -> Bool {
   every at in 0..@versions.size { at < number - 1 or @versions[at].extent.covers(spot) }
 }
 
-// If the zone is a neighbor's, they've been asked about all that the warning has inside it, and if
-// it shows as accepted then they've granted all of that.
+spec fn Warning.has_one_spillover(self, office: Text) -> Bool {
+  every spillover in @current().spillovers {
+    if spillover.office == office {
+      @spillover_into(office) is some(first) and first == spillover
+    }
+  }
+}
+
+// The zone has a standing, and every version that its office may answer about has this spot. If it
+// shows as accepted, it grants the spot.
+spec fn Warning.has_asked(self, code: Text, zone: Zone, spot: Spot) -> Bool {
+  @standing(zone.office, code) is some(standing)
+    and @has_kept(standing.asked_in, spot)
+    and (@standings.has(zone.office) or @has_one_spillover(zone.office))
+    and (standing.status is not :accepted
+      or @is_granted_in(ZoneId { office: zone.office, code }, spot))
+}
+
+// If the zone is a neighbor's, they've been asked about all that the warning has inside it.
 pub spec fn Warning.has_asked_about(self, code: Text, zone: Zone) -> Bool {
   opaque
   zone.office == @office or @is_canceled() or every spot: Spot {
     if zone.outline.surrounds(spot.place) and @current().extent.covers(spot) {
-      @standing(zone.office, code) is some(standing)
-        and @has_kept(standing.asked_in, spot)
-        and (standing.status is not :accepted
-          or @is_granted_in(ZoneId { office: zone.office, code }, spot))
+      @has_asked(code, zone, spot)
     }
   }
 }
@@ -782,9 +957,22 @@ pub fn Warning.last_accepted_by(self, office: Str) -> Int? {
 
 // Returns the latest version whose acceptance holds in the zone.
 fn Warning.accepted_in(self, zone: ZoneId) -> Int? {
+  claim if result is some(number) { 1 <= number <= @versions.size }
+  claim every spot: Spot {
+    @is_granted_in(zone, spot) == (result is some(number) and @has_kept(number, spot))
+  }
+
   position = @answered_codes.position(zone.code)
   var latest: Int? = none
-  for answer in @answers {
+  for done, answer in @answers {
+    invariant every at in 0..done {
+      if @holds_in(zone, at, done) { latest is some(number) and @answers[at].version <= number }
+    }
+
+    invariant if latest is some(number) {
+      any at in 0..done { @holds_in(zone, at, done) and @answers[at].version == number }
+    }
+
     if answer.signed.office != zone.office { continue }
     if answer.zones is some(zones) and not (position is some(at) and zones.has(at)) { continue }
     match answer.verdict {
@@ -815,9 +1003,30 @@ pub fn Warning.covered_until(self, point: Point, zones: [ZoneId]) -> Moment? {
   since.map(version => version.extent.expires).min()
 }
 
+// No other zone has a place that's inside this one, by `inside_is_in_one_zone`.
+pub spec fn Warning.is_in_effect_inside(
+  self,
+  code: Text,
+  zone: Zone,
+  place: Place,
+  time: Moment,
+) -> Bool {
+  zone.outline.surrounds(place)
+    and @is_in_effect(Spot { place, zones: [ZoneId { office: zone.office, code }], time })
+}
+
 // Returns when this warning ends inside a zone, or none if it covers no place there now. The zone's
 // border doesn't count, since that may be covered for a neighboring zone's sake.
 pub fn Warning.covered_inside_until(self, code: Text, zone: Zone, now: Moment) -> Moment? {
+  claim (result is not none) == any place: Place { @is_in_effect_inside(code, zone, place, now) }
+  claim every place: Place {
+    if result is some(until) and @is_in_effect_inside(code, zone, place, now) {
+      every time: Moment {
+        (time < until) == @is_in_effect_inside(code, zone, place, time)
+      }
+    }
+  }
+
   if @is_canceled() { return none }
   id = ZoneId { office: zone.office, code }
   first = if zone.office == @office { @versions.size } else { try @accepted_in(id) }

@@ -169,7 +169,8 @@ proof fn no_edge_parts_a_shared_place(a: Polygon, b: Polygon) {
     if a.has(place) and b.has(place) {
       not a.shuts_out(b, -1)
         and not b.shuts_out(a, -1)
-        and (not b.surrounds(place) or (not a.shuts_out(b, 0) and not b.shuts_out(a, 0)))
+        and ((not a.surrounds(place) and not b.surrounds(place))
+          or (not a.shuts_out(b, 0) and not b.shuts_out(a, 0)))
     }
   } by {
     shut_out_place(a, b, -1, place)
