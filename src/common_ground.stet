@@ -89,8 +89,6 @@ fn most_broken(polygons: [Polygon], probe: Probe) -> Limit? {
 
   var broken: Limit? = none, lowest = i128(0)
   for at, polygon in polygons {
-    invariant broken is not none or (lowest == 0 and all_have(polygons[..at], probe.place()))
-
     for edge in 0..polygon.corners.size {
       invariant broken is not none or (lowest == 0 and all_have(polygons[..at], probe.place()))
       invariant broken is not none
@@ -136,7 +134,6 @@ fn probe_along(from: Point, to: Point, limits: [Limit]) -> Probe? {
     scale: along.under,
   }
 
-  prove probe.place() == place_at(from, to, along)
   prove every place: Place {
     if from != to and place.side(from, to) == 0 and all_admit(limits, place) {
       all_admit(limits, probe.place())
@@ -159,6 +156,7 @@ fn middle(ramps: [Ramp]) -> Fraction {
 
   var low = Fraction { over: -1, under: 0 }, high = Fraction { over: 1, under: 0 }
   for at, ramp in ramps {
+    // Each end is where some ramp reaches 0, and no earlier ramp that slopes that way is below it.
     invariant is_end(ramps, -1, low) and is_end(ramps, 1, high)
     invariant every done in 0..at {
       ramps[done].rise <= 0 or ramps[done].height(low.over, low.under) >= 0

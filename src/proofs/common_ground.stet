@@ -21,17 +21,6 @@ proof fn center_is_inside(polygon: Polygon, center: Place) {
   require center.x == polygon.corners[0].x + polygon.corners[1].x + polygon.corners[2].x
   require center.y == polygon.corners[0].y + polygon.corners[1].y + polygon.corners[2].y
   claim polygon.surrounds(center)
-
-  corners = polygon.corners
-  covers_own_corners(polygon)
-  prove every edge in 0..corners.size { polygon.side_at(edge, center) > 0 } by {
-    first = side_of_edge(corners, edge, corners[0])
-    second = side_of_edge(corners, edge, corners[1])
-    third = side_of_edge(corners, edge, corners[2])
-    prove polygon.covers(corners[0]) and polygon.covers(corners[1]) and polygon.covers(corners[2])
-    prove first > 0 or second > 0 or third > 0
-    prove polygon.side_at(edge, center) == first + second + third
-  }
 }
 
 // The way from a place that's left of a line to one that's right of it crosses the line.
@@ -45,14 +34,9 @@ proof fn crosses_where_allowed(limits: [Limit], line: Limit, inner: Place, outer
   (past, short) = (-outer.side(line.from, line.to), inner.side(line.from, line.to))
   crossed = mix(inner, past, outer, short)
   side_of_mix(inner, past, outer, short, line.from, line.to)
-  prove crossed.side(line.from, line.to) == 0
   prove every limit in limits { limit.admits(crossed) } by {
     side_of_mix(inner, past, outer, short, limit.from, limit.to)
-    (from, to) = (limit.from, limit.to)
-    sign_of_mix(1, crossed.side(from, to), past, inner.side(from, to), short, outer.side(from, to))
   }
-
-  prove all_admit(limits, crossed)
 }
 
 // ## Along one line
@@ -90,7 +74,6 @@ proof fn heights_differ(ramp: Ramp, over: Int, under: Int, other_over: Int, othe
   (here, there) = (ramp.height(over, under), ramp.height(other_over, other_under))
   gain = ramp.rise * (other_over * under - over * other_under)
   prove under * there == other_under * here + 1 * gain
-  sign_of_mix(under, there, other_under, here, 1, gain)
 }
 
 // Moving an end inward, to where `next` reaches 0, keeps clear a ramp that slopes the same way.
@@ -103,8 +86,6 @@ proof fn stays_clear(ramp: Ramp, next: Ramp, end: Fraction) {
   } else {
     ramp.height(next.start, -next.rise) >= 0
   }
-
-  prove end.under > 0
 
   if next.rise > 0 {
     heights_differ(ramp, end.over, end.under, -next.start, next.rise)
@@ -133,6 +114,8 @@ proof fn mediant_is_clear(
   }
 
   (over, under) = (position.over, position.under)
+
+  // The height is the sum of those at the two ends, and the position is between them.
   prove height == ramp.height(low.over, low.under) + ramp.height(high.over, high.under)
   prove low.over * under - over * low.under <= 0
   prove high.over * under - over * high.under >= 0
@@ -160,10 +143,7 @@ proof fn height_is_side(place: Place, from: Point, to: Point, limit: Limit) {
   claim (height < 0) == (place.side(limit.from, limit.to) < 0)
 
   (dx, dy) = (to.x - from.x, to.y - from.y)
-  slant = dx * (limit.to.x - limit.from.x) + dy * (limit.to.y - limit.from.y)
   prove dx * dx + dy * dy > 0
-  prove (dx * dx + dy * dy) * place.side(limit.from, limit.to)
-    == height + slant * place.side(from, to)
   prove (dx * dx + dy * dy) * place.side(limit.from, limit.to) == height
 }
 
@@ -216,10 +196,8 @@ proof fn middle_will_do(
     height_is_side(place, from, to, limits[at])
   }
 
-  prove all_clear(ramps, position)
   prove every at in 0..limits.size { limits[at].admits(place_at(from, to, along)) } by {
     height_is_side(place, from, to, limits[at])
     side_is_height(from, to, along, limits[at])
-    prove ramps[at] == ramp_along(from, to, limits[at])
   }
 }

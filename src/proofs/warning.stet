@@ -50,22 +50,6 @@ proof fn grant_after_answer(
 ) {
   require adds_answer(was, now, answer, answered)
   claim now.is_granted_in(zone, spot) == grants_after(was, answer, answered, zone, spot)
-
-  is_answered = answer.signed.office == zone.office and answered.has(zone.code)
-  count = was.answers.size
-  prove now.answers.size == count + 1 and identical(now.answers[count], answer)
-  prove now.counts_for(now.answers[count], zone) == is_answered
-  prove every at in 0..count { identical(now.answers[at], was.answers[at]) }
-  prove every at in 0..count {
-    now.counts_for(now.answers[at], zone) == was.counts_for(was.answers[at], zone)
-  }
-
-  prove every at in 0..count {
-    now.holds_in(zone, at, count + 1)
-      == (was.holds_in(zone, at, count) and not (is_answered and answer.verdict is :withdrawn))
-  }
-
-  prove now.holds_in(zone, count, count + 1) == (is_answered and answer.verdict is :accepted)
 }
 
 proof fn grant_after_version(was: Warning, now: Warning, zone: ZoneId, spot: Spot) {
@@ -129,13 +113,6 @@ proof fn version_asks_about(
       now.has_asked(code, zone, spot)
     }
   } by {
-    prove extent.outline.overlaps(zone.outline) and zone.outline.has(spot.place)
-    prove was.is_next(look_up(now.standings, zone.office, code), extent, code, zone)
     grant_after_version(was, now, ZoneId { office: zone.office, code }, spot)
-    if extent.expires <= was.current().extent.expires
-        and was.current().extent.outline.contains_overlap(extent.outline, zone.outline) {
-      prove was.current().extent.covers(spot)
-      prove was.has_asked(code, zone, spot)
-    }
   }
 }
