@@ -1,7 +1,13 @@
 # Notes
 
 ## Open questions
-None.
+Each has the answer that the service gives today.
+
+- **Is every zone of a saved, pending spillover pending?** Yes, since the office was asked as a
+  whole, even if the last extension added nothing in that zone. What was accepted stays in effect.
+- **How many answers may one warning have?** Any number, and each change saves them all again. So a
+  warning that grew past the store's 64 MiB for one change couldn't be answered or canceled. That
+  would take about 30,000 answers with the longest reason. The alternative is a table for answers.
 
 ### Settled
 SPEC.md is silent on these, and the owner has confirmed each answer.
@@ -91,6 +97,7 @@ SPEC.md is silent on these, and the owner has confirmed each answer.
 - There can be 500 offices and 5,000 zones. An outline has up to 64 corners, and a warning up to 500
   versions, after which it can still be answered or canceled. A code has up to 32 capital letters,
   digits or hyphens, a name or a hazard up to 100 characters, a reason up to 500, and a body 64 KiB.
+  So an answer can name about 1,800 of the longest codes.
 - Warnings are kept forever, in memory as well as on disk. Once they fill the disk or nearly 70% of the
   memory, an issue, an update or an extension gets 507. Answers and cancellations go on up to 75%,
   and after that, or on a full disk, small ones do while a small reserve lasts.

@@ -2,7 +2,8 @@
 
 An HTTP service where forecasters issue and revise weather warning areas. An update can only shrink
 a warning, an extension is recorded for all to see, and the part that reaches into another office's
-zones takes effect only once that office accepts it. NOTES.md has the choices that SPEC.md left open.
+zones takes effect only once that office accepts it, which it may do zone by zone and take back.
+NOTES.md has the choices that SPEC.md left open.
 
 ## Running it
 
@@ -37,6 +38,11 @@ This sets up two offices, and has one warn across their border:
     call $WES POST /warnings/$ID/extend '{"based_on":1,"outline":'$(box 90 160)',"reason":"Moving"}'
     call $EVE GET '/coverage?x=155&y=50'                # nothing, until EAST accepts version 2
 
+    call $EVE POST /warnings/$ID/withdraw '{"based_on":2,"zones":["E1"],"reason":"It has passed"}'
+    call $EVE GET /warnings/$ID/zones                   # E1 is withdrawn, and W1 is home
+
+Data that an earlier release saved opens as it is, but that release can't open what this one saves.
+
 ## Routes
 
 | Route | Who | Body, or what it returns |
@@ -49,10 +55,12 @@ This sets up two offices, and has one warn across their border:
 | `POST /warnings/:id/update` | its office | `based_on`, and any of `outline`, `expires` and `reason` |
 | `POST /warnings/:id/extend` | its office | `based_on`, `reason`, and `outline`, `expires` or both |
 | `POST /warnings/:id/cancel` | its office | `based_on`, and perhaps a `reason` |
-| `GET /spillovers` | forecaster | The live warnings that are waiting for their office |
-| `POST /warnings/:id/accept`, `/decline` | the neighbor | `based_on` |
+| `GET /spillovers` | forecaster | The live warnings that are waiting for their office, each with the codes of the zones that are `waiting` |
+| `POST /warnings/:id/accept`, `/decline` | the neighbor | `based_on`, and perhaps `zones` (a list of codes, or else the pending ones) and a `reason` |
+| `POST /warnings/:id/withdraw` | the neighbor | `based_on`, `zones`, `reason` |
 | `GET /coverage?x=…&y=…` | anyone signed in | The warnings in effect at a point, and `until` when |
 | `GET /warnings/:id`, `/warnings/:id/history` | anyone signed in | The warning as it is now, or all its versions and answers |
+| `GET /warnings/:id/zones` | anyone signed in | Its `version`, and the `zones` that it reaches into while it's live, each with `code`, `office`, `status`, a neighbor's `asked_in`, and `until` if it's in effect inside |
 | `GET /offices`, `/zones`, `/warnings` | anyone signed in | Pages of `items`. Send `next` back as `?from=`, with a `limit` of up to 200 |
 | `GET /healthz` | anyone | |
 
@@ -70,29 +78,39 @@ The map is flat, and its coordinates are whole numbers, such as meters, within 1
   reason. Only a forecaster of the warning's office makes a version.
 - An issue, an update, an extension, a cancellation and an answer each succeed just when the rules
   allow it, are recorded as they were given, and change nothing if they're refused. A live warning
-  can always be canceled by its office, and accepted by an office that it's waiting for.
+  can always be canceled by its office, and accepted by an office in the zones that are pending.
 - A new warning is in effect at once in its own office's zones and in unzoned ground, and nowhere
   else. A canceled one is in effect nowhere.
 - An update or an extension puts the warning into effect nowhere new in a neighbor's zones, and for
   no longer. It takes away only what the new outline and expiration leave out.
 
 **Neighbors**
-- A new warning asks every neighbor that has any of its ground inside a zone. An extension asks
-  every neighbor inside whose zones it adds ground or time, whatever they said before.
-- An update doesn't ask a neighbor again. Nor does an extension that adds no time, and no ground in
-  their zones or on their borders.
-- An answer adds coverage only if it's an acceptance, in the answering office's zones, and within
-  the version that it names. Accepting the current version covers all of it there.
-- Ground of a live warning that's inside a neighbor's zone is in effect, or is waiting for that
-  neighbor, or was declined by them. If their spillover shows as accepted, it's all in effect.
+- A new warning asks about every neighbor's zone that has any of its ground inside. An extension
+  asks about every one inside which it adds ground or time, whatever its status was.
+- An update doesn't ask a neighbor again, and leaves the status and `asked_in` of each zone that it
+  still reaches into. So does an extension that adds no time, for a zone where it adds no ground,
+  inside or on the border.
+- An answer sets the status of just the zones that it answered, and changes coverage only in those
+  zones and on their borders. A reversal needs a reason, and an office's 101st is refused.
+- An answer adds coverage only if it's an acceptance, and within the version that it names.
+  Accepting the current version covers all of it in those zones.
+- Only a withdrawal takes coverage away. After one, the warning is in effect nowhere inside that
+  zone until a later answer from that office accepts it, whatever else happens to the warning.
+- Ground of a live warning that's inside a neighbor's zone is in effect, or else that zone is
+  pending, declined or withdrawn. If the zone or its spillover shows as accepted, it's all in effect.
 
 **What people are shown**
 - The answer for a point has every warning that's in effect there, and no other. Its `until` is just
   when the warning stops being in effect there, unless it's revised or answered first.
-- A history has every version and answer as it was recorded. `adds_ground` and `adds_time` are true
-  just when that version added some, and `asks` has just the offices that it asked.
+- A live warning's zone list has every zone with any of its ground inside, and an ended one's is
+  empty. A zone has `until` just when some place inside it is covered, even a single point between
+  the whole numbers, and that's when the warning ends at every such place.
+- A history has every version and answer as it was recorded, with an answer's zones in order.
+  `adds_ground` and `adds_time` are true just when that version added some, and `asks` has just the
+  offices that it asked.
 - A warning is shown with its latest version's number, outline and expiration, its status, and each
-  spillover's status. An office's list of spillovers has just the live warnings that wait for it.
+  spillover's status and `asked_in`, which sum up its zones'. An office's list of spillovers has just
+  the live warnings that wait for it, and just its pending zones, in order.
 
 **Every route, including any that's added later**
 - No route changes or removes a past version or answer, records one under another's name or at
@@ -106,25 +124,31 @@ The store also checks these last three at each change, and a warning's own rules
 
 - They trust the library's store and sign-in. They begin once a request has been read into values,
   and end before a reply is written as JSON. So the store may still refuse what the rules allow, as
-  when its disk fails.
+  when its disk fails or the desk is full.
 - That a polygon's ground is what's on the inner side of all its edges is taken as a definition.
 - What's said of asking is about the inside of a zone. An outline that only touches one asks nobody.
 - They suppose that the clock is never set back past a warning's expiration. If it is, a spillover
   may show as accepted and not all be in effect, and a warning may show as live and refuse to be
   answered or canceled (NOTES.md).
 - The last rule under Neighbors is proved from an empty desk onward, and isn't checked as the server
-  runs.
+  runs. So it's only tested of warnings that were saved before zones were asked separately.
 
 ## What's only tested
 
 - That shapes which only touch, or are apart, don't count as overlapping. A slip there would refuse
-  a fair zone or ask a neighbor needlessly. It's compared with a plain model.
+  a fair zone, or ask about or list one needlessly. It's compared with a plain model.
 - That an outline is saved as it was drawn, and that a convex one is accepted.
-- That each route passes on the request's values and writes its reply rightly, and the
-  `last_accepted` that it shows. The server is compared with two models, one of upright boxes and
-  one of slanted shapes, with slivers and points on borders.
+- That each route passes on the request's values and writes its reply rightly, the
+  `last_accepted` that it shows, the order of the zone list, and which error a refusal gets. That
+  includes refusing an empty or repeating `zones`, and a withdrawal with none. The server is compared
+  with two models, one of upright boxes and one of slanted shapes, with slivers, points on borders
+  and answers zone by zone.
+- That saved warnings keep their coverage and statuses, on data that the earlier release wrote
+  (src/upgrade.tests).
 - Tokens, that no later reply or log shows one, who may read what, requests at the same time,
   retries, crashes and failing disks.
-- That a warning can be answered and canceled when memory has no room for more (test/full.stet).
+- That a warning can be answered, withdrawn and canceled when memory has no room for more (test/full.stet).
 - The limits on offices and zones, and speed. At the limits in NOTES.md, with 10,000 live warnings,
   a point takes about 7 ms and the slowest extension about 250 ms (slow/largest.stet).
+  A zone list takes about 2 s if it has 5,000 zones and 500 versions since they were accepted
+  (slow/answers.stet). That the search behind its `until` ends is only tested too.
