@@ -501,8 +501,18 @@ table Verdict.status(self) -> Status {
   :withdrawn => :withdrawn
 }
 
+spec fn Answer.settles(self, spillover: Spillover) -> Bool {
+  @signed.office == spillover.office and @version >= spillover.asked_in
+}
+
 // Returns the standing of a spillover that was saved before zones were asked separately.
 fn Warning.standing_as_a_whole(self, spillover: Spillover) -> Standing {
+  claim result.asked_in == spillover.asked_in
+  claim (result.status is :pending) == every answer in @answers { not answer.settles(spillover) }
+  claim result.status is :pending or any answer in @answers {
+    answer.settles(spillover) and answer.verdict.name == result.status.name
+  }
+
   settling = @answers.last_where(answer => {
     answer.version >= spillover.asked_in and answer.signed.office == spillover.office
   })
