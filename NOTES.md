@@ -3,11 +3,10 @@
 ## Open questions
 Each has the answer that the service gives today.
 
-- **Is every zone of a saved, pending spillover pending?** Yes, since the office was asked as a
-  whole, even if the last extension added nothing in that zone. What was accepted stays in effect.
-- **How many answers may one warning have?** Any number, and each change saves them all again. So a
-  warning that grew past the store's 64 MiB for one change couldn't be answered or canceled. That
-  would take about 30,000 answers with the longest reason. The alternative is a table for answers.
+- **Should a cut work where it crosses the very tip of a fan?** Not always. Where the outline is
+  less than 1 wide, it may have no whole-number point within 2 of a crossing, and any other point
+  would break rule 1. That's `nothing_left`, even if the cut would keep nearly all of the warning.
+  On a fan 40,000 long and 8,000 wide, it takes a crossing between 2 and 4 from the tip.
 
 ### Settled
 SPEC.md is silent on these, and the owner has confirmed each answer.
@@ -37,6 +36,11 @@ SPEC.md is silent on these, and the owner has confirmed each answer.
 - **May old warnings leave memory?** No, so the desk fills in the end, and refuses new warnings
   until it's given more. 256 MB holds about 90,000 that have one version, 64 corners and one
   neighbor's zone, or a few hundred that each reach 5,000 zones.
+- **Is every zone of a saved, pending spillover pending?** Yes, since the office was asked as a
+  whole, even if the last extension added nothing in that zone. What was accepted stays in effect.
+- **How many answers may one warning have?** Any number, and each change saves them all again. So a
+  warning that grew past the store's 64 MiB for one change couldn't be answered or canceled. That
+  would take about 30,000 answers with the longest reason.
 
 ## Rules that must always hold
 1. An update never adds ground or time to a warning. Only an extension does, and the history shows
@@ -55,6 +59,10 @@ SPEC.md is silent on these, and the owner has confirmed each answer.
 10. An answer changes nothing inside a zone that it didn't answer.
 11. The zone list has `until` just when some place inside that zone is covered, and gives the same
     time as that place does.
+12. A cut across a warning of ordinary size and shape works the first time, whichever way the storm
+    is heading.
+13. A cut keeps every place that's more than 3 inside the outline and more than 3 to the left of the
+    line, and no place more than 3 to its right.
 
 ## Other rules
 - A warning and a zone each include their border. A point on the border of several zones is covered
@@ -66,6 +74,13 @@ SPEC.md is silent on these, and the owner has confirmed each answer.
 - An outline is saved counterclockwise, without repeated points or points partway along an edge.
 - An office may issue a warning that has no part in its own zones.
 - A revision that isn't based on the latest version is refused.
+- A cut never rounds a crossing to a point outside the outline, even the nearest, because of rule 1.
+  Of the outline's points within 2, it takes the nearest that's on the line or to its left, or else
+  the nearest. So a cut along a zone's border leaves no sliver in that zone, if it can help it.
+- A rounded crossing that would make a dent, or be partway along an edge, is covered but isn't a
+  corner. The limit of 64 is on the corners that remain.
+- A cut with several faults is refused for the first of these: a bad body, `other_office`,
+  `not_live`, `stale_version`, `nothing_left`, `too_many_corners`, and then an update's other errors.
 - An extension may also give up ground or time, but is refused if it adds neither.
 - All of a warning's ground in one office's zones is one spillover. Each of its zones has its own
   `asked_in` and status, and an extension makes one pending just when it adds ground or time inside
