@@ -155,3 +155,25 @@ test "what many shapes share inside a zone agrees with solving for every two lin
 fn stretched(shape: Polygon) -> Polygon {
   polygon(shape.corners.map(corner => ((corner.x - 2) * 50_000_000, (corner.y - 2) * 49_999_999)))
 }
+
+test "the corners around some points leave out dents, repeats and points along an edge" {
+  scattered = points([(2, 1), (4, 0), (0, 4), (2, 0), (0, 0), (4, 4), (4, 0)])
+  expect corners_around(scattered) == points([(4, 0), (4, 4), (0, 4), (0, 0)])
+  expect corners_around(points([(0, 0), (2, 2), (1, 1), (2, 2)])) is none
+  expect corners_around(points([(1, 1)])) is none and corners_around([]) is none
+}
+
+test "any points that aren't on one line have a polygon around them" (seed: u64) {
+  var rng = random.new(seed)
+  for _ in 0..200 {
+    var drawn = List<Point>()
+    for _ in 0..1 + rng.below(9) { drawn.push(Point { x: rng.below(5), y: rng.below(5) }) }
+    corners = corners_around(drawn) else {
+      expect drawn.all(a => drawn.all(b => Polygon.from_points([drawn[0], a, b]) is none))
+      continue
+    }
+
+    expect is_convex(corners) and corners.all(corner => drawn.has(corner))
+    expect drawn.all(point => plain_geometry.has(Polygon { corners }, point.x, point.y))
+  }
+}
