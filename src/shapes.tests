@@ -1,6 +1,6 @@
 // Shapes, times and signatures for tests.
 import time
-import ./geometry { Point, Polygon }
+import ./geometry { Line, Point, Polygon }
 import ./warning { Extent, Signature }
 
 pub fn points(pairs: [(Int, Int)]) -> List<Point> { pairs.map(((x, y)) => Point { x, y }) }
@@ -11,6 +11,10 @@ pub fn polygon(pairs: [(Int, Int)]) -> Polygon {
 
 pub fn box(west: Int, south: Int, east: Int, north: Int) -> Polygon {
   polygon([(west, south), (east, south), (east, north), (west, north)])
+}
+
+pub fn line(from: (Int, Int), to: (Int, Int)) -> Line {
+  Line { from: Point { x: from.0, y: from.1 }, to: Point { x: to.0, y: to.1 } }
 }
 
 // A time such as "10:30" on the day of a scene, which begins just after 09:00.
