@@ -1,7 +1,7 @@
 // Helpers for scenes, which run the real server on a simulated network, disk and clock.
 import json
 import server/scenarios { Reply, TestClient, as_user }
-import ./geometry { Point, Polygon }
+import ./geometry { Line, Point, Polygon }
 import ./main
 import ./shapes { box }
 
@@ -72,12 +72,17 @@ pub fn issue(client: TestClient, outline: Polygon, expires: Moment) -> Reply {
 pub data Change is json.Json {
   based_on: Int,
   outline: List<Point>?,
+  cut: Line? = none,
   expires: Moment?,
   reason: Text?,
 }
 
 pub fn change(based_on: Int, outline: Polygon? = none, expires: Moment? = none) -> Change {
   Change { based_on, outline: outline?.corners, expires, reason: "The storm has turned." }
+}
+
+pub fn cut(based_on: Int, line: Line) -> Change {
+  Change { based_on, outline: none, cut: line, expires: none, reason: none }
 }
 
 pub fn revise(client: TestClient, id: Str, action: Str, sent: Change) -> Reply {

@@ -5,9 +5,9 @@ import server/request_search
 import server/scenarios { Reply, TestClient, as_user, wait }
 import ./desk {
   Staff, add_forecaster, add_office, admin, answer, answers_of, assign_zone, change, covered_until,
-  forecaster, issue, reader, refusal, respond, revise, set_up_desk, spillovers_of, with_server,
+  cut, forecaster, issue, reader, refusal, respond, revise, set_up_desk, spillovers_of, with_server,
 }
-import ./shapes { at, box }
+import ./shapes { at, box, line }
 
 with scenarios
 
@@ -116,7 +116,8 @@ fn set_up_region(name: Str) -> Customer {
   }
 
   _ = answer(answerer, ids[0], "withdraw", 3, neighbor)
-  _ = revise(issuer, ids[1], "cancel", change(1))
+  _ = revise(issuer, ids[1], "update", cut(1, line((4, south + 9), (3, south))))
+  _ = revise(issuer, ids[1], "cancel", change(2))
 
   Customer {
     people: [issuer, answerer, watcher],

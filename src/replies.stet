@@ -1,7 +1,7 @@
 // How warnings and refusals are shown to clients.
 import error
 import json { Json }
-import ./geometry { Point }
+import ./geometry { max_corners, Point }
 import ./warning { max_reversals, max_versions, Refusal, Spillover, Warning }
 
 type Status = live | expired | canceled
@@ -83,6 +83,8 @@ pub fn refusal_error(refusal: Refusal) -> error.Error {
     :adds_ground => error.conflict("That adds ground, which takes an extension.", code)
     :adds_time => error.conflict("That adds time, which takes an extension.", code)
     :adds_nothing => error.conflict("That adds no ground or time, so send it as an update.", code)
+    :nothing_left => error.conflict("That cut leaves no area, or is too thin to draw.", code)
+    :too_many_corners => error.conflict("That cut leaves more than {max_corners} corners.", code)
     :needs_reason =>
       error.bad_request("An extension, a reversal or a withdrawal needs a reason.", code)
     :no_spillover =>

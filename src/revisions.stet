@@ -4,7 +4,7 @@ import json { Json }
 import server/http { Request, Response, SignedIn }
 import server/verbs { Verbs }
 import ./access
-import ./geometry { Point }
+import ./geometry { Line, Point }
 import ./outlines
 import ./replies { refusal_error, warning_json }
 import ./room
@@ -17,34 +17,49 @@ pub fn add_routes(edit router: http.Router<Text>) {
   router.write("POST /warnings/:id/cancel", cancel)
 }
 
-data Redrawing is Json {
-  based_on: Int,
-  outline: List<Point>?,
-  expires: Expiration?,
-  reason: Reason?,
-}
-
 // An outline or an expiration that's left out stays as it is.
-fn Redrawing.applied_to(self, found: Warning) -> Extent {
+fn redrawn(found: Warning, outline: List<Point>?, expires: Expiration?) -> Extent {
   current = found.current().extent
   Extent {
-    outline: if @outline is some(drawn) { outlines.read(drawn) } else { current.outline },
-    expires: @expires else current.expires,
+    outline: if outline is some(drawn) { outlines.read(drawn) } else { current.outline },
+    expires: expires else current.expires,
   }
 }
 
-fn update(caller: SignedIn<Text>, request: Request, id: Str, sent: Redrawing) -> Response {
+data Shrinking is Json {
+  based_on: Int,
+  outline: List<Point>?,
+  cut: Line?,
+  expires: Expiration?,
+  reason: Reason?,
+} where cut is none or outline is none, "can't have both a cut and an outline"
+
+fn Shrinking.applied_to(self, found: Warning, revision: Revision) -> Extent {
+  extent = redrawn(found, @outline, @expires)
+  cut = @cut else return extent
+  outline = found.outline_after(cut, revision) catch e { fail refusal_error(e) }
+  Extent { ..extent, outline }
+}
+
+fn update(caller: SignedIn<Text>, request: Request, id: Str, sent: Shrinking) -> Response {
   free = room.measure()
   database.write(request, caller, (state, tx) => {
     signed = access.signature(state, tx)
     var found = copy error.found(state.warnings.get(id)).value
     revision = Revision { based_on: sent.based_on, reason: sent.reason, signed }
-    extent = sent.applied_to(found)
+    extent = sent.applied_to(found, revision)
     found.update(revision, extent, state.zones.all().to_map()) catch e { fail refusal_error(e) }
     free.check()
     state.warnings.put(id, Frozen.of(found))
     http.json_of(200, warning_json(id, found, tx.now))
   })
+}
+
+data Redrawing is Json {
+  based_on: Int,
+  outline: List<Point>?,
+  expires: Expiration?,
+  reason: Reason?,
 }
 
 fn extend(caller: SignedIn<Text>, request: Request, id: Str, sent: Redrawing) -> Response {
@@ -53,7 +68,7 @@ fn extend(caller: SignedIn<Text>, request: Request, id: Str, sent: Redrawing) ->
     signed = access.signature(state, tx)
     var found = copy error.found(state.warnings.get(id)).value
     revision = Revision { based_on: sent.based_on, reason: sent.reason, signed }
-    extent = sent.applied_to(found)
+    extent = redrawn(found, sent.outline, sent.expires)
     found.extend(revision, extent, state.zones.all().to_map()) catch e { fail refusal_error(e) }
     free.check()
     state.warnings.put(id, Frozen.of(found))

@@ -2,7 +2,7 @@
 part proofs/warning
 
 import server/store
-import ./geometry { Place, Point, Polygon }
+import ./geometry { Line, Place, Point, Polygon }
 import ./names { Name }
 import ./zone { Zone, ZoneId, Zones }
 
@@ -130,6 +130,8 @@ pub type Refusal =
   | adds_ground
   | adds_time
   | adds_nothing
+  | nothing_left
+  | too_many_corners
   | needs_reason
   | no_spillover
   | already_answered
@@ -274,6 +276,17 @@ pub fn Warning.update(edit self, revision: Revision, extent: Extent, zones: Zone
   @standings = @standings_for(extent, zones)
   @versions.push(revision.version(:update, extent, spillovers_of(@standings)))
   proof version_asks_all(old self, self, zones)
+}
+
+// Returns the outline that a cut leaves, to give to `update`.
+pub fn Warning.outline_after(self, cut: Line, revision: Revision) -> Polygon {
+  @check_revision(revision)
+  @current().extent.outline.cut(cut) catch e {
+    match e {
+      :nothing_left => fail Refusal.nothing_left
+      :too_many_corners => fail Refusal.too_many_corners
+    }
+  }
 }
 
 // An extension may give up some ground as it adds more, to follow a storm that's moving.
