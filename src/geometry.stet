@@ -1,6 +1,12 @@
 // Convex polygons on a flat map. Coordinates are whole numbers, so every answer here is exact and
 // not even a sliver of ground is lost to rounding.
-part common_ground, cutting, hull, proofs/common_ground, proofs/geometry, proofs/overlap
+part common_ground
+part cutting
+part hull
+part proofs/common_ground
+part proofs/cutting
+part proofs/geometry
+part proofs/overlap
 
 import json { Json }
 import server/store

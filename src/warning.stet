@@ -280,6 +280,16 @@ pub fn Warning.update(edit self, revision: Revision, extent: Extent, zones: Zone
 
 // Returns the outline that a cut leaves, to give to `update`.
 pub fn Warning.outline_after(self, cut: Line, revision: Revision) -> Polygon {
+  claim if succeeds {
+    @is_open_to(revision) and result.is_cut_from(@current().extent.outline, cut)
+  }
+
+  claim if fails and @is_open_to(revision) {
+    fails Refusal.nothing_left or fails Refusal.too_many_corners
+  }
+
+  claim if fails Refusal.nothing_left { @current().extent.outline.may_refuse(cut) }
+
   @check_revision(revision)
   @current().extent.outline.cut(cut) catch e {
     match e {
