@@ -152,10 +152,6 @@ fn coordinates_near(scaled: Scaled, scale: Weight) -> List<Coordinate> {
   whole = Int(scaled / scale)
   var near = List<Coordinate>()
   for number in whole - max_rounding..whole + max_rounding + 1 {
-    invariant every other: Coordinate {
-      near.has(other) == (other < number and (other * scale - scaled).abs() <= 2 * scale)
-    }
-
     coordinate = Coordinate.of(number) else continue
     if (i128(number) * scale - scaled).abs() <= max_rounding * scale { near.push(coordinate) }
   }

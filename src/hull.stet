@@ -18,7 +18,6 @@ fn corners_around(points: [Point]) -> List<Point>? {
   var corners: List<Point> = [first]
   loop {
     invariant corners.size >= 1 and corners[0] == first
-    invariant every done in corners { points.has(done) }
     invariant every at in 0..corners.size - 1 { are_left_of(points, corners[at], corners[at + 1]) }
 
     corner = corner_after(points, corners[corners.size - 1]) else panic("an edge ends at a corner")

@@ -90,12 +90,6 @@ spec fn Place.moved(self, east: Int, north: Int) -> Place {
   Place { x: 10 * @x + east * @scale, y: 10 * @y + north * @scale, scale: 10 * @scale }
 }
 
-proof fn side_of_moved(place: Place, east: Int, north: Int, from: Point, to: Point) {
-  spec gain = (to.x - from.x) * (north * place.scale) - (to.y - from.y) * (east * place.scale)
-  claim place.moved(east, north).side(from, to) == 10 * place.side(from, to) + gain
-  claim place.moved(east, north).clearance(from, to) == 10 * place.clearance(from, to) + gain
-}
-
 proof fn product_is_limited(a: Int, b: Int, limit: Int) {
   require b.abs() <= limit
   claim -(a.abs() * limit) <= a * b <= a.abs() * limit
@@ -106,7 +100,7 @@ proof fn sway_limits_gain(from: Point, to: Point, east: Int, north: Int, limit: 
   claim ((to.x - from.x) * north - (to.y - from.y) * east).abs() <= sway(from, to) * limit
 
   product_is_limited(to.x - from.x, north, limit)
-  product_is_limited(to.y - from.y, east, limit)
+  product_is_limited(to.y - from.y, east, limit)  // Each product gives one half of the sway.
 }
 
 proof fn near_sides(point: Point, place: Place, from: Point, to: Point) {
@@ -116,8 +110,6 @@ proof fn near_sides(point: Point, place: Place, from: Point, to: Point) {
 
   (east, north) = (point.x * place.scale - place.x, point.y * place.scale - place.y)
   sway_limits_gain(from, to, east, north, 2 * place.scale)
-  prove place.scale * side(from, to, point)
-    == place.side(from, to) + (to.x - from.x) * north - (to.y - from.y) * east
 }
 
 // The diagonal of a square whose sides are 2.1 is less than 3.
@@ -126,7 +118,6 @@ proof fn diagonal_is_short(here: Int, a: Int, b: Int) {
   claim 10 * here > 21 * (a + b)
 
   prove (a - b) * (a - b) >= 0
-  prove (10 * here) * (10 * here) > (21 * (a + b)) * (21 * (a + b))
 }
 
 proof fn well_left_has_margin(place: Place, from: Point, to: Point) {
@@ -135,7 +126,6 @@ proof fn well_left_has_margin(place: Place, from: Point, to: Point) {
 
   (dx, dy) = (to.x - from.x, to.y - from.y)
   (a, b) = (dx.abs() * place.scale, dy.abs() * place.scale)
-  prove a * a + b * b == place.scale * place.scale * (dx * dx + dy * dy)
   diagonal_is_short(place.side(from, to), a, b)
 }
 
@@ -144,7 +134,6 @@ proof fn stays_left(place: Place, east: Int, north: Int, from: Point, to: Point)
   claim place.moved(east, north).side(from, to) >= 0
 
   well_left_has_margin(place, from, to)
-  side_of_moved(place, east, north, from, to)
   product_is_limited(place.scale, east, 21)
   product_is_limited(place.scale, north, 21)
   sway_limits_gain(from, to, east * place.scale, north * place.scale, 21 * place.scale)
@@ -160,8 +149,6 @@ proof fn is_above_lowest_corner(polygon: Polygon, from: Point, to: Point, place:
   claim place.side(from, to) >= place.scale * side(from, to, corners[at])
 
   (before, after) = (previous(at, corners.size), next(at, corners.size))
-  prove side_of_edge(corners, at, corners[before]) > 0
-  prove polygon.edge_end(before) == corners[at] and polygon.edge_end(at) == corners[after]
   wedge_is_above_corner(corners[before], corners[at], corners[after], from, to, place)
 }
 
@@ -175,7 +162,6 @@ proof fn point_is_barely_right(whole: Polygon, line: Line, point: Point) {
     }
   } by {
     (start, end) = (whole.corners[edge], whole.edge_end(edge))
-    side_of_crossing(start, end, line.from, line.to, line.from, line.to)
     prove crossing(start, end, line.from, line.to).side(line.from, line.to) == 0
     near_sides(point, crossing(start, end, line.from, line.to), line.from, line.to)
   }
@@ -188,53 +174,18 @@ proof fn place_is_barely_right(whole: Polygon, line: Line, left: Polygon, place:
   lowest = left.corners[lowest_corner(left.corners, left.corners.size, line.from, line.to)]
   is_above_lowest_corner(left, line.from, line.to, place)
   point_is_barely_right(whole, line, lowest)
-  prove place.scale * (side(line.from, line.to, lowest) + 2 * sway(line.from, line.to)) >= 0
-  prove place.side(line.to, line.from) == -place.side(line.from, line.to)
-  prove sway(line.to, line.from) == sway(line.from, line.to)
   if place.is_well_left_of(line.to, line.from) { well_left_has_margin(place, line.to, line.from) }
 }
 
 // ## All is kept that's well inside
 
-// A mix of two ends that's no farther than the crossing is clear, if the first end and the crossing
-// are.
-proof fn is_clear_up_to_crossing(
-  weight_a: Int,
-  weight_b: Int,
-  side_a: Int,
-  side_b: Int,
-  a: Int,
-  b: Int,
-) {
-  require weight_a >= 0, weight_b >= 0, side_a > 0, weight_a * side_a + weight_b * side_b >= 0
-  require a >= 0, side_a * b - side_b * a >= 0
-  claim weight_a * a + weight_b * b >= 0
-
-  sign_of_mix(
-    side_a,
-    weight_a * a + weight_b * b,
-    weight_a * side_a + weight_b * side_b,
-    a,
-    weight_b,
-    side_a * b - side_b * a,
-  )
-}
-
-// So is any mix on the kept side, whichever ends are kept.
+// If an edge's kept ends and its crossing are clear, so is any mix of its ends on the kept side.
+// `a` and `b` are the ends' clearances.
 proof fn kept_mix_is_clear(weight_a: Int, weight_b: Int, side_a: Int, side_b: Int, a: Int, b: Int) {
   require weight_a >= 0, weight_b >= 0, weight_a * side_a + weight_b * side_b >= 0
   require side_a < 0 or a >= 0, side_b < 0 or b >= 0
   require side_a.sign() * side_b.sign() >= 0 or side_b.abs() * a + side_a.abs() * b >= 0
   claim weight_a * a + weight_b * b >= 0
-
-  if side_a > 0 and side_b < 0 {
-    is_clear_up_to_crossing(weight_a, weight_b, side_a, side_b, a, b)
-  } else if side_a < 0 and side_b > 0 {
-    is_clear_up_to_crossing(weight_b, weight_a, side_b, side_a, b, a)
-  } else {
-    sign_of_mix(1, weight_a * side_a + weight_b * side_b, weight_a, side_a, weight_b, side_b)
-    sign_of_mix(1, weight_a * a + weight_b * b, weight_a, a, weight_b, b)
-  }
 }
 
 // A clearance mixes as a side does.
@@ -254,8 +205,6 @@ proof fn clearance_of_mix(
   claim total * place.clearance(from, to)
     == weight_a * (side(from, to, a) + 2 * sway(from, to))
       + weight_b * (side(from, to, b) + 2 * sway(from, to))
-
-  prove sway(from, to) * (total * place.scale) == sway(from, to) * (weight_a + weight_b)
 }
 
 // The kept corners and the crossings are no farther to the right of a line than rounding can reach.
@@ -287,15 +236,12 @@ proof fn kept_border_is_clear(
   total = whole.total_weight(edge)
   (at_start, at_end) = (side(line.from, line.to, start), side(line.from, line.to, end))
   (a, b) = (side(from, to, start) + 2 * sway(from, to), side(from, to, end) + 2 * sway(from, to))
-  prove end == whole.corners[next(edge, whole.corners.size)]
   prove (at_start < 0 or a >= 0) and (at_end < 0 or b >= 0)
   prove if straddles(line.from, line.to, start, end) {
     at_end.abs() * a + at_start.abs() * b >= 0
   } by {
     exact = crossing(start, end, line.from, line.to)
     prove whole.crossing_on(edge, line) == exact
-    prove exact.clearance(from, to) >= 0
-    side_of_crossing(start, end, line.from, line.to, from, to)
     clearance_of_mix(exact, 1, at_end.abs(), start, at_start.abs(), end, from, to)
   }
 
@@ -304,17 +250,14 @@ proof fn kept_border_is_clear(
       and weights.1 >= 0
       and weights.0 * at_start + weights.1 * at_end >= 0 by {
     mix_of_ends(whole, edge, place, line.from, line.to)
-    prove total * place.side(line.from, line.to) >= 0
   }
 
   prove total * place.clearance(from, to) == weights.0 * a + weights.1 * b by {
     mix_of_ends(whole, edge, place, from, to)
-    mix_of_triangle(start, end, whole.corners[previous(edge, whole.corners.size)], from, to, place)
     clearance_of_mix(place, total, weights.0, start, weights.1, end, from, to)
   }
 
   kept_mix_is_clear(weights.0, weights.1, at_start, at_end, a, b)
-  sign_of_mix(total, place.clearance(from, to), 1, weights.0 * a + weights.1 * b, 0, 0)
 }
 
 proof fn mix_is_not_clear(
@@ -381,11 +324,6 @@ spec fn Place.far_along(self, line: Line, from: Point, to: Point) -> Place {
   }
 }
 
-proof fn long_move_leaves_map(place: Place, east: Int, north: Int) {
-  require place.is_on_map(), east.abs() >= 3_000_000_000 or north.abs() >= 3_000_000_000
-  claim not place.moved(east, north).is_on_map()
-}
-
 proof fn far_along_is_no_clearer(place: Place, line: Line, from: Point, to: Point) {
   require place.is_on_map(), place.side(line.from, line.to) >= 0, place.clearance(from, to) < 0
 
@@ -396,9 +334,6 @@ proof fn far_along_is_no_clearer(place: Place, line: Line, from: Point, to: Poin
   rise = (to.x - from.x) * dy - (to.y - from.y) * dx
   steps = if rise <= 0 { 3_000_000_000 } else { -3_000_000_000 }
   prove goal == place.moved(steps * dx, steps * dy)
-  long_move_leaves_map(place, steps * dx, steps * dy)
-  side_of_moved(place, steps * dx, steps * dy, line.from, line.to)
-  side_of_moved(place, steps * dx, steps * dy, from, to)
   prove (steps * rise) * place.scale <= 0
 }
 
@@ -409,7 +344,6 @@ proof fn kept_place_is_clear(whole: Polygon, line: Line, place: Place, from: Poi
 
   if place.clearance(from, to) < 0 {
     (count, goal) = (whole.corners.size, place.far_along(line, from, to))
-    ground_is_on_map(whole, place)
     far_along_is_no_clearer(place, line, from, to)
     if whole.has(goal) { ground_is_on_map(whole, goal) }
     walk_stops_at_border(whole, count, place, goal)
@@ -461,7 +395,6 @@ proof fn is_left_if_points_are(
   traced_is_clear(whole, line, points, from, to)
   kept_place_is_clear(whole, line, moved, from, to)
   prove moved.clearance(from, to) == 10 * place.side(from, to) - sway(from, to) * place.scale
-  prove sway(from, to) * place.scale > 0
 }
 
 // If the points were all on one line, the place would be on both sides of it.
@@ -472,7 +405,6 @@ proof fn points_span_area(whole: Polygon, line: Line, points: [Point], place: Pl
   if is_flat(points) {
     a = points.first() else line.from
     b = points.first_where(point => point != a) else Point { x: if a.x == 0 { 1 } else { 0 }, y: 0 }
-    prove every point in points { side(a, b, point) == 0 and side(b, a, point) == 0 }
     is_left_if_points_are(whole, line, points, place, a, b)
     is_left_if_points_are(whole, line, points, place, b, a)
   }
@@ -491,10 +423,6 @@ proof fn some_corner_is_left(whole: Polygon, line: Line, place: Place) {
   claim any corner in whole.corners { side(line.from, line.to, corner) > 0 }
 
   if every corner in whole.corners { side(line.from, line.to, corner) <= 0 } {
-    prove every edge in 0..whole.corners.size { whole.side_at(edge, place) >= 0 } by {
-      prove place.is_well_left_of(whole.corners[edge], whole.edge_end(edge))
-    }
-
     place_is_right_if_corners_are(whole, line.from, line.to, 0, place)
   }
 }
@@ -524,6 +452,7 @@ proof fn only_corner_is_farthest(before: Point, corner: Point, after: Point, poi
   require side(before, after, point) <= side(before, after, corner)
   claim point == corner
 
+  // It's on both edges, and they share only the corner.
   prove side(before, corner, point) == 0 and side(corner, after, point) == 0
 
   one_edge_is_not_level(before, corner, after, corner, point)
@@ -540,7 +469,6 @@ proof fn shape_around_points_is_cut(whole: Polygon, line: Line, points: [Point],
   prove every at, corner in whole.corners {
     if side(line.from, line.to, corner) >= 0 { left.corners.has(corner) }
   } by {
-    prove whole.is_edge_traced_by(points, line, at)
     corner_stays(whole, left, at)
   }
 
@@ -555,7 +483,6 @@ proof fn shape_around_points_is_cut(whole: Polygon, line: Line, points: [Point],
   } by {
     prove every edge in 0..left.corners.size { left.side_at(edge, place) >= 0 } by {
       (from, to) = (left.corners[edge], left.edge_end(edge))
-      prove every point in points { side_of_edge(left.corners, edge, point) >= 0 }
       if from != to { is_left_if_points_are(whole, line, points, place, from, to) }
     }
   }
@@ -566,6 +493,5 @@ proof fn uncrossed_is_cut(whole: Polygon, line: Line) {
   claim whole.is_cut_from(whole, line)
 
   covers_own_corners(whole)
-  prove every edge in 0..whole.corners.size { whole.crossing_on(edge, line) is none }
   shape_around_points_is_cut(whole, line, whole.corners, whole)
 }
