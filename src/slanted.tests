@@ -4,12 +4,12 @@ import json
 import random
 import server/scenarios { TestClient }
 import ./desk {
-  add_office, answer, assign_zone, change, covered_until, forecaster, issue, revise, spillovers_of,
-  waiting, with_server, zones_of,
+  add_office, answer, assign_zone, change, covered_until, cut, forecaster, issue, refusal, revise,
+  spillovers_of, waiting, with_server, zones_of,
 }
 import ./geometry { Point, Polygon }
 import ./plain_geometry { has, has_all_shared, overlap, random_shape, share_inside }
-import ./shapes { at, polygon }
+import ./shapes { at, line, polygon }
 
 const map_size = 13
 
@@ -195,6 +195,23 @@ fn revise_both(edit model: Model, next: Drawing, wes: TestClient, id: Str) {
   expect history.json_at("versions.{version}.asks") == json.encode(asked)
 }
 
+// The ticket leaves the rounding open, so the model takes the server's outline, and
+// cut_shapes.tests judges that.
+fn cut_both(edit model: Model, edit rng: random.Rng, wes: TestClient, id: Str) {
+  across = line((rng.below(8), map_size), (rng.below(8), -1))
+  reply = revise(wes, id, "update", cut(model.drawings.size, across))
+  if reply.status() != 200 {
+    expect refusal(reply) == "409 nothing_left"
+    expect model.latest().outline.cut(across) fails :nothing_left
+    return
+  }
+
+  corners = json.try_decode<List<Point>>(reply.json_at("outline")) else panic("no outline")
+  next = Drawing { ..model.latest(), outline: polygon(corners.map(corner => (corner.x, corner.y))) }
+  expect not model.adds_ground(next, next.outline)
+  expect model.redraw(next) == []
+}
+
 // Which zones each neighbor may name. The last of each has one that isn't theirs.
 const choices: List<List<List<Int>?>> = [
   [none, none, some([1]), some([1]), some([2]), some([2]), some([2, 1]), some([1, 3])],
@@ -227,7 +244,8 @@ fn expect_same_statuses(model: Model, clients: [TestClient], id: Str) {
 
 test "the server agrees with the model of a slanted map after every step" with scenarios {
   set_time_limit(120s)
-  var rng = random.new(each(0..20))
+  seed = each(0..26)
+  var rng = random.new(seed)
   with_server(() => {
     for office in ["WEST", "EAST", "NORTH"] { _ = add_office(office) }
     for i, (office, zone) in zones { expect assign_zone("Z{i}", office, zone).status() == 201 }
@@ -238,8 +256,10 @@ test "the server agrees with the model of a slanted map after every step" with s
     id = issue(wes, first.outline, first.expires()).text_at("id")
     var model = Model {}
     _ = model.redraw(first)
-    for _ in 0..30 {
-      if rng.below(2) == 0 {
+    for step in 0..30 {
+      if seed >= 20 and step % 5 == 4 {
+        cut_both(edit model, edit rng, wes, id)
+      } else if rng.below(2) == 0 {
         revise_both(edit model, redrawn(edit rng, model.latest()), wes, id)
       } else {
         answer_both(edit model, edit rng, clients, id)
