@@ -5,7 +5,7 @@ import exec
 import json
 import ../test/driver {
   add_office, admin, assign_zone, bowl, check, count_covering, forecaster, is_refused, issue, post,
-  count_warned, revision, start, timed,
+  count_warned, cut, revision, start, timed,
 }
 
 const office_count = 500
@@ -28,8 +28,12 @@ fn main() {
     _ = post(home, "/warnings/{id}/extend", revision(i + 1, bowl(0, -1_000_001 - i, 10_000)))
   })
 
-  timed("update over every zone", version_count - 4, i => {
+  timed("update over every zone", version_count - 24, i => {
     _ = post(home, "/warnings/{id}/update", revision(i + 4, bowl(0, -1_000_003, 10_000)))
+  })
+
+  timed("cut over every zone", 20, i => {
+    _ = post(home, "/warnings/{id}/update", cut(version_count - 20 + i, -305_000 + 10 * i))
   })
 
   one_more = revision(version_count, bowl(0, -1_000_003, 10_000))

@@ -98,6 +98,14 @@ pub fn revision(based_on: Int, outline: [Point]) -> Text {
   sent.put("reason", "🌪".repeat(500)).finish()
 }
 
+// The body of a cut that keeps what's east of about `x`, by a slanted line as long as the map.
+pub fn cut(based_on: Int, x: Int) -> Text {
+  (from, to) = (Point { x, y: 100_000_000 }, Point { x: x - 7, y: -100_000_000 })
+  line = json.object().put("from", from).put("to", to)
+  sent = json.object().put("based_on", based_on).object("cut", line)
+  sent.put("reason", "🌪".repeat(500)).finish()
+}
+
 // The body of an answer about the zones from `first` up to `end`, with the longest reason.
 pub fn answer(based_on: Int, first: Int, end: Int) -> Text {
   codes = List.filled_by(end - first, i => zone_code(first + i))

@@ -2,7 +2,8 @@
 // and a kill in the middle.
 import exec
 import ./driver {
-  add_office, assign_zone, bowl, check, count_covering, forecaster, issue, post, revision, start,
+  add_office, assign_zone, bowl, check, count_covering, cut, forecaster, issue, post, revision,
+  start,
 }
 
 fn main() {
@@ -18,6 +19,8 @@ fn main() {
   _ = post(home, "/warnings/{id}/update", revision(2, bowl(0, -1_000_001, 10_000)))
   check(count_covering(home, 0) == 1 and count_covering(home, 1) == 0, "before the acceptance")
   _ = post(neighbor, "/warnings/{id}/accept", `{"based_on":3}`)
+  left = post(home, "/warnings/{id}/update", cut(3, -305_000))
+  check(left.at("outline").items().count() == 64, "two corners cut off, and two new ones")
 
   _ = exec.stop(server, :kill, 0s)
   server = start()
