@@ -41,7 +41,11 @@ This sets up two offices, and has one warn across their border:
     call $EVE POST /warnings/$ID/withdraw '{"based_on":2,"zones":["E1"],"reason":"It has passed"}'
     call $EVE GET /warnings/$ID/zones                   # E1 is withdrawn, and W1 is home
 
-Data that an earlier release saved opens as it is, but that release can't open what this one saves.
+    call $WES POST /warnings/$ID/update \
+      '{"based_on":2,"cut":{"from":{"x":95,"y":100},"to":{"x":95,"y":0}}}'  # leaves x 95 to 160
+
+Data that an earlier release saved opens as it is, but a release from before zones were answered
+separately can't open what this one saves.
 
 ## Routes
 
@@ -52,7 +56,7 @@ Data that an earlier release saved opens as it is, but that release can't open w
 | `POST /users` | administrator | `name`, `role` (`reader` or `forecaster`), and a forecaster's `office`. Returns their `token`, this once |
 | `GET /users`, `DELETE /users/:id`, `DELETE /zones/:code` | administrator | |
 | `POST /warnings` | forecaster | `hazard`, `outline`, `expires` |
-| `POST /warnings/:id/update` | its office | `based_on`, and any of `outline`, `expires` and `reason` |
+| `POST /warnings/:id/update` | its office | `based_on`, and any of `outline` (or a `cut`), `expires` and `reason` |
 | `POST /warnings/:id/extend` | its office | `based_on`, `reason`, and `outline`, `expires` or both |
 | `POST /warnings/:id/cancel` | its office | `based_on`, and perhaps a `reason` |
 | `GET /spillovers` | forecaster | The live warnings that are waiting for their office, each with the codes of the zones that are `waiting` |
@@ -69,6 +73,21 @@ The map is flat, and its coordinates are whole numbers, such as meters, within 1
 `based_on` is the version that the forecaster was looking at. A refusal has an `error` code and a
 `message`. A write that repeats an `Idempotency-Key` header within a day isn't done twice.
 
+### Cuts
+
+A `cut` has two different points, `from` and `to`, and its line runs on past both. The warning keeps
+what's on the line or to its left, facing from `from` to `to`, where x runs east and y north. Each
+crossing is rounded to a whole-number point that's within 2 of it in x and in y, and is inside the
+old outline or on its border, so that no ground is added.
+
+A cut that would leave more than 64 corners gets 409 `too_many_corners`. One gets 409 `nothing_left`
+if it leaves no area, or is too thin to draw, which means one of these:
+- The old outline has no whole-number point within 2 of a crossing, in x and in y. That can't happen
+  if a 1 by 1 square of the outline fits within that reach. On a fan 40,000 long and at least 8,000
+  wide, it takes a crossing less than 4 from the tip.
+- The kept corners and the rounded crossings are all on one line. That can't happen if some place is
+  more than 3 inside the outline and more than 3 to the left of the line.
+
 ## What's proved
 
 "Ground" here means every place on the map, including slivers between the whole-number points.
@@ -83,6 +102,14 @@ The map is flat, and its coordinates are whole numbers, such as meters, within 1
   else. A canceled one is in effect nowhere.
 - An update or an extension puts the warning into effect nowhere new in a neighbor's zones, and for
   no longer. It takes away only what the new outline and expiration leave out.
+
+**Cuts**
+- The outline that a cut leaves has no ground outside the old one. It has every place that's more
+  than 3 inside the old one and more than 3 to the left of the line, and none more than 3 to its right.
+- Corners on the kept side stay corners, and every other corner is within 2 of a crossing in x and y.
+- A line that takes nothing off leaves the outline as it was, and one with no corner to its left is
+  refused. A cut that has to keep some place, by the first rule, gets `nothing_left` only if the old
+  outline has no whole-number point within 2 of a crossing.
 
 **Neighbors**
 - A new warning asks about every neighbor's zone that has any of its ground inside. An extension
@@ -138,6 +165,10 @@ The store also checks these last three at each change, and a warning's own rules
 - That shapes which only touch, or are apart, don't count as overlapping. A slip there would refuse
   a fair zone, or ask about or list one needlessly. It's compared with a plain model.
 - That an outline is saved as it was drawn, and that a convex one is accepted.
+- That a cut across a fan works the first time, at any heading and after earlier cuts
+  (src/cut_shapes.tests). Also which point a crossing is rounded to, and that a cut gets
+  `too_many_corners` only when it would leave more than 64. That the walk around a cut's points finds
+  each next corner, and makes a convex shape, is checked on every call, and that it ends is tested.
 - That each route passes on the request's values and writes its reply rightly, the
   `last_accepted` that it shows, the order of the zone list, and which error a refusal gets. That
   includes refusing an empty or repeating `zones`, and a withdrawal with none. The server is compared
@@ -149,6 +180,6 @@ The store also checks these last three at each change, and a warning's own rules
   retries, crashes and failing disks.
 - That a warning can be answered, withdrawn and canceled when memory has no room for more (test/full.stet).
 - The limits on offices and zones, and speed. At the limits in NOTES.md, with 10,000 live warnings,
-  a point takes about 7 ms and the slowest extension about 250 ms (slow/largest.stet).
+  a point takes about 7 ms, a cut 90 ms and the slowest extension 250 ms (slow/largest.stet).
   A zone list takes about 2 s if it has 5,000 zones and 500 versions since they were accepted
   (slow/answers.stet). That the search behind its `until` ends is only tested too.
