@@ -91,6 +91,8 @@ if it leaves no area, or is too thin to draw, which means one of these:
 ## What's proved
 
 "Ground" here means every place on the map, including slivers between the whole-number points.
+"Inside" a zone leaves out its border. An "answer" is an acceptance, a decline or a withdrawal.
+"Where the proofs stop", below, applies to all of these rules.
 
 **Revisions**
 - A version adds ground or time just when it's recorded as an extension, and an extension has a
@@ -100,16 +102,18 @@ if it leaves no area, or is too thin to draw, which means one of these:
   can always be canceled by its office, and accepted by an office in the zones that are pending.
 - A new warning is in effect at once in its own office's zones and in unzoned ground, and nowhere
   else. A canceled one is in effect nowhere.
-- An update or an extension puts the warning into effect nowhere new in a neighbor's zones, and for
-  no longer. It takes away only what the new outline and expiration leave out.
+- Inside a neighbor's zone, an update or an extension puts no new ground or time into effect. It
+  takes away only what the new outline and expiration leave out.
 
 **Cuts**
 - The outline that a cut leaves has no ground outside the old one. It has every place that's more
   than 3 inside the old one and more than 3 to the left of the line, and none more than 3 to its right.
 - Corners on the kept side stay corners, and every other corner is within 2 of a crossing in x and y.
 - A line that takes nothing off leaves the outline as it was, and one with no corner to its left is
-  refused. A cut that has to keep some place, by the first rule, gets `nothing_left` only if the old
-  outline has no whole-number point within 2 of a crossing.
+  refused.
+- A cut gets `nothing_left` only if no place is more than 3 inside the outline and more than 3 to
+  the left of the line, or the outline has no whole-number point within 2 of some crossing. That any
+  other cut across it succeeds, unless it would leave more than 64 corners, is only tested.
 
 **Neighbors**
 - A new warning asks about every neighbor's zone that has any of its ground inside. An extension
@@ -121,13 +125,13 @@ if it leaves no area, or is too thin to draw, which means one of these:
   zones and on their borders. A reversal needs a reason, and an office's 101st is refused.
 - An answer adds coverage only if it's an acceptance, and within the version that it names.
   Accepting the current version covers all of it in those zones.
-- Only a withdrawal takes coverage away. After one, the warning is in effect nowhere inside that
-  zone until a later answer from that office accepts it, whatever else happens to the warning.
+- No answer but a withdrawal takes coverage away. After one, the warning is in effect nowhere inside
+  that zone until that office accepts it again, whatever else happens to the warning.
 - Ground of a live warning that's inside a neighbor's zone is in effect, or else that zone is
   pending, declined or withdrawn. If the zone or its spillover shows as accepted, it's all in effect.
 
 **What people are shown**
-- The answer for a point has every warning that's in effect there, and no other. Its `until` is just
+- `/coverage` lists every warning that's in effect at the point, and no other. Its `until` is just
   when the warning stops being in effect there, unless it's revised or answered first.
 - A live warning's zone list has every zone with any of its ground inside, and an ended one's is
   empty. A zone has `until` just when some place inside it is covered, even a single point between
@@ -149,9 +153,14 @@ The store also checks these last three at each change, and a warning's own rules
 
 ### Where the proofs stop
 
-- They trust the library's store and sign-in. They begin once a request has been read into values,
-  and end before a reply is written as JSON. So the store may still refuse what the rules allow, as
-  when its disk fails or the desk is full.
+- They trust the library's store and sign-in.
+- Apart from those under "Every route", the rules are proved of the functions that the routes call.
+  That a route reads its request, calls the right function with the right values, saves the result
+  and writes it as JSON is only tested. That includes saving the outline that a cut leaves, and
+  keeping an outline or an expiration that a revision leaves out.
+- They don't say that a request has the memory, time or disk that it needs. So a change that the
+  rules allow may still be refused, even a cancellation. So may a read, such as a very long history,
+  or `/coverage` on a desk that's full of live warnings (REVIEWS.md).
 - That a polygon's ground is what's on the inner side of all its edges is taken as a definition.
 - What's said of asking is about the inside of a zone. An outline that only touches one asks nobody.
 - They suppose that the clock is never set back past a warning's expiration. If it is, a spillover
@@ -166,11 +175,9 @@ The store also checks these last three at each change, and a warning's own rules
   a fair zone, or ask about or list one needlessly. It's compared with a plain model.
 - That an outline is saved as it was drawn, and that a convex one is accepted.
 - That a cut across a fan works the first time, at any heading and after earlier cuts
-  (src/cut_shapes.tests). Also which point a crossing is rounded to, and that a cut gets
-  `too_many_corners` only when it would leave more than 64. That the walk around a cut's points finds
-  each next corner, and makes a convex shape, is checked on every call, and that it ends is tested.
-- That each route passes on the request's values and writes its reply rightly, the
-  `last_accepted` that it shows, the order of the zone list, and which error a refusal gets. That
+  (src/cut_shapes.tests). Also which point a crossing is rounded to, and that the search for the new
+  corners ends. That it finds them, and that they make a convex shape, is checked on every call.
+- A spillover's `last_accepted`, the order of the zone list, and which error a refusal gets. That
   includes refusing an empty or repeating `zones`, and a withdrawal with none. The server is compared
   with two models, one of upright boxes and one of slanted shapes, with slivers, points on borders
   and answers zone by zone.
