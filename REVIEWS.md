@@ -28,9 +28,9 @@ A failing disk wasn't tried. A clock that's set back was tried only by the proje
      fails when it's too large to send. Nothing allows one office's runaway client to keep readers
      from every other office's warnings.
    - Seen: both work at first, and then get 503 `unavailable`, "the service is low on memory right
-     now". In three runs of three, they still did five minutes later, while `/healthz` said 200. A
-     restart brought them back. One request for `/coverage?x=1010&y=20`, which itself gets 503,
-     starts it at once, and did at 512 MB too.
+     now". They still did five minutes later, while `/healthz` said 200, and a restart brought them
+     back. One request for `/coverage?x=1010&y=20`, which itself gets 503, starts the same thing at
+     once, and did at 512 MB too.
 2. **A full desk refuses a cancellation that has an `Idempotency-Key`, while it has room for it.**
    - Input: run with `STET_MEMORY=256M`, and one zone of EAST's, x 0 to 200. WEST issues the 64
      corners (10n, 10n²) until it gets 507, after about 90,000. One forecaster then cancels them in
