@@ -1,5 +1,70 @@
 # Reviews
 
+## 2027-01-07, at 614eefd
+
+Two more bugs. In both, a live warning can't be canceled or answered until the server is given more
+memory. No wrong coverage or way around a permission was found. The four bugs of 2027-01-06 weren't
+tried again, and the code hasn't changed since.
+
+### What was tried
+All of it was on the built server, where the last review hadn't looked.
+- 18,000 random actions against an independent model of boxes, in which zones are redrawn,
+  reassigned and removed beside live warnings, warnings expire, users are revoked and the server
+  restarts. It compared points, zone lists, waiting lists and pages.
+- A failing disk: writes and syncs that fail or stall under four callers, then a kill and retries.
+  Nothing that got 200 was lost, nothing that was refused was saved, and no retry was done twice.
+- Data files cut short, altered, removed, replaced in use and reached through a link, and a second
+  server on the same folder.
+- The server's clock moved forward and back, by 30 s to 19 years. It did as NOTES.md says.
+- Upgrades of a small desk from 7d2c117 and of nearly full ones from f8a537e, and going back.
+- A desk full of expired warnings, 499 offices answering one warning, and 32 busy or 200 stalled
+  readers of a long history.
+
+A disk that's really full wasn't tried, only its errors, so neither was the disk's reserve.
+
+### Bugs, worst first
+1. **A large warning can't be canceled or answered on a desk that still takes new warnings.**
+   - Input: run with `STET_MEMORY=256M`. WEST has x -100 to 0, and 499 other offices each have the
+     next 100, all from y 0 to 100. WEST issues x -50 to 49,900, until 2099, and extends its time
+     499 times. The first neighbor accepts. WEST then issues x -50 to -10, 200,000 times, each to
+     expire in 3 s. Now have WEST cancel the large warning, the first neighbor withdraw its zone,
+     and another accept.
+   - Right: 200 for each. NOTES.md says that a warning with 500 versions "can still be answered or
+     canceled", and that both go on up to 75% of the memory. This desk is at 58% (149 MB).
+   - Seen: each gets 503 `unavailable`, while a new warning gets 201. The cancellation and the
+     withdrawal still did a minute later and after a restart, and `/coverage?x=5&y=5` kept listing
+     the warning. They worked with `STET_MEMORY=512M`. It also happens with 300 versions and 220,000
+     small warnings, and at 512 MB with 476,000. With 150 versions they worked on a full desk.
+2. **Upgrading a desk that still has room can leave it unable to cancel or answer anything.**
+   - Input: run the release that asked whole offices (f8a537e) with `STET_MEMORY=256M`, and
+     README.md's zones W1 and E1. WEST issues x 50 to 150, 20 times until 2099, and 280,000 times to
+     expire in 3 s. Stop it, and start this release on that data with the same settings. Cancel one
+     of the 20 with `{"based_on":1}`, and have EAST accept one and decline one.
+   - Right: 200, as the old release gave just before, when it also took new warnings. README.md says
+     that its data "opens as it is", and NOTES.md that small answers and cancellations go on past
+     75% while a reserve lasts. None of that had been used.
+   - Seen: the same data takes 203 MB where it took 173, and the very first cancellation, acceptance
+     and decline get 507 `memory`. So do a new warning and a new user. It's the same 30 s later and
+     after a restart. With `STET_MEMORY=320M` it works, but README.md doesn't say to raise it.
+
+The last review's bug 4 doesn't need many versions. A warning with 20, of which 499 offices each
+accepted 19 with a 500-character reason, took 21 GB of disk in 7 minutes.
+
+### For the owner to decide
+- **A journal that's cut short opens with no error, unless the server was stopped cleanly.** After
+  30 acceptances, 15 withdrawals and a kill, taking about 2,000 bytes off the records in `state.1`
+  put five withdrawn warnings back in effect. The store does this by design (`stet doc wal.open`),
+  but an incomplete copy of a running desk would do the same, and README.md says nothing of backups.
+- **`/healthz` says 200 while every write gets 503,** as when each sync fails, or the data folder has
+  been replaced or removed. So a monitor wouldn't notice that no warning can be issued or canceled.
+- **`/spillovers` fails much sooner than the 3,000 to 5,000 warnings in NOTES.md,** which the owner
+  was told when settling that there's no limit. It gets 507 with 600 that each wait on 5,000 of one
+  office's zones with 32-character codes, or 1,000 with 6-character ones.
+- **After a cut along a border, a neighbor can't withdraw the border itself.** With TICKET.md's
+  zones, WEST issues x 50 to 250, EAST accepts, and WEST cuts from (200, 100) to (200, 0). EAST
+  withdraws E2, and the spillover shows as withdrawn. But (200, 50) is still covered, for E1's sake,
+  and withdrawing E1 gets 403 `no_spillover`.
+
 ## 2027-01-06, at 39554ba
 
 Four bugs, all on a full desk or with a very large warning. No wrong coverage, lost data or way
