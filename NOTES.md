@@ -34,8 +34,7 @@ SPEC.md is silent on these, and the owner has confirmed each answer.
   `/spillovers` too large to send, and its neighbors then get 507 and have to page through
   `/warnings`. That takes between 3,000 and 5,000 warnings that each reach 500 offices.
 - **May old warnings leave memory?** No, so the desk fills in the end, and refuses new warnings
-  until it's given more. 256 MB holds about 90,000 that have one version, 64 corners and one
-  neighbor's zone, or a few hundred that each reach 5,000 zones.
+  until it's given more. README.md says when.
 - **Is every zone of a saved, pending spillover pending?** Yes, since the office was asked as a
   whole, even if the last extension added nothing in that zone. What was accepted stays in effect.
 - **How many answers may one warning have?** Any number, and each change saves them all again. So a
@@ -63,6 +62,7 @@ SPEC.md is silent on these, and the owner has confirmed each answer.
     is heading.
 13. A cut keeps every place that's more than 3 inside the outline and more than 3 to the left of the
     line, and no place more than 3 to its right.
+14. However many warnings are issued, a live one can still be canceled, withdrawn or answered.
 
 ## Other rules
 - A warning and a zone each include their border. A point on the border of several zones is covered
@@ -113,6 +113,6 @@ SPEC.md is silent on these, and the owner has confirmed each answer.
   versions, after which it can still be answered or canceled. A code has up to 32 capital letters,
   digits or hyphens, a name or a hazard up to 100 characters, a reason up to 500, and a body 64 KiB.
   So an answer can name about 1,800 of the longest codes.
-- Warnings are kept forever, in memory as well as on disk. Once they fill the disk or nearly 70% of the
-  memory, an issue, an update or an extension gets 507. Answers and cancellations go on up to 75%,
-  and after that, or on a full disk, small ones do while a small reserve lasts.
+- Warnings are kept forever, in memory as well as on disk. Once they fill the disk, an issue, an
+  update or an extension gets 507, and small answers and cancellations go on while a small reserve
+  lasts.

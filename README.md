@@ -13,7 +13,7 @@ NOTES.md has the choices that SPEC.md left open.
 
 `ADMIN_TOKENS` lists the administrators, as `name:token` pairs with commas between them. `HOST` and
 `PORT` default to 127.0.0.1 and 8080, and the data is saved in `DATA`, which defaults to data/. All of
-it is kept in memory too, and new warnings may fill nearly 70% of `STET_MEMORY`, or else of the machine's.
+it is kept in memory too, within `STET_MEMORY` or else the machine's (see "A crowded desk").
 
 This sets up two offices, and has one warn across their border:
 
@@ -87,6 +87,21 @@ if it leaves no area, or is too thin to draw, which means one of these:
   wide, it takes a crossing less than 4 from the tip.
 - The kept corners and the rounded crossings are all on one line. That can't happen if some place is
   more than 3 inside the outline and more than 3 to the left of the line.
+
+## A crowded desk
+
+An issue, an update or an extension gets 507 once the data and the room that's kept for answers and
+cancellations come to 70% of the memory. That room is the sum of:
+- 4 MB, and 850 bytes for each live warning.
+- The size of each live warning that takes over 16 KB, as one does that reaches about 40 offices.
+- Six times the size of the largest such warning, even if it has ended. One with 500 versions over
+  499 offices takes 12 to 18 MB.
+
+So 256 MB holds about 61,000 live warnings that have one version, 64 corners and one neighbor's zone.
+
+Answers and cancellations go on up to 75%, and small ones up to 77%. There's room to answer or cancel
+any live warning, and about enough to do that once to every one, with a short reason. Answers have no
+limit, so enough of them can still use it up, and the desk then needs more memory.
 
 ## What's proved
 
@@ -185,7 +200,8 @@ The store also checks these last three at each change, and a warning's own rules
   (src/upgrade.tests).
 - Tokens, that no later reply or log shows one, who may read what, requests at the same time,
   retries, crashes and failing disks.
-- That a warning can be answered, withdrawn and canceled when memory has no room for more (test/full.stet).
+- That warnings of every kind and size can be answered, withdrawn and canceled when memory has no room
+  for more (test/full.stet, test/large_warning.stet and test/stoppable.stet).
 - The limits on offices and zones, and speed. At the limits in NOTES.md, with 10,000 live warnings,
   a point takes about 7 ms, a cut 90 ms and the slowest extension 250 ms (slow/largest.stet).
   A zone list takes about 2 s if it has 5,000 zones and 500 versions since they were accepted

@@ -8,7 +8,6 @@ import ./geometry { Line, Point }
 import ./outlines
 import ./replies { refusal_error, warning_json }
 import ./room
-import ./state { database }
 import ./warning { Expiration, Extent, Reason, Revision, Warning }
 
 pub fn add_routes(edit router: http.Router<Text>) {
@@ -43,7 +42,7 @@ fn Shrinking.applied_to(self, found: Warning, revision: Revision) -> Extent {
 
 fn update(caller: SignedIn<Text>, request: Request, id: Str, sent: Shrinking) -> Response {
   free = room.measure()
-  database.write(request, caller, (state, tx) => {
+  room.write(request, caller, id, (state, tx) => {
     signed = access.signature(state, tx)
     var found = copy error.found(state.warnings.get(id)).value
     revision = Revision { based_on: sent.based_on, reason: sent.reason, signed }
@@ -64,7 +63,7 @@ data Redrawing is Json {
 
 fn extend(caller: SignedIn<Text>, request: Request, id: Str, sent: Redrawing) -> Response {
   free = room.measure()
-  database.write(request, caller, (state, tx) => {
+  room.write(request, caller, id, (state, tx) => {
     signed = access.signature(state, tx)
     var found = copy error.found(state.warnings.get(id)).value
     revision = Revision { based_on: sent.based_on, reason: sent.reason, signed }
@@ -79,7 +78,7 @@ fn extend(caller: SignedIn<Text>, request: Request, id: Str, sent: Redrawing) ->
 data Cancellation is Json { based_on: Int, reason: Reason? }
 
 fn cancel(caller: SignedIn<Text>, request: Request, id: Str, sent: Cancellation) -> Response {
-  database.write(request, caller, (state, tx) => {
+  room.write(request, caller, id, (state, tx) => {
     signed = access.signature(state, tx)
     var found = copy error.found(state.warnings.get(id)).value
     revision = Revision { based_on: sent.based_on, reason: sent.reason, signed }

@@ -1,18 +1,46 @@
-// Keeps some memory for answers and cancellations. The store is full at 75% of the limit, and then
-// takes only those that add about a kilobyte, which is less than a long reason or a few dozen
-// zones. So the desk takes no more issues, updates or extensions from 70%.
+// Keeps memory for answers and cancellations. The store is full at 75% of the limit, and then
+// takes only those that add about a kilobyte. So the desk takes no more issues, updates or
+// extensions once its data, with the room that's kept here, comes to 70%.
+import bytes
 import error
 import server/config
+import server/http { Request, Response }
+import server/saved_state { Author, Edit }
+import server/slots
+import ./state { database, State }
 
-// A change holds a warning's old and new copies at once, and 5% of a small limit is too little for
-// that.
+// For the requests that are under way, since 5% of a small limit is too little.
 const working_bytes = 4 << 20
+
+// With its share of what's past 70%, this is about what a cancellation adds at 64 corners.
+const bytes_per_live_warning = 850
+
+// A change holds two more copies of its warning, and the buffers that it's saved from. Together
+// they've been measured at 4 to 6 times the warning's size.
+const copies_per_change = 6
+
+// Changes to warnings run together only while their sizes add up to no more than this.
+const changing_bytes = 512 << 10
+
+// An ended warning counts too, since the store writes them all out whenever it rewrites its log.
+fn bytes_to_change_largest(state: State) -> Int {
+  copies_per_change * (state.warnings.all_by(it => it.large).reversed().first()?.walk_key() else 0)
+}
+
+fn bytes_to_keep(state: State, now: Moment) -> Int {
+  live_count = state.warnings.all_by(it => it.live_until).after(now).count()
+  var kept = working_bytes + bytes_to_change_largest(state) + bytes_per_live_warning * live_count
+
+  // Answering all of a large warning's zones takes about as much again.
+  for row in state.warnings.all_by(it => it.large_until).after(now) { kept += row.walk_key().1 }
+  kept
+}
 
 pub type Room { is_left: Bool }
 
 // A change can't read this itself, so call it first.
 pub fn measure() -> Room {
-  Room { is_left: config.has_memory_for_growth(working_bytes) }
+  Room { is_left: config.has_memory_for_growth(bytes_to_keep(database.state(), Clock.now())) }
 }
 
 // Call this last in the change, so that a repeat or a bad request gets its usual reply.
@@ -20,4 +48,18 @@ pub fn Room.check(self) {
   if @is_left { return }
   full = error.new(507, "memory is full, so nothing was saved", code: "memory")
   fail error.with_client_message(full, "there's no room to save it")
+}
+
+// Like `database.write`, for a change to the warning with this id. There's only room to change one
+// large warning at a time, so it may wait for its turn.
+pub inline fn write(
+  request: Request,
+  by: any Author,
+  id: Str,
+  change: Edit<State, Response>,
+) -> Response {
+  size = bytes.memory_size(database.state().warnings.get(id)) else panic("it can be measured")
+  slots.run_when_free_by_size("changes", size, changing_bytes, forever, () => {
+    database.write(request, by, change)
+  }) else fail error.unavailable("a change ran out of time as it waited for its turn")
 }

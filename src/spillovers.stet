@@ -6,6 +6,7 @@ import server/http { Request, Response, SignedIn }
 import server/verbs { Verbs }
 import ./access
 import ./replies { WarningJson, refusal_error, warning_json }
+import ./room
 import ./state { database, State }
 import ./warning { Decision, pending_zones, Reason, Verdict, Warning }
 import ./zone { Zones }
@@ -108,7 +109,7 @@ fn answer(
   verdict: Verdict,
 ) -> Response {
   zones = sent.zones.map(codes => read_zones(codes))
-  database.write(request, caller, (state, tx) => {
+  room.write(request, caller, id, (state, tx) => {
     signed = access.signature(state, tx)
     var found = copy error.found(state.warnings.get(id)).value
     decision = Decision { based_on: sent.based_on, verdict, zones, reason: sent.reason, signed }

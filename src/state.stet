@@ -1,5 +1,6 @@
 // The stored data, and the rules that every change to it has to follow. Rows are kept in memory,
 // and each change is synced to disk before its response is sent.
+import bytes
 import error
 import server/saved_state { Tx }
 import server/store
@@ -23,11 +24,24 @@ pub UserIndexes is store.Indexes<Text, User> {
   fn add_keys(edit self, _id: Text, user: User) { @token_hash.add_unique(user.token_hash) }
 }
 
-pub data WarningIndexes { live_until: store.Index<Moment> }
+// A warning is large if it takes more memory than this.
+const large_bytes = 16 << 10
+
+// `large` has the large warnings by size, and `large_until` by expiration and then size.
+pub data WarningIndexes {
+  live_until: store.Index<Moment>,
+  large: store.Index<Int>,
+  large_until: store.Index<(Moment, Int)>,
+}
 
 pub WarningIndexes is store.Indexes<Text, Frozen<Warning>> {
   fn add_keys(edit self, _id: Text, row: Frozen<Warning>) {
-    if not row.is_canceled() { @live_until.add(row.current().extent.expires) }
+    size = bytes.memory_size(row) else panic("a warning can be measured")
+    if size > large_bytes { @large.add(size) }
+    if row.is_canceled() { return }
+    expires = row.current().extent.expires
+    @live_until.add(expires)
+    if size > large_bytes { @large_until.add((expires, size)) }
   }
 }
 
