@@ -67,7 +67,10 @@ pub fn ask(api: web.Client, path: Url) -> Reply {
 pub fn Reply.id(self) -> Text { json.parse(@body).at("id").text() }
 
 // Counts the warnings in a reply from /coverage or /spillovers.
-pub fn Reply.count(self) -> Int { json.parse(@body).at("warnings").items().count() }
+pub fn Reply.count(self) -> Int {
+  expect_status(self, 200, "a read")
+  json.parse(@body).at("warnings").items().count()
+}
 
 pub fn expect_status(reply: Reply, status: Int, what: Literal) {
   if reply.status != status { panic("wrong: {what} got {reply.status}") }
