@@ -63,6 +63,7 @@ SPEC.md is silent on these, and the owner has confirmed each answer.
 13. A cut keeps every place that's more than 3 inside the outline and more than 3 to the left of the
     line, and no place more than 3 to its right.
 14. However many warnings are issued, a live one can still be canceled, withdrawn or answered.
+15. A read that's too large never makes anyone else's request fail.
 
 ## Other rules
 - A warning and a zone each include their border. A point on the border of several zones is covered

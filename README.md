@@ -103,6 +103,11 @@ Answers and cancellations go on up to 75%, and small ones up to 77%. There's roo
 any live warning, and about enough to do that once to every one, with a short reason. Answers have no
 limit, so enough of them can still use it up, and the desk then needs more memory.
 
+A read gets 507 `over_memory` if its reply is too large, and is never cut short. Making a reply takes
+two to four times its size. A read may use 256 MB, or else what's free below 75% of the memory, less
+the 4 MB and the six times the largest warning above, but at least 4 MB. Reads that need over a 64th
+of what's free take turns.
+
 ## What's proved
 
 "Ground" here means every place on the map, including slivers between the whole-number points.
@@ -175,7 +180,7 @@ The store also checks these last three at each change, and a warning's own rules
   keeping an outline or an expiration that a revision leaves out.
 - They don't say that a request has the memory, time or disk that it needs. So a change that the
   rules allow may still be refused, even a cancellation. So may a read, such as a very long history,
-  or `/coverage` on a desk that's full of live warnings (REVIEWS.md).
+  or `/coverage` under a flood of warnings (see "A crowded desk").
 - That a polygon's ground is what's on the inner side of all its edges is taken as a definition.
 - What's said of asking is about the inside of a zone. An outline that only touches one asks nobody.
 - They suppose that the clock is never set back past a warning's expiration. If it is, a spillover
@@ -202,6 +207,8 @@ The store also checks these last three at each change, and a warning's own rules
   retries, crashes and failing disks.
 - That warnings of every kind and size can be answered, withdrawn and canceled when memory has no room
   for more (test/full.stet, test/large_warning.stet and test/stoppable.stet).
+- That a reply which is too large is refused, and makes no other request fail (test/flooded.stet and
+  test/large_reads.stet). That no route reads the store another way is checked by package.stet.
 - The limits on offices and zones, and speed. At the limits in NOTES.md, with 10,000 live warnings,
   a point takes about 7 ms, a cut 90 ms and the slowest extension 250 ms (slow/largest.stet).
   A zone list takes about 2 s if it has 5,000 zones and 500 versions since they were accepted

@@ -1,9 +1,10 @@
 // The route that says which warnings cover a point.
 import json { Json }
-import server/http { Request, SignedIn }
+import server/http { Request, Response, SignedIn }
 import server/verbs { Verbs }
 import ./geometry { Coordinate, Point }
-import ./state { database, State }
+import ./reads
+import ./state { State }
 import ./warning { Spot }
 
 pub fn add_routes(edit router: http.Router<Text>) { router.read("GET /coverage", show) }
@@ -16,10 +17,10 @@ data Cover is Json { id: Text, office: Text, hazard: Text, version: Int, until: 
 // This isn't sent in pages, so that no reader can miss a warning by stopping at the first.
 data Covers is Json { warnings: List<Cover> }
 
-fn show(_: SignedIn<Text>, request: Request, asked: PointQuery) -> Covers {
+fn show(_: SignedIn<Text>, request: Request, asked: PointQuery) -> Response {
   now = Clock.now()
   point = Point { x: asked.x, y: asked.y }
-  database.read(request, state => Covers { warnings: covers(state, point, now) })
+  reads.respond(request, state => Covers { warnings: covers(state, point, now) })
 }
 
 fn covers(state: State, point: Point, now: Moment) -> List<Cover> {

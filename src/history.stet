@@ -1,10 +1,10 @@
 // The route that shows a warning's whole record, to anyone who's signed in.
 import error
 import json { Json }
-import server/http { Request, SignedIn }
+import server/http { Request, Response, SignedIn }
 import server/verbs { Verbs }
 import ./geometry { Place, Point }
-import ./state { database }
+import ./reads
 import ./warning { Action, Answer, Signature, Spot, Verdict, Warning }
 
 pub fn add_routes(edit router: http.Router<Text>) { router.read("GET /warnings/:id/history", show) }
@@ -37,8 +37,8 @@ data AnswerJson {
 
 data History is Json { versions: List<VersionJson>, answers: List<AnswerJson> }
 
-fn show(_: SignedIn<Text>, request: Request, id: Str) -> History {
-  database.read(request, state => history_of(error.found(state.warnings.get(id))))
+fn show(_: SignedIn<Text>, request: Request, id: Str) -> Response {
+  reads.respond(request, state => history_of(error.found(state.warnings.get(id))))
 }
 
 spec fn Signer.shows(self, signed: Signature) -> Bool {

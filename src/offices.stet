@@ -4,7 +4,8 @@ import json { Json }
 import server/http { Created, Request, Response, SignedIn, Staff }
 import server/verbs { Verbs }
 import ./names { Code, Name }
-import ./paging { Listing, Wanted }
+import ./paging { Wanted }
+import ./reads
 import ./state { database, Office, State }
 
 const max_offices = 500
@@ -24,8 +25,8 @@ pub fn check_exists(state: State, code: Str) {
 data NewOffice is Json { code: Code, name: Name }
 data OfficeJson is Json { code: Text, name: Text }
 
-fn list(_: SignedIn<Text>, request: Request, wanted: Wanted) -> Listing<OfficeJson> {
-  database.read(request, state => {
+fn list(_: SignedIn<Text>, request: Request, wanted: Wanted) -> Response {
+  reads.respond(request, state => {
     paging.listing(state.offices.all().page(wanted.from, wanted.limit, (code, office) => {
       OfficeJson { code, name: office.name }
     }))

@@ -10,7 +10,7 @@ import server/slots
 import ./state { database, State }
 
 // For the requests that are under way, since 5% of a small limit is too little.
-const working_bytes = 4 << 20
+pub const working_bytes = 4 << 20
 
 // With its share of what's past 70%, this is about what a cancellation adds at 64 corners.
 const bytes_per_live_warning = 850
@@ -23,7 +23,7 @@ const copies_per_change = 6
 const changing_bytes = 512 << 10
 
 // An ended warning counts too, since the store writes them all out whenever it rewrites its log.
-fn bytes_to_change_largest(state: State) -> Int {
+pub fn bytes_to_change_largest(state: State) -> Int {
   copies_per_change * (state.warnings.all_by(it => it.large).reversed().first()?.walk_key() else 0)
 }
 

@@ -5,9 +5,10 @@ import json { Json }
 import server/http { Request, Response, SignedIn }
 import server/verbs { Verbs }
 import ./access
+import ./reads
 import ./replies { WarningJson, refusal_error, warning_json }
 import ./room
-import ./state { database, State }
+import ./state { State }
 import ./warning { Decision, pending_zones, Reason, Verdict, Warning }
 import ./zone { Zones }
 
@@ -24,9 +25,9 @@ data Waiting { warning: Flat<WarningJson>, waiting: List<Text> }
 // This isn't sent in pages, where a revision could move a warning past the cursor unseen.
 data Pending is Json { warnings: List<Waiting> }
 
-fn list_pending(caller: SignedIn<Text>, request: Request) -> Pending {
+fn list_pending(caller: SignedIn<Text>, request: Request) -> Response {
   now = Clock.now()
-  database.read(request, state => {
+  reads.respond(request, state => {
     Pending { warnings: waiting_for(state, access.forecaster(state, caller.id).office, now) }
   })
 }

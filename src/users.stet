@@ -7,7 +7,8 @@ import server/http { Created, Request, Response, Staff }
 import server/verbs { Verbs }
 import ./names { Code, Name }
 import ./offices
-import ./paging { Listing, Wanted }
+import ./paging { Wanted }
+import ./reads
 import ./state { database, Role, User }
 
 pub fn add_routes(edit router: http.Router<Text>) {
@@ -45,8 +46,8 @@ fn user_json(id: Str, user: User) -> UserJson {
   }
 }
 
-fn list(_: Staff<Text>, request: Request, wanted: Wanted) -> Listing<UserJson> {
-  database.read(request, state => {
+fn list(_: Staff<Text>, request: Request, wanted: Wanted) -> Response {
+  reads.respond(request, state => {
     paging.listing(
       state.users.all().page(wanted.from, wanted.limit, (id, user) => user_json(id, user))
     )

@@ -1,10 +1,11 @@
 // The route that lists the zones which a warning reaches into, to anyone who's signed in.
 import error
 import json { Json }
-import server/http { Request, SignedIn }
+import server/http { Request, Response, SignedIn }
 import server/verbs { Verbs }
 import ./geometry { Place }
-import ./state { database, State }
+import ./reads
+import ./state { State }
 import ./warning { Warning }
 import ./zone { Zone }
 
@@ -17,9 +18,9 @@ data WarnedZone { code: Text, office: Text, status: ZoneStatus, asked_in: Int?, 
 
 data WarnedZones is Json { version: Int, zones: List<WarnedZone> }
 
-fn show(_: SignedIn<Text>, request: Request, id: Str) -> WarnedZones {
+fn show(_: SignedIn<Text>, request: Request, id: Str) -> Response {
   now = Clock.now()
-  database.read(request, state => {
+  reads.respond(request, state => {
     shown = error.found(state.warnings.get(id))
     WarnedZones { version: shown.versions.size, zones: warned_zones(state, shown, now) }
   })

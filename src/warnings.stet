@@ -7,7 +7,8 @@ import ./access
 import ./geometry { Point }
 import ./names { Name }
 import ./outlines
-import ./paging { Listing, Wanted }
+import ./paging { Wanted }
+import ./reads
 import ./replies { WarningJson, refusal_error, warning_json }
 import ./room
 import ./state { database }
@@ -36,15 +37,15 @@ fn add(caller: SignedIn<Text>, request: Request, new: NewWarning) -> Response {
 }
 
 // Lists every warning, with the newest first.
-fn list(_: SignedIn<Text>, request: Request, wanted: Wanted) -> Listing<WarningJson> {
+fn list(_: SignedIn<Text>, request: Request, wanted: Wanted) -> Response {
   now = Clock.now()
-  database.read(request, state => {
+  reads.respond(request, state => {
     rows = state.warnings.all().reversed()
     paging.listing(rows.page(wanted.from, wanted.limit, (id, row) => warning_json(id, row, now)))
   })
 }
 
-fn show(_: SignedIn<Text>, request: Request, id: Str) -> WarningJson {
+fn show(_: SignedIn<Text>, request: Request, id: Str) -> Response {
   now = Clock.now()
-  database.read(request, state => warning_json(id, error.found(state.warnings.get(id)), now))
+  reads.respond(request, state => warning_json(id, error.found(state.warnings.get(id)), now))
 }

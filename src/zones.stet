@@ -7,7 +7,8 @@ import ./geometry { Point }
 import ./names { Code }
 import ./offices
 import ./outlines
-import ./paging { Listing, Wanted }
+import ./paging { Wanted }
+import ./reads
 import ./state { database, State }
 import ./zone { Zone }
 
@@ -26,8 +27,8 @@ fn zone_json(code: Str, zone: Zone) -> ZoneJson {
   ZoneJson { code, office: zone.office, outline: zone.outline.corners }
 }
 
-fn list(_: SignedIn<Text>, request: Request, wanted: Wanted) -> Listing<ZoneJson> {
-  database.read(request, state => {
+fn list(_: SignedIn<Text>, request: Request, wanted: Wanted) -> Response {
+  reads.respond(request, state => {
     paging.listing(
       state.zones.all().page(wanted.from, wanted.limit, (code, zone) => zone_json(code, zone))
     )
