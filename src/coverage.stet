@@ -51,7 +51,7 @@ fn covers(state: State, point: Point, now: Moment) -> List<Cover> {
   }
 
   zones = state.zones_at(point)
-  state.live_warnings(now).filter_map(((id, live)) => {
+  state.pick_live(now, (id, live) => {
     until = try live.covered_until(point, zones)
     if until <= now { return none }
     Cover { id, office: live.office, hazard: live.hazard, version: live.versions.size, until }

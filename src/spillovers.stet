@@ -61,7 +61,7 @@ fn waiting_for(state: State, office: Str, now: Moment) -> List<Waiting> {
       == if state.zones.row(code)?.office == office { state.zones.row(code) } else { none }
   }
 
-  state.live_warnings(now).filter_map(((id, live)) => {
+  state.pick_live(now, (id, live) => {
     waiting = zones_waiting(live, office, own)
     if waiting.is_empty() { return none }
     Waiting { warning: Flat(warning_json(id, live, now)), waiting }

@@ -93,19 +93,41 @@ pub fn State.zones_at(self, point: Point) -> List<ZoneId> {
   })
 }
 
-// Returns each live warning with its id, soonest to expire first.
-pub fn State.live_warnings(self, now: Moment) -> List<(Text, Frozen<Warning>)> {
-  claim every (id, live) in result {
-    @warnings.row(id) is some(row) and identical(row, live) and live.is_live(now)
-  }
-
-  claim every id: Text {
-    if @warnings.row(id) is some(row) and row.is_live(now) {
-      any (listed, live) in result { listed == id and identical(live, row) }
+// Returns what `pick` makes of the live warnings and their ids, soonest to expire first. It doesn't
+// list them first, since a flood's list would take more memory than a crowded desk has free.
+pub fn State.pick_live<T: Owned>(self, now: Moment, pick: pure fn(Text, Warning) -> T?) -> List<T> {
+  claim every item in result {
+    any id: Text {
+      @warnings.row(id) is some(row) and row.is_live(now) and identical(pick(id, row), some(item))
     }
   }
 
-  @warnings.all_by(it => it.live_until).after(now).to_list()
+  claim every id: Text {
+    if @warnings.row(id) is some(row) and row.is_live(now) and pick(id, row) is some(picked) {
+      any item in result { identical(item, picked) }
+    }
+  }
+
+  var items = List<T>()
+  for row in @warnings.all_by(it => it.live_until).after(now) {
+    invariant every item in items {
+      any id: Text {
+        @warnings.row(id) is some(live)
+          and live.is_live(now)
+          and identical(pick(id, live), some(item))
+      }
+    }
+
+    invariant every id: Text {
+      if @warnings.row(id) is some(live) and live.is_live(now) and pick(id, live) is some(picked) {
+        _rest.rows_left().has(id) or any item in items { identical(item, picked) }
+      }
+    }
+
+    if pick(row.key(), row.value()) is some(item) { items.push(item) }
+  }
+
+  items
 }
 
 pub fn State.has_live_warning_in(self, zone: Frozen<Zone>?, now: Moment) -> Bool {
@@ -123,7 +145,17 @@ pub fn State.has_live_warning_in(self, zone: Frozen<Zone>?, now: Moment) -> Bool
   }
 
   outline = zone?.outline else return false
-  @live_warnings(now).any(((_, live)) => live.current().extent.outline.meets(outline))
+  for row in @warnings.all_by(it => it.live_until).after(now) {
+    invariant every id: Text {
+      if @warnings.row(id) is some(live) and live.is_live(now) {
+        _rest.rows_left().has(id) or not live.current().extent.outline.meets(outline)
+      }
+    }
+
+    if row.value().current().extent.outline.meets(outline) { return true }
+  }
+
+  false
 }
 
 // No zone has a place that's inside another.
