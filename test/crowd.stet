@@ -60,6 +60,10 @@ pub fn send(api: web.Client, path: Url, body: Str) -> Reply {
   call(api, path, web.Request { method: "POST", body: :json(body) })
 }
 
+pub fn with_key(api: web.Client, key: Str) -> web.Client {
+  web.Client { ..api, headers: [("idempotency-key", key)] }
+}
+
 pub fn ask(api: web.Client, path: Url) -> Reply {
   call(api, path, web.Request { max_body: 1 << 30 })
 }
