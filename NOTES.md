@@ -108,6 +108,8 @@ SPEC.md is silent on these, and the owner has confirmed each answer.
 - Ground or time that's given up and then added again needs a new acceptance.
 - Anyone who's signed in can read every warning and its history, with the forecasters' names.
 - An administrator can't act as a forecaster with their own token.
+- A caller may use any number of idempotency keys. A full desk ignores a cancellation's key, so it
+  doesn't refuse one that was used for another request.
 - Offices are never removed or renamed. Removing a user revokes their token, and leaves their name in
   the history.
 - There can be 500 offices and 5,000 zones. An outline has up to 64 corners, and a warning up to 500

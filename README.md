@@ -71,7 +71,8 @@ separately can't open what this one saves.
 The map is flat, and its coordinates are whole numbers, such as meters, within 100,000,000 of 0. An
 `outline` is a list of points around a convex shape, in either direction. Times are in RFC 3339.
 `based_on` is the version that the forecaster was looking at. A refusal has an `error` code and a
-`message`. A write that repeats an `Idempotency-Key` header within a day isn't done twice.
+`message`. A write that repeats an `Idempotency-Key` header within a day isn't done twice. It
+gets the first reply, or on a crowded desk perhaps 409.
 
 ### Cuts
 
@@ -101,7 +102,8 @@ So 256 MB holds about 61,000 live warnings that have one version, 64 corners and
 
 Answers and cancellations go on up to 75%, and small ones up to 77%. There's room to answer or cancel
 any live warning, and about enough to do that once to every one, with a short reason. Answers have no
-limit, so enough of them can still use it up, and the desk then needs more memory.
+limit, so enough of them can still use it up, and the desk then needs more memory. An `Idempotency-Key`
+doesn't get one refused, but a full desk doesn't keep its reply, so a repeat gets 409.
 
 A read gets 507 `over_memory` if its reply is too large, and is never cut short. Making a reply takes
 two to four times its size. A read may use 256 MB, or else what's free below 75% of the memory, less
@@ -206,7 +208,8 @@ The store also checks these last three at each change, and a warning's own rules
 - Tokens, that no later reply or log shows one, who may read what, requests at the same time,
   retries, crashes and failing disks.
 - That warnings of every kind and size can be answered, withdrawn and canceled when memory has no room
-  for more (test/full.stet, test/large_warning.stet and test/stoppable.stet).
+  for more (test/full.stet, test/large_warning.stet and test/stoppable.stet), even with keys
+  (test/keyed.stet and test/keys_change_nothing.stet).
 - That a reply which is too large is refused, and makes no other request fail (test/flooded.stet and
   test/large_reads.stet). That no route reads the store another way is checked by package.stet.
 - The limits on offices and zones, and speed. At the limits in NOTES.md, with 10,000 live warnings,

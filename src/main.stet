@@ -49,9 +49,12 @@ fn main() {
   // An extension over as many zones as there can be takes about the default CPU limit, 250 ms.
   http_config = http.Config { max_body: 65_536, staff_role: admin_role, cpu: 2s }
 
+  // A limit on a caller's keys would stop their cancellations too. src/room bounds the memory.
+  store_options = saved_state.Options { max_idempotency_keys_per_caller: system.no_limit }
+
   // Check the settings first, since opening the data may upgrade it, and that can't be undone.
   http_config.validate(host)
-  with saved_state.Store = database.open() {
+  with saved_state.Store = database.open(store_options) {
     cores.each(config.core_count(port), _ => {
       http.serve(
         host,

@@ -78,7 +78,8 @@ fn extend(caller: SignedIn<Text>, request: Request, id: Str, sent: Redrawing) ->
 data Cancellation is Json { based_on: Int, reason: Reason? }
 
 fn cancel(caller: SignedIn<Text>, request: Request, id: Str, sent: Cancellation) -> Response {
-  room.write(request, caller, id, (state, tx) => {
+  // A repeat would be refused anyway, as `not_live`.
+  room.write_even_if_full(request, caller, id, needs_key: false, (state, tx) => {
     signed = access.signature(state, tx)
     var found = copy error.found(state.warnings.get(id)).value
     revision = Revision { based_on: sent.based_on, reason: sent.reason, signed }

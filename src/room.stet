@@ -4,7 +4,8 @@
 import bytes
 import error
 import server/config
-import server/http { Request, Response }
+import server/http { Request, Response, SignedIn }
+import server/rules
 import server/saved_state { Author, Edit }
 import server/slots
 import ./state { database, State }
@@ -62,4 +63,27 @@ pub inline fn write(
   slots.run_when_free_by_size("changes", size, changing_bytes, forever, () => {
     database.write(request, by, change)
   }) else fail error.unavailable("a change ran out of time as it waited for its turn")
+}
+
+// Like `write`, but the request's idempotency key can't get it refused. If the memory or the disk
+// is full, the key is saved without its reply, and only if the change `needs_key` to refuse a
+// repeat.
+pub inline fn write_even_if_full(
+  request: Request,
+  caller: SignedIn<Text>,
+  id: Str,
+  needs_key: Bool,
+  change: Edit<State, Response>,
+) -> Response {
+  // A full disk only shows when a write is refused. That one saved nothing, so another may follow.
+  if measure().is_left {
+    { return write(request, caller, id, change) } catch error.Error { status: 507, .. } {}
+  }
+
+  keyed = rules.caller(caller)
+  by = if needs_key { keyed } else { keyed.ignore_idempotency_key() }
+  write(request, by, id, (state, tx) => {
+    tx.mark_response_secret()
+    change(edit state, edit tx)
+  })
 }

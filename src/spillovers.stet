@@ -110,7 +110,9 @@ fn answer(
   verdict: Verdict,
 ) -> Response {
   zones = sent.zones.map(codes => read_zones(codes))
-  room.write(request, caller, id, (state, tx) => {
+
+  // Without its key, a late repeat could undo an answer that came after it.
+  room.write_even_if_full(request, caller, id, needs_key: true, (state, tx) => {
     signed = access.signature(state, tx)
     var found = copy error.found(state.warnings.get(id)).value
     decision = Decision { based_on: sent.based_on, verdict, zones, reason: sent.reason, signed }

@@ -10,7 +10,11 @@ import ./warning { Signature, Warning }
 import ./zone { Zone, ZoneId }
 
 // The sign-in role of administrators, whose tokens come from a setting.
-pub const admin_role = 1
+pub const admin_role = 2
+
+// This allows nothing by itself. But on a crowded desk, the store refuses new idempotency keys from
+// a busy caller who has no role.
+pub const user_role = 1
 
 pub data Office { name: Name }
 

@@ -44,7 +44,7 @@ fn broken_rule(
   clock: Str = "09:00",
 ) -> Text {
   before = sample()
-  role = if user_id == "root" { admin_role } else { 0 }
+  role = if user_id == "root" { admin_role } else { user_role }
   var after = copy before, tx = saved_state.fake_tx(user_id, at(clock), role: role)
   make_edit(edit after)
   saved_state.run_rules(before, after, edit tx)

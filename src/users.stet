@@ -9,7 +9,7 @@ import ./names { Code, Name }
 import ./offices
 import ./paging { Wanted }
 import ./reads
-import ./state { database, Role, User }
+import ./state { database, Role, User, user_role }
 
 pub fn add_routes(edit router: http.Router<Text>) {
   router.read("GET /users", list)
@@ -21,7 +21,7 @@ pub fn add_routes(edit router: http.Router<Text>) {
 pub fn sign_in(request: http.SignInRequest) -> auth.SignIn<Text> {
   auth.by_hash(request.bearer(), hash => {
     (id, _) = database.state().users.find(it => it.token_hash, codec.hex(hash)) else return :unknown
-    :found(id, 0)
+    :found(id, user_role)
   })
 }
 
