@@ -10,11 +10,13 @@ import ./driver { add_office, admin, check, forecaster, Point, start }
 // How many requests are under way at once.
 pub const at_once = 8
 
-pub fn start_with(memory: Str, folder: Str) -> exec.Child {
-  start([
+pub fn start_with(memory: Str, folder: Str, log: exec.Stdio = :default) -> exec.Child {
+  env = [
     exec.Variable { name: "STET_MEMORY", value: memory },
     exec.Variable { name: "DATA", value: folder },
-  ])
+  ]
+
+  start(env, log)
 }
 
 pub fn stop(server: exec.Child) {

@@ -31,10 +31,11 @@ pub fn timed<E>(what: Str, count: Int, step: fn(Int) fails E) {
 }
 
 // Starts the server, and waits until it says that it's ready.
-pub fn start(extra_env: [exec.Variable] = []) -> exec.Child {
+pub fn start(extra_env: [exec.Variable] = [], log: exec.Stdio = :default) -> exec.Child {
   program = settings.program("PROGRAM") else panic("PROGRAM isn't set")
   options = exec.Start {
     output: :pipe,
+    error: log,
     env: [exec.Variable { name: "ADMIN_TOKENS", value: "root:{admin_token}" }] + extra_env,
     overrides: exec.any_environment(),
   }
