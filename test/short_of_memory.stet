@@ -2,9 +2,12 @@
 // upgrade. Its warnings have to be stoppable, as it is or with the setting that it asks for.
 import exec
 import io
+import tasks
 import ./crowd {
-  based_on, box, expect_status, fill_with_expired, send, set_up_row, start_with, stop, try_issue,
+  arc, at_once, based_on, box, expect_status, fill_with_expired, flood, send, set_up_row,
+  start_with, stop, try_extend, try_issue,
 }
+import ./driver { check }
 
 // Returns the server, and the STET_MEMORY that it asked for as it started, if it did.
 fn start_and_listen(memory: Str, folder: Str) -> (exec.Child, Text?) {
@@ -17,7 +20,9 @@ fn start_as_advised(memory: Str, folder: Str) -> exec.Child {
   (server, advice) = start_and_listen(memory, folder)
   enough = advice else return server
   stop(server)
-  start_with(enough, folder)
+  (advised, more) = start_and_listen(enough, folder)
+  check(more is none, "it asks for nothing once it has enough")
+  advised
 }
 
 fn after_many_expired() {
@@ -34,4 +39,40 @@ fn after_many_expired() {
   stop(server)
 }
 
-fn main() { after_many_expired() }
+// The data fits, but there's no room to cancel it all.
+fn under_a_flood() {
+  var server = start_with("48M", "flood")
+  [home] = set_up_row(1) else panic("there's one office")
+  ids = flood(home, arc(0))
+  stop(server)
+
+  server = start_as_advised("34M", "flood")
+  _ = tasks.map(ids, at_once, id => {
+    expect_status(send(home, "/warnings/{id}/cancel", based_on(1)), 200, "canceling the flood")
+  })
+
+  stop(server)
+}
+
+// The data fits, but there's no room to change its largest warning.
+fn with_a_long_history() {
+  var server = start_with("64M", "long")
+  home = set_up_row(300)[0]
+  id = try_issue(home, box(50, 30_000)).id()
+  for version in 1..200 {
+    expect_status(try_extend(home, id, version), 200, "extending")
+  }
+
+  fill_with_expired(home)
+  stop(server)
+
+  server = start_as_advised("34M", "long")
+  expect_status(send(home, "/warnings/{id}/cancel", based_on(200)), 200, "canceling the long one")
+  stop(server)
+}
+
+fn main() {
+  after_many_expired()
+  under_a_flood()
+  with_a_long_history()
+}
