@@ -45,7 +45,13 @@ This sets up two offices, and has one warn across their border:
       '{"based_on":2,"cut":{"from":{"x":95,"y":100},"to":{"x":95,"y":0}}}'  # leaves x 95 to 160
 
 Data that an earlier release saved opens as it is, but a release from before zones were answered
-separately can't open what this one saves.
+separately can't open what this one saves. That release's data takes up to a quarter more memory
+here, and no earlier release kept as much room. So before you upgrade a desk that's over a quarter full,
+add 40% to its memory, and then twice the room that's listed under "A crowded desk".
+
+If the server starts with too little, it logs a line with a setting that's enough, such as
+`STET_MEMORY=330M`. It still serves, but refuses new warnings, and may refuse answers and
+cancellations, until it's restarted with that.
 
 ## Routes
 
@@ -210,6 +216,7 @@ The store also checks these last three at each change, and a warning's own rules
 - That warnings of every kind and size can be answered, withdrawn and canceled when memory has no room
   for more (test/full.stet, test/large_warning.stet and test/stoppable.stet), even with keys
   (test/keyed.stet and test/keys_change_nothing.stet).
+- That the server asks for enough memory as it starts (test/short_of_memory.stet).
 - That a reply which is too large is refused, and makes no other request fail (test/flooded.stet and
   test/large_reads.stet). That no route reads the store another way is checked by package.stet.
 - The limits on offices and zones, and speed. At the limits in NOTES.md, with 10,000 live warnings,

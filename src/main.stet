@@ -12,6 +12,7 @@ import ./coverage
 import ./history
 import ./offices
 import ./revisions
+import ./room
 import ./spillovers
 import ./state { admin_role, database }
 import ./users
@@ -55,6 +56,7 @@ fn main() {
   // Check the settings first, since opening the data may upgrade it, and that can't be undone.
   http_config.validate(host)
   with saved_state.Store = database.open(store_options) {
+    room.ask_for_memory_if_short()
     cores.each(config.core_count(port), _ => {
       http.serve(
         host,

@@ -3,6 +3,7 @@
 // extensions once its data, with the room that's kept here, comes to 70%.
 import bytes
 import error
+import runtime
 import server/config
 import server/http { Request, Response, SignedIn }
 import server/rules
@@ -49,6 +50,21 @@ pub fn Room.check(self) {
   if @is_left { return }
   full = error.new(507, "memory is full, so nothing was saved", code: "memory")
   fail error.with_client_message(full, "there's no room to save it")
+}
+
+// Call this once the data is loaded. An earlier release may have kept less room, or its data may
+// take more now. The server starts anyway, since its warnings can still be read.
+pub fn ask_for_memory_if_short() {
+  if measure().is_left { return }
+  data_bytes = runtime.read(:memory_long_lived) else return
+  needed = data_bytes + bytes_to_keep(database.state(), Clock.now())
+
+  // That's then under 70% of the limit, even with the sixteenth that the runtime may keep for
+  // itself.
+  megabytes = (needed / 5 * 8).ceil_div(1 << 20)
+  Log.line(
+    "desk: it needs more memory to take new warnings, and to be sure of canceling or answering those that are live. Restart it with STET_MEMORY={megabytes}M or more"
+  )
 }
 
 // Like `database.write`, for a change to the warning with this id. There's only room to change one

@@ -121,8 +121,8 @@ pub fn flood(api: web.Client, outline: [Point], lasts: Duration = 24h) -> List<T
   lists.flat_map(ids => copy ids).sorted()
 }
 
-// Fills the desk with warnings that have expired, west of every zone. Each round ends with some that
-// are live, and the room that's kept for those comes free when they expire.
+// Fills the desk with warnings that have expired, west of every zone. Each round ends with some
+// that are live, and the room that's kept for those comes free when they expire.
 pub fn fill_with_expired(api: web.Client) {
   lasts = 300ms
   while flood(api, box(-50, -10), lasts).size > 2 * at_once { _ = tasks.sleep(lasts) }
