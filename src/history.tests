@@ -1,5 +1,7 @@
-import server/scenarios { anonymous, kill, start }
-import ./desk { admin, change, issue, respond, revise, set_up_desk, with_server }
+import server/scenarios { Reply, anonymous, kill, start }
+import ./desk {
+  Staff, admin, answer, assign_zone, change, issue, respond, revise, set_up_desk, with_server,
+}
 import ./shapes { at, box }
 
 with scenarios
@@ -54,5 +56,74 @@ test "a past version reads the same after answers, revisions, its author's remov
     later = staff.rae.get(path)
     expect later.int_at("versions.size") == 2
     expect later.json_at("versions.0") == first.json_at("versions.0")
+  })
+}
+
+// Returns the id of a warning with three versions and three answers.
+fn issue_and_answer(staff: Staff) -> Text {
+  expect assign_zone("E2", "EAST", box(20, 0, 30, 10)).status() == 201
+  id = issue(staff.wes, box(5, 0, 25, 10), at("10:00")).text_at("id")
+  replies = [
+    answer(staff.eve, id, "accept", 1, "E1"),
+    revise(staff.wes, id, "update", change(1, box(6, 0, 25, 10))),
+    answer(staff.eve, id, "accept", 1, "E2"),
+    revise(staff.wes, id, "extend", change(2, box(6, 0, 28, 10))),
+    respond(staff.eve, id, "decline", 3),
+  ]
+
+  expect replies.all(reply => reply.status() == 200)
+  id
+}
+
+// Returns a history's versions and then its answers, as in [`1 "issue"`, `"accepted" ["E1"]`].
+fn entries(history: Reply) -> List<Text> {
+  versions = List.filled_by(history.int_at("versions.size"), i => {
+    "{history.json_at("versions.{i}.version")} {history.json_at("versions.{i}.action")}"
+  })
+
+  versions + List.filled_by(history.int_at("answers.size"), i => {
+    "{history.json_at("answers.{i}.verdict")} {history.json_at("answers.{i}.zones")}"
+  })
+}
+
+test "one version's history has just that version, and the answers that were based on it" {
+  with_server(() => {
+    staff = set_up_desk()
+    path = "/warnings/{issue_and_answer(staff)}/history"
+    expect entries(staff.rae.get("{path}?version=1"))
+      == [`1 "issue"`, `"accepted" ["E1"]`, `"accepted" ["E2"]`]
+    expect entries(staff.rae.get("{path}?version=2")) == [`2 "update"`]
+
+    third = staff.rae.get("{path}?version=3")
+    expect entries(third) == [`3 "extension"`, `"declined" ["E2"]`]
+    expect ["adds_ground", "adds_time", "asks"].map(field => third.json_at("versions.0.{field}"))
+      == ["true", "false", `["EAST"]`]
+
+    whole = staff.rae.get(path)
+    expect whole.int_at("versions.size") == 3 and whole.int_at("answers.size") == 3
+  })
+}
+
+test "a version has to be a whole number from 1 that the warning has reached" {
+  with_server(() => {
+    staff = set_up_desk()
+    id = issue_and_answer(staff)
+    path = "/warnings/{id}/history"
+    for number in ["4", "99999999999999999999"] {
+      expect staff.rae.get("{path}?version={number}").status() == 404
+    }
+
+    for word in ["0", "00", "two", "", "-1", "1.5", "1e0", "1&version=2"] {
+      expect staff.rae.get("{path}?version={word}").status() == 400
+    }
+
+    expect anonymous().get("{path}?version=1").status() == 401
+    expect staff.rae.get("/warnings/none/history?version=1").status() == 404
+
+    _ = revise(staff.wes, id, "cancel", change(3))
+    expect entries(staff.rae.get("{path}?version=4")) == [`4 "cancellation"`]
+    kill()
+    start([])
+    expect entries(staff.rae.get("{path}?version=4")) == [`4 "cancellation"`]
   })
 }
