@@ -144,6 +144,21 @@ fn expect_agreement(model: Model, client: TestClient, id: Str) {
   }
 }
 
+// Read a version at a time, the history has every entry of the whole one once, in the same order.
+fn expect_whole_history_in_parts(client: TestClient, id: Str, version_count: Int) {
+  whole = client.get("/warnings/{id}/history")
+  var unread = List.filled_by(whole.int_at("answers.size"), at => at)
+  for number in 1..=version_count {
+    part = client.get("/warnings/{id}/history?version={number}")
+    expect part.json_at("versions") == "[{whole.json_at("versions.{number - 1}")}]"
+    own = unread.filter(at => whole.int_at("answers.{at}.based_on") == number)
+    expect part.json_at("answers") == "[{own.map(at => whole.json_at("answers.{at}")).join(",")}]"
+    unread.retain(at => not own.has(at))
+  }
+
+  expect unread.is_empty() and whole.int_at("versions.size") == version_count
+}
+
 test "the server agrees with the model after every step" with scenarios {
   set_time_limit(120s)
   var rng = random.new(each(0..40))
@@ -159,5 +174,6 @@ test "the server agrees with the model after every step" with scenarios {
     }
 
     expect_agreement(model, staff.rae, id)
+    expect_whole_history_in_parts(staff.rae, id, model.version)
   })
 }
