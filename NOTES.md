@@ -64,6 +64,8 @@ SPEC.md is silent on these, and the owner has confirmed each answer.
     line, and no place more than 3 to its right.
 14. However many warnings are issued, a live one can still be canceled, withdrawn or answered.
 15. A read that's too large never makes anyone else's request fail.
+16. A history that's read version by version has every version and answer once, just as the whole one
+    shows it.
 
 ## Other rules
 - A warning and a zone each include their border. A point on the border of several zones is covered

@@ -70,6 +70,7 @@ cancellations, until it's restarted with that.
 | `POST /warnings/:id/withdraw` | the neighbor | `based_on`, `zones`, `reason` |
 | `GET /coverage?x=…&y=…` | anyone signed in | The warnings in effect at a point, and `until` when |
 | `GET /warnings/:id`, `/warnings/:id/history` | anyone signed in | The warning as it is now, or all its versions and answers |
+| `GET /warnings/:id/history?version=N` | anyone signed in | Just version N, and the answers whose `based_on` is N, in order. N gets 400 unless it's a whole number from 1, and 404 if there's no such version |
 | `GET /warnings/:id/zones` | anyone signed in | Its `version`, and the `zones` that it reaches into while it's live, each with `code`, `office`, `status`, a neighbor's `asked_in`, and `until` if it's in effect inside |
 | `GET /offices`, `/zones`, `/warnings` | anyone signed in | Pages of `items`. Send `next` back as `?from=`, with a `limit` of up to 200 |
 | `GET /healthz` | anyone | |
@@ -166,7 +167,8 @@ of what's free take turns.
   the whole numbers, and that's when the warning ends at every such place.
 - A history has every version and answer as it was recorded, with an answer's zones in order.
   `adds_ground` and `adds_time` are true just when that version added some, and `asks` has just the
-  offices that it asked.
+  offices that it asked. Read a version at a time, it has every version and answer once, just as the
+  whole one shows them.
 - A warning is shown with its latest version's number, outline and expiration, its status, and each
   spillover's status and `asked_in`, which sum up its zones'. An office's list of spillovers has just
   the live warnings that wait for it, and just its pending zones, in order.

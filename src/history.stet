@@ -1,4 +1,4 @@
-// The route that shows a warning's whole record, to anyone who's signed in.
+// The route that shows a warning's record, whole or a version at a time, to anyone who's signed in.
 import error
 import json { Json }
 import server/http { Request, Response, SignedIn }
@@ -37,8 +37,20 @@ data AnswerJson {
 
 data History is Json { versions: List<VersionJson>, answers: List<AnswerJson> }
 
-fn show(_: SignedIn<Text>, request: Request, id: Str) -> Response {
-  reads.respond(request, state => history_of(error.found(state.warnings.get(id))))
+// It's text, so that a number that's too large for an Int gets 404 like any other that's too large.
+type Numeral = Text
+  where it.bytes.all(byte => byte.is_digit()) and it.bytes.any(byte => byte != '0'),
+    "must be a whole number from 1"
+
+data Wanted { version: Numeral? }
+Wanted is http.Query { null_is_none = false }
+
+fn show(_: SignedIn<Text>, request: Request, id: Str, wanted: Wanted) -> Response {
+  reads.respond(request, state => {
+    shown = error.found(state.warnings.get(id))
+    numeral = wanted.version else return history_of(shown)
+    error.found(history_at(shown, error.found(numeral.to_int())))
+  })
 }
 
 spec fn Signer.shows(self, signed: Signature) -> Bool {
@@ -76,6 +88,9 @@ fn history_of(shown: Warning) -> History {
       and entry.shows_zones(shown, answer)
   }
 
+  // Each answer belongs to some version, so `history_at` leaves none out.
+  claim every entry in result.answers { 1 <= entry.based_on <= result.versions.size }
+
   // It says just which versions added ground or time, and whom each asked.
   claim every at, entry in result.versions {
     entry.adds_ground
@@ -109,6 +124,22 @@ fn history_of(shown: Warning) -> History {
   History {
     versions: List.filled_by(shown.versions.size, at => version_json(shown, at)),
     answers: shown.answers.map(answer => answer_json(shown, answer)),
+  }
+}
+
+// Returns one version and the answers that were based on it, or none if there's no such version.
+fn history_at(shown: Warning, number: Int) -> History? {
+  claim (result is not none) == (1 <= number <= shown.versions.size)
+  claim if result is some(part) and history_of(shown) returns whole {
+    part.versions == [whole.versions[number - 1]]
+      and part.answers == whole.answers.filter(entry => entry.based_on == number)
+  }
+
+  if not (1 <= number <= shown.versions.size) { return none }
+  answers = shown.answers.filter(answer => answer.version == number)
+  History {
+    versions: [version_json(shown, number - 1)],
+    answers: answers.map(answer => answer_json(shown, answer)),
   }
 }
 
