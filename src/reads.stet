@@ -15,7 +15,7 @@ const shares = 64
 const smallest_share = 256 << 10
 
 // Responds with the JSON of what `reply` makes of the state, or fails with 507.
-pub fn respond<T: Json>(
+pub fn respond<T: Json + Copy + Owned>(
   request: Request,
   reply: pure fn(State) -> T fails error.Error,
 ) -> Response {
@@ -40,18 +40,16 @@ fn free_bytes() -> Int {
 }
 
 // Returns none if that takes more than `most` bytes.
-fn respond_within<T: Json>(
+fn respond_within<T: Json + Copy + Owned>(
   most: Int,
   request: Request,
   reply: pure fn(State) -> T fails error.Error,
 ) -> Response? {
   tasks.isolated(limits: tasks.Limits { memory: most }, () => {
-    database.read(request, state => {
-      response = http.json_of(200, reply(state))
+    response = http.json_of(200, database.read(request, reply))
 
-      // The server copies the body once more to send it.
-      if response.bytes() is some(body) and body.size > most / 2 { none } else { some(response) }
-    })
+    // The body is copied on its way out, so there has to be room for two.
+    if response.bytes() is some(body) and body.size > most / 2 { none } else { some(response) }
   }) catch tasks.StopReport(report) {
     match report.reason {
       :memory => none

@@ -1,0 +1,31 @@
+// Runs the scripts of a crowded desk at full size. It takes about two minutes.
+import ../test/crowd {
+  ask, assign_box, box, expect_status, set_up_row, start_with, stop, try_issue,
+}
+import ../test/driver { check, zone_code }
+import ../test/flooded
+import ../test/keyed
+import ../test/large_warning
+
+// This reply has 93 MB, and is about the largest that a request's 256 MB can make.
+fn send_the_most() {
+  server = start_with("2G", "most")
+  [home, neighbor] = set_up_row(2) else panic("there are two offices")
+  for zone in 2..5_000 { assign_box(zone_code(zone), 1, 100 * zone, 100 * zone + 100) }
+  for _ in 0..560 {
+    expect_status(try_issue(home, box(0, 500_000)), 201, "an issue")
+  }
+
+  check(ask(neighbor, "/spillovers").count() == 560, "a desk with room sends it all")
+  stop(server)
+}
+
+fn main() {
+  for restarts in [false, true] {
+    large_warning.run("256M", office_count: 500, version_count: 500, restarts: restarts)
+  }
+
+  flooded.run("256M", less_memory: "180M")
+  check(keyed.run("256M", cancel_count: 3_000) >= 60_000, "it holds 60,000 with 64 corners")
+  send_the_most()
+}
