@@ -3,10 +3,10 @@
 ## Open questions
 Each has the answer that the service gives today.
 
-- **Should a cut work where it crosses the very tip of a fan?** Not always. Where the outline is
-  less than 1 wide, it may have no whole-number point within 2 of a crossing, and any other point
-  would break rule 1. That's `nothing_left`, even if the cut would keep nearly all of the warning.
-  On a fan 40,000 long and 8,000 wide, it takes a crossing between 2 and 4 from the tip.
+- **Should the desk take fewer warnings, so that it can always cancel every one?** Rule 14 holds for
+  any one warning, but not quite for all of them in turn. 256 MB has to take 60,000 with 64 corners,
+  and canceling them all takes a little more than is left. The last 1% to 8% get 507 until the server
+  is restarted. Long reasons, or many answers first, use the room sooner, and then it takes more memory.
 
 ### Settled
 SPEC.md is silent on these, and the owner has confirmed each answer.
@@ -32,7 +32,8 @@ SPEC.md is silent on these, and the owner has confirmed each answer.
     revise, answer or cancel it.
 - **How many live warnings may an office have?** Any number. So one runaway client can make
   `/spillovers` too large to send, and its neighbors then get 507 and have to page through
-  `/warnings`. That takes between 3,000 and 5,000 warnings that each reach 500 offices.
+  `/warnings`. That takes about 600 warnings that each wait on 5,000 zones, or 3,000 to 5,000 that
+  each reach 500 offices, and fewer on a crowded desk.
 - **May old warnings leave memory?** No, so the desk fills in the end, and refuses new warnings
   until it's given more. README.md says when.
 - **Is every zone of a saved, pending spillover pending?** Yes, since the office was asked as a
@@ -40,6 +41,15 @@ SPEC.md is silent on these, and the owner has confirmed each answer.
 - **How many answers may one warning have?** Any number, and each change saves them all again. So a
   warning that grew past the store's 64 MiB for one change couldn't be answered or canceled. That
   would take about 30,000 answers with the longest reason.
+- **Should a cut work where it crosses the very tip of a fan?** Not always. Where the outline is
+  less than 1 wide, it may have no whole-number point within 2 of a crossing, and any other point
+  would break rule 1. That's `nothing_left`, even if the cut would keep nearly all of the warning.
+  On a fan 40,000 long and 8,000 wide, it takes a crossing between 2 and 4 from the tip.
+- **May a crossing move more than 2, to avoid a sliver over a border?** No. So a cut along a slanted
+  border leaves one about 1 time in 20, and that neighbor is still asked.
+- **May a warning with 500 versions be shrunk?** No. Its office has to cancel it and issue another.
+- **What if an outline has come to only touch a zone that was accepted?** That zone still allows its
+  border, and can't be withdrawn.
 
 ## Rules that must always hold
 1. An update never adds ground or time to a warning. Only an extension does, and the history shows

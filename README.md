@@ -108,14 +108,27 @@ cancellations come to 70% of the memory. That room is the sum of:
 So 256 MB holds about 61,000 live warnings that have one version, 64 corners and one neighbor's zone.
 
 Answers and cancellations go on up to 75%, and small ones up to 77%. There's room to answer or cancel
-any live warning, and about enough to do that once to every one, with a short reason. Answers have no
-limit, so enough of them can still use it up, and the desk then needs more memory. An `Idempotency-Key`
-doesn't get one refused, but a full desk doesn't keep its reply, so a repeat gets 409.
+any live warning, and about enough to do that once to every one, with a short reason. If they all have
+64 corners, the last 1% to 8% of the cancellations may need a restart. Answers have no limit, so enough
+of them can use up the room, and the desk then needs more memory. An `Idempotency-Key` doesn't get an
+answer or a cancellation refused, but a full desk doesn't keep its reply, so a repeat gets 409.
 
 A read gets 507 `over_memory` if its reply is too large, and is never cut short. Making a reply takes
-two to four times its size. A read may use 256 MB, or else what's free below 75% of the memory, less
-the 4 MB and the six times the largest warning above, but at least 4 MB. Reads that need over a 64th
-of what's free take turns.
+two to four times its size. A read may use what's free below 75% of the memory, less the 4 MB and the
+six times the largest warning above, but at least 4 MB and at most 256 MB. Every request that's under
+way takes a little, so a reply that only just fits may be refused on a busy server. A read that needs
+over a 64th of what's free logs `task stopped: Memory`, and starts again when it's its turn.
+
+## Other limits
+
+- Each change saves its whole warning again. One with 5,000 zones, 300 versions and four answers to
+  each took 10 GB of disk, and a start after a kill then took 40 to 66 s (slow/history.stet). Its
+  history is too large to send whole, so read it with `?version=`.
+- However much memory there is, `/spillovers` gets 507 with 600 warnings that each wait on 5,000 zones
+  with 32-character codes.
+- `/healthz` says 200 even when nothing can be saved.
+- An incomplete copy of a running desk's data may open without its latest changes, so stop the server
+  before copying it.
 
 ## What's proved
 
@@ -217,7 +230,8 @@ The store also checks these last three at each change, and a warning's own rules
   retries, crashes and failing disks.
 - That warnings of every kind and size can be answered, withdrawn and canceled when memory has no room
   for more (test/full.stet, test/large_warning.stet and test/stoppable.stet), even with keys
-  (test/keyed.stet and test/keys_change_nothing.stet).
+  (test/keyed.stet and test/keys_change_nothing.stet). The room that this takes was measured, and
+  slow/crowded.stet checks it at 256 MB.
 - That the server asks for enough memory as it starts (test/short_of_memory.stet).
 - That a reply which is too large is refused, and makes no other request fail (test/flooded.stet and
   test/large_reads.stet). That no route reads the store another way is checked by package.stet.
