@@ -2,8 +2,13 @@
 // may read warnings.
 import error
 import server/saved_state { Tx }
-import ./state { State }
+import ./state { admin_role, State }
 import ./warning { Signature }
+
+// A `Staff` has been checked already, but all that a proof knows is that it has some role.
+pub fn check_admin(tx: Tx) {
+  if tx.role < admin_role { fail error.forbidden() }
+}
 
 pub data Forecaster { name: Text, office: Text }
 

@@ -3,6 +3,7 @@ import error
 import json { Json }
 import server/http { Created, Request, Response, SignedIn, Staff }
 import server/verbs { Verbs }
+import ./access
 import ./names { Code, Name }
 import ./paging { Wanted }
 import ./reads
@@ -34,7 +35,8 @@ fn list(_: SignedIn<Text>, request: Request, wanted: Wanted) -> Response {
 }
 
 fn add(caller: Staff<Text>, request: Request, new: NewOffice) -> Response {
-  database.write(request, caller, (state, _) => {
+  database.write(request, caller, (state, tx) => {
+    access.check_admin(tx)
     if state.offices.has(new.code) {
       fail error.conflict("Another office has that code.", code: "code_taken")
     }

@@ -5,6 +5,7 @@ import json { Json }
 import server/auth
 import server/http { Created, Request, Response, Staff }
 import server/verbs { Verbs }
+import ./access
 import ./names { Code, Name }
 import ./offices
 import ./paging { Wanted }
@@ -59,6 +60,7 @@ fn add(caller: Staff<Text>, request: Request, new: NewUser) -> Response {
   token = auth.new_token()
   user = User { name: new.name, role: new.checked_role(), token_hash: codec.hex(token.hash) }
   response = database.write(request, caller, (state, tx) => {
+    access.check_admin(tx)
     if user.role is :forecaster(office) { offices.check_exists(state, office) }
     id = tx.new_id()
     state.users.insert(id, user)
@@ -69,7 +71,8 @@ fn add(caller: Staff<Text>, request: Request, new: NewUser) -> Response {
 }
 
 fn remove(caller: Staff<Text>, request: Request, id: Str) -> Response {
-  database.write(request, caller, (state, _) => {
+  database.write(request, caller, (state, tx) => {
+    access.check_admin(tx)
     _ = error.found(state.users.get(id))
     state.users.remove(id)
     http.empty(204)

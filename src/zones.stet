@@ -3,6 +3,7 @@ import error
 import json { Json }
 import server/http { Request, Response, SignedIn, Staff }
 import server/verbs { Verbs }
+import ./access
 import ./geometry { Point }
 import ./names { Code }
 import ./offices
@@ -39,6 +40,7 @@ fn list(_: SignedIn<Text>, request: Request, wanted: Wanted) -> Response {
 fn assign(caller: Staff<Text>, request: Request, code: Code, new: NewZone) -> Response {
   zone = Frozen.of(Zone { office: new.office, outline: outlines.read(new.outline) })
   database.write(request, caller, (state, tx) => {
+    access.check_admin(tx)
     offices.check_exists(state, zone.office)
     is_new = not state.zones.has(code)
     if is_new and state.zones.size() >= max_zones {
@@ -57,6 +59,7 @@ fn assign(caller: Staff<Text>, request: Request, code: Code, new: NewZone) -> Re
 
 fn remove(caller: Staff<Text>, request: Request, code: Code) -> Response {
   database.write(request, caller, (state, tx) => {
+    access.check_admin(tx)
     _ = error.found(state.zones.get(code))
     check_is_quiet(state, code, none, tx.now)
     state.zones.remove(code)
