@@ -46,8 +46,8 @@ This sets up two offices, and has one warn across their border:
 
 Data that an earlier release saved opens as it is, but a release from before zones were answered
 separately can't open what this one saves. That release's data takes up to a quarter more memory
-here, and no earlier release kept as much room. So before you upgrade a desk that's over a quarter full,
-add 40% to its memory, and then twice the room that's listed under "A crowded desk".
+here, and no earlier release kept as much room. So before you upgrade a desk that's over a fifth
+full, add 40% to its memory, and then twice the room that's listed under "A crowded desk".
 
 If the server starts with too little, it logs a line with a setting that's enough, such as
 `STET_MEMORY=330M`. It still serves, but refuses new warnings, and may refuse answers and
@@ -228,7 +228,7 @@ The store also checks these last three at each change, and a warning's own rules
   (src/upgrade.tests).
 - Tokens, that no later reply or log shows one, who may read what, requests at the same time,
   retries, crashes and failing disks.
-- That warnings of every kind and size can be answered, withdrawn and canceled when memory has no room
+- That small, wide, long and wordy warnings can be answered, withdrawn and canceled when memory has no room
   for more (test/full.stet, test/large_warning.stet and test/stoppable.stet), even with keys
   (test/keyed.stet and test/keys_change_nothing.stet). The room that this takes was measured, and
   slow/crowded.stet checks it at 256 MB.
