@@ -109,8 +109,8 @@ So 256 MB holds about 61,000 live warnings that have one version, 64 corners and
 
 Answers and cancellations go on up to 75%, and small ones up to 77%. There's room to answer or cancel
 any live warning, and about enough to do that once to every one, with a short reason. If they all have
-64 corners, the last 1% to 8% of the cancellations may need a restart. Answers have no limit, so enough
-of them can use up the room, and the desk then needs more memory. An `Idempotency-Key` doesn't get an
+64 corners, the last 1% to 8% of the cancellations may need a restart. Long reasons or
+many answers can use up the room sooner, and the desk then needs more memory. An `Idempotency-Key` doesn't get an
 answer or a cancellation refused, but a full desk doesn't keep its reply, so a repeat gets 409.
 
 A read gets 507 `over_memory` if its reply is too large, and is never cut short. Making a reply takes
@@ -121,11 +121,26 @@ over a 64th of what's free logs `task stopped: Memory`, and starts again when it
 
 ## Other limits
 
+- There can be 500 offices and 5,000 zones, and an outline can have 64 corners.
+- A code has up to 32 capital letters, digits or hyphens. A name or a hazard has up to 100
+  characters, and a reason up to 500. A body has up to 64 KiB, so an answer can name about 1,800 of
+  the longest codes.
+- A warning has to expire before the year 10000, and has no other limit on how long it lasts.
+- A warning can have 500 versions. It can then still be answered or canceled, but not even shrunk, so
+  its office has to cancel it and issue another.
+- An office gets 100 reversals for each warning. Answers have no other limit, but a warning that grew
+  past the store's 64 MiB for one change couldn't be answered or canceled. That would take about
+  30,000 answers with the longest reason.
+- Warnings are kept forever, in memory as well as on disk, so every desk fills in the end. Once they
+  fill the disk, an issue, an update or an extension gets 507, and small answers and cancellations go
+  on while a small reserve lasts.
 - Each change saves its whole warning again. One with 5,000 zones, 300 versions and four answers to
   each took 10 GB of disk, and a start after a kill then took 40 to 66 s (slow/history.stet). Its
   history is too large to send whole, so read it with `?version=`.
-- However much memory there is, `/spillovers` gets 507 with 600 warnings that each wait on 5,000 zones
-  with 32-character codes.
+- An office may have any number of live warnings, so one runaway client can make `/spillovers` too
+  large to send. Its neighbors then get 507, and have to page through `/warnings`. However much memory
+  there is, that takes about 600 warnings that each wait on 5,000 zones with 32-character codes, or
+  3,000 to 5,000 that each reach 500 offices. On a crowded desk it takes fewer.
 - `/healthz` says 200 even when nothing can be saved.
 - An incomplete copy of a running desk's data may open without its latest changes, so stop the server
   before copying it.
@@ -235,7 +250,7 @@ The store also checks these last three at each change, and a warning's own rules
 - That the server asks for enough memory as it starts (test/short_of_memory.stet).
 - That a reply which is too large is refused, and makes no other request fail (test/flooded.stet and
   test/large_reads.stet). That no route reads the store another way is checked by package.stet.
-- The limits on offices and zones, and speed. At the limits in NOTES.md, with 10,000 live warnings,
+- The limits on offices and zones, and speed. At the limits above, with 10,000 live warnings,
   a point takes about 7 ms, a cut 90 ms and the slowest extension 250 ms (slow/largest.stet).
   A zone list takes about 2 s if it has 5,000 zones and 500 versions since they were accepted
   (slow/answers.stet). That the search behind its `until` ends is only tested too.
