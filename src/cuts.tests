@@ -1,40 +1,23 @@
-// Cuts through the server. The first test has the ticket's cases: WEST has W1, from x 0 to 100, and
-// EAST has E1 and E2, from 100 to 200 and 200 to 300.
+// Cuts that are sent to the server. cut_shapes.tests measures what a cut leaves of more shapes.
 import json
 import tasks
-import server/scenarios { Reply, TestClient, kill, start }
+import server/scenarios { Reply, kill, start }
 import ./desk {
-  Change, add_office, assign_zone, change, covered_until, cut, forecaster, issue, refusal, respond,
-  revise, set_up_desk, spillovers_of, waiting, with_server, zones_of,
+  Change, Staff, change, cut, forecaster, refusal, respond, revise, set_up_desk, set_up_row,
+  spillovers_of, waiting, with_server,
 }
 import ./geometry { Polygon }
-import ./shapes { at, box, line, polygon }
+import ./shapes { at, box, line, polygon, span }
+import ./storm { Storm }
 
 with scenarios
-
-fn span(west: Int, east: Int) -> Polygon { box(west, 0, east, 100) }
 
 fn shows(reply: Reply, version: Int, outline: Polygon) -> Bool {
   reply.int_at("version") == version and reply.json_at("outline") == json.encode(outline.corners)
 }
 
-data Storm { wes: TestClient, id: Text }
-
-fn Storm.new(wes: TestClient, outline: Polygon) -> Storm {
-  Storm { wes, id: issue(wes, outline, at("10:00")).text_at("id") }
-}
-
-fn Storm.shown(self) -> Reply { @wes.get("/warnings/{@id}") }
-fn Storm.history(self) -> Reply { @wes.get("/warnings/{@id}/history") }
-fn Storm.update(self, sent: Change) -> Reply { revise(@wes, @id, "update", sent) }
-
-// Returns until when each of these points is covered, with "-" for one that isn't.
-fn Storm.points(self, xs: [Int]) -> Text {
-  xs.map(x => covered_until(@wes, x, 50).first() else "-").join(" ")
-}
-
-fn clear_the_ground_behind(storm: Storm, eve: TestClient) {
-  expect respond(eve, storm.id, "accept", 1).status() == 200
+fn clear_the_ground_behind(storm: Storm) {
+  expect respond(storm.eve, storm.id, "accept", 1).status() == 200
   expect shows(storm.update(cut(1, line((80, 100), (80, 0)))), 2, span(80, 250))
   expect storm.points([70, 80, 150, 220]) == "- 10:00 10:00 10:00"
   expect storm.history().text_at("versions.1.action") == "update"
@@ -48,21 +31,21 @@ fn cut_time_too_and_restart(storm: Storm) {
   for _ in 0..2 {
     expect shows(storm.shown(), 3, span(80, 200))
     expect storm.history().text_at("versions.2.reason") == "Weakening"
-    expect zones_of(storm.wes, storm.id) == ["E1 accepted 1 09:50", "W1 home 09:50"]
+    expect storm.zones() == ["E1 accepted 1 09:50", "W1 home 09:50"]
     expect storm.points([220]) == "-"
     kill()
     start([])
   }
 }
 
-fn take_nothing_or_everything(storm: Storm, eve: TestClient) {
+fn take_nothing_or_everything(storm: Storm) {
   expect shows(storm.update(cut(3, line((0, 100), (0, 0)))), 4, span(80, 200))
   expect refusal(storm.update(cut(4, line((0, 0), (0, 100))))) == "409 nothing_left"
 
   along_edge = line((200, 100), (200, 0))
   expect refusal(storm.update(cut(4, along_edge))) == "409 nothing_left"
   expect refusal(storm.update(cut(3, along_edge))) == "409 stale_version"
-  expect refusal(revise(eve, storm.id, "update", cut(4, along_edge))) == "403 other_office"
+  expect refusal(revise(storm.eve, storm.id, "update", cut(4, along_edge))) == "403 other_office"
   expect shows(storm.shown(), 4, span(80, 200)) and storm.shown().text_at("status") == "live"
 }
 
@@ -82,45 +65,40 @@ fn send_bad_cuts(storm: Storm) {
   expect shows(storm.shown(), 4, span(80, 200))
 }
 
-fn cut_off_a_spillover(storm: Storm, eve: TestClient) {
-  expect waiting(eve) == ["E1"]
+fn cut_off_a_spillover(storm: Storm) {
+  expect waiting(storm.eve) == ["E1"]
   reply = storm.update(cut(1, line((100, 0), (100, 100))))
   expect shows(reply, 2, polygon([(0, 0), (100, 0), (100, 50), (0, 100)]))
-  expect spillovers_of(reply) == [] and waiting(eve) == []
+  expect spillovers_of(reply) == [] and waiting(storm.eve) == []
 
   triangle = polygon([(0, 0), (100, 50), (0, 100)])
   expect shows(storm.update(cut(2, line((0, 0), (100, 50)))), 3, triangle)
 }
 
-fn run_out_of_corners(wes: TestClient) {
+fn run_out_of_corners(staff: Staff) {
   bowl = List.filled_by(64, n => (10 * n, 10 * n * n))
-  storm = Storm(wes, polygon(bowl))
+  storm = Storm(staff, polygon(bowl))
   expect refusal(storm.update(cut(1, line((5, 100), (5, 0))))) == "409 too_many_corners"
   expect shows(storm.update(cut(1, line((10, 100), (10, 0)))), 2, polygon(bowl[1..] + [(10, 630)]))
 }
 
 test "a forecaster cuts three warnings along lines" {
   with_server(() => {
-    for office in ["WEST", "EAST"] { _ = add_office(office) }
-    _ = assign_zone("W1", "WEST", span(0, 100))
-    _ = assign_zone("E1", "EAST", span(100, 200))
-    _ = assign_zone("E2", "EAST", span(200, 300))
-    (wes, eve) = (forecaster("Wes", "WEST"), forecaster("Eve", "EAST"))
-
-    storm = Storm(wes, span(50, 250))
-    clear_the_ground_behind(storm, eve)
+    staff = set_up_row()
+    storm = Storm(staff, span(50, 250))
+    clear_the_ground_behind(storm)
     cut_time_too_and_restart(storm)
-    take_nothing_or_everything(storm, eve)
+    take_nothing_or_everything(storm)
     send_bad_cuts(storm)
 
-    cut_off_a_spillover(Storm(wes, polygon([(0, 0), (200, 0), (0, 100)])), eve)
-    run_out_of_corners(wes)
+    cut_off_a_spillover(Storm(staff, polygon([(0, 0), (200, 0), (0, 100)])))
+    run_out_of_corners(staff)
   })
 }
 
 test "a cut follows an update's other rules" {
   with_server(() => {
-    storm = Storm(set_up_desk().wes, box(2, 2, 8, 8))
+    storm = Storm(set_up_desk(), box(2, 2, 8, 8))
     (fair, too_far) = (line((5, 1), (5, 0)), line((9, 1), (9, 0)))
     expect refusal(storm.update(Change { ..cut(1, fair), expires: at("10:01") })) == "409 adds_time"
     past = Change { ..cut(1, fair), expires: at("08:00") }
@@ -136,7 +114,7 @@ test "a cut follows an update's other rules" {
 test "no route but the update takes a cut" {
   with_server(() => {
     staff = set_up_desk()
-    storm = Storm(staff.wes, box(2, 2, 15, 8))
+    storm = Storm(staff, box(2, 2, 15, 8))
     fair = line((5, 1), (5, 0))
     expect revise(staff.wes, storm.id, "cancel", cut(1, fair)).status() == 400
     for verb in ["accept", "decline", "withdraw"] {
@@ -152,7 +130,7 @@ test "no route but the update takes a cut" {
 
 test "when two forecasters cut the same version at once, one is told to look again" {
   with_server(() => {
-    storm = Storm(set_up_desk().wes, box(2, 2, 8, 8))
+    storm = Storm(set_up_desk(), box(2, 2, 8, 8))
     colleague = forecaster("Will", "WEST")
     (left, right) = simulate(
       only: [],

@@ -3,7 +3,7 @@ import json
 import server/scenarios { Reply, TestClient, as_user }
 import ./geometry { Line, Point, Polygon }
 import ./main
-import ./shapes { box }
+import ./shapes { box, span }
 
 const admin_token = "a-long-token-for-the-administrator"
 
@@ -43,6 +43,17 @@ pub fn assign_zone(code: Str, office: Str, outline: Polygon) -> Reply {
 // Wes, Eve and Nora are forecasters at WEST, EAST and NORTH, and Rae is a reader.
 pub data Staff { wes: TestClient, eve: TestClient, nora: TestClient, rae: TestClient }
 
+fn set_up(zones: [(Str, Str, Polygon)]) -> Staff {
+  for code in ["WEST", "EAST", "NORTH"] { expect add_office(code).status() == 201 }
+  for (code, office, outline) in zones { expect assign_zone(code, office, outline).status() == 201 }
+  Staff {
+    wes: forecaster("Wes", "WEST"),
+    eve: forecaster("Eve", "EAST"),
+    nora: forecaster("Nora", "NORTH"),
+    rae: reader("Rae"),
+  }
+}
+
 // Sets up this map. The rest of it is in no zone.
 //
 //     20 +-------------+
@@ -52,16 +63,25 @@ pub data Staff { wes: TestClient, eve: TestClient, nora: TestClient, rae: TestCl
 //      0 +------+------+
 //        0      10     20
 pub fn set_up_desk() -> Staff {
-  for code in ["WEST", "EAST", "NORTH"] { expect add_office(code).status() == 201 }
-  expect assign_zone("W1", "WEST", box(0, 0, 10, 10)).status() == 201
-  expect assign_zone("E1", "EAST", box(10, 0, 20, 10)).status() == 201
-  expect assign_zone("N1", "NORTH", box(0, 10, 20, 20)).status() == 201
-  Staff {
-    wes: forecaster("Wes", "WEST"),
-    eve: forecaster("Eve", "EAST"),
-    nora: forecaster("Nora", "NORTH"),
-    rae: reader("Rae"),
-  }
+  set_up([
+    ("W1", "WEST", box(0, 0, 10, 10)),
+    ("E1", "EAST", box(10, 0, 20, 10)),
+    ("N1", "NORTH", box(0, 10, 20, 20)),
+  ])
+}
+
+// Sets up a map with room for cuts, on which EAST has two zones and NORTH has none.
+//
+//    100 +------+------+------+
+//        |  W1  |  E1  |  E2  |
+//      0 +------+------+------+
+//        0     100    200    300
+pub fn set_up_row() -> Staff {
+  set_up([
+    ("W1", "WEST", span(0, 100)),
+    ("E1", "EAST", span(100, 200)),
+    ("E2", "EAST", span(200, 300)),
+  ])
 }
 
 pub fn issue(client: TestClient, outline: Polygon, expires: Moment) -> Reply {

@@ -13,6 +13,9 @@ pub fn box(west: Int, south: Int, east: Int, north: Int) -> Polygon {
   polygon([(west, south), (east, south), (east, north), (west, north)])
 }
 
+// A box from y 0 to 100.
+pub fn span(west: Int, east: Int) -> Polygon { box(west, 0, east, 100) }
+
 pub fn line(from: (Int, Int), to: (Int, Int)) -> Line {
   Line { from: Point { x: from.0, y: from.1 }, to: Point { x: to.0, y: to.1 } }
 }

@@ -195,8 +195,7 @@ fn revise_both(edit model: Model, next: Drawing, wes: TestClient, id: Str) {
   expect history.json_at("versions.{version}.asks") == json.encode(asked)
 }
 
-// The ticket leaves the rounding open, so the model takes the server's outline, and
-// cut_shapes.tests judges that.
+// The model doesn't round crossings. It takes the server's outline, which cut_shapes.tests judges.
 fn cut_both(edit model: Model, edit rng: random.Rng, wes: TestClient, id: Str) {
   across = line((rng.below(8), map_size), (rng.below(8), -1))
   reply = revise(wes, id, "update", cut(model.drawings.size, across))

@@ -1,39 +1,10 @@
-// One storm after another on one server, with a neighbor who answers zone by zone. WEST has W1,
-// from x 0 to 100, and EAST has E1 and E2, from 100 to 200 and 200 to 300.
-import server/scenarios { Reply, TestClient, kill, start }
-import ./desk {
-  add_office, answer, answers_of, assign_zone, change, covered_until, forecaster, issue, refusal,
-  revise, spillovers_of, waiting, with_server, zones_of,
-}
-import ./geometry { Polygon }
-import ./shapes { at, box, polygon }
+// One storm after another on the map of `set_up_row`, with a neighbor who answers zone by zone.
+import server/scenarios { kill, start }
+import ./desk { answer, answers_of, refusal, set_up_row, spillovers_of, waiting, with_server }
+import ./shapes { at, box, polygon, span }
+import ./storm { Storm }
 
 with scenarios
-
-fn span(west: Int, east: Int) -> Polygon { box(west, 0, east, 100) }
-
-data Storm { wes: TestClient, eve: TestClient, id: Text }
-
-fn Storm.new(wes: TestClient, eve: TestClient, outline: Polygon) -> Storm {
-  Storm { wes, eve, id: issue(wes, outline, at("10:00")).text_at("id") }
-}
-
-fn Storm.shown(self) -> Reply { @wes.get("/warnings/{@id}") }
-fn Storm.zones(self) -> List<Text> { zones_of(@wes, @id) }
-
-// Returns until when each of these points is covered, with "-" for one that isn't.
-fn Storm.points(self, xs: [Int]) -> Text {
-  xs.map(x => covered_until(@wes, x, 50).first() else "-").join(" ")
-}
-
-fn Storm.revise(self, action: Str, outline: Polygon? = none, expires: Moment? = none) {
-  sent = change(@shown().int_at("version"), outline, expires)
-  expect revise(@wes, @id, action, sent).status() == 200
-}
-
-fn Storm.answer(self, verb: Str, zones: Str? = none, reason: Str? = "It's moving.") -> Reply {
-  answer(@eve, @id, verb, @shown().int_at("version"), zones, reason)
-}
 
 fn take_one_zone_and_leave_another(storm: Storm) {
   expect storm.zones() == ["E1 pending 1", "E2 pending 1", "W1 home 10:00"]
@@ -122,20 +93,15 @@ fn run_out_of_reversals(storm: Storm) {
 
 test "a neighbor answers three storms zone by zone, and changes their answers" {
   with_server(() => {
-    for office in ["WEST", "EAST"] { _ = add_office(office) }
-    _ = assign_zone("W1", "WEST", span(0, 100))
-    _ = assign_zone("E1", "EAST", span(100, 200))
-    _ = assign_zone("E2", "EAST", span(200, 300))
-    (wes, eve) = (forecaster("Wes", "WEST"), forecaster("Eve", "EAST"))
-
-    storm = Storm(wes, eve, span(50, 250))
+    staff = set_up_row()
+    storm = Storm(staff, span(50, 250))
     take_one_zone_and_leave_another(storm)
     reverse_a_decline(storm)
     add_ground_and_withdraw(storm)
     add_time_and_restart(storm)
     shrink_grow_and_cancel(storm)
 
-    keep_only_ground_at_home(Storm(wes, eve, polygon([(50, 0), (150, 0), (50, 100)])))
-    run_out_of_reversals(Storm(wes, eve, span(50, 150)))
+    keep_only_ground_at_home(Storm(staff, polygon([(50, 0), (150, 0), (50, 100)])))
+    run_out_of_reversals(Storm(staff, span(50, 150)))
   })
 }
