@@ -1,6 +1,6 @@
 import server/scenarios { anonymous, move_clock, wait }
 import ./desk {
-  admin, assign_zone, change, covered_until, issue, refusal, respond, revise, set_up_desk,
+  admin, answer, assign_zone, change, covered_until, issue, refusal, revise, set_up_desk,
   spillovers_of, with_server,
 }
 import ./shapes { at, box }
@@ -80,7 +80,7 @@ test "a revived warning doesn't ask again an office that had answered, until it'
   with_server(() => {
     staff = set_up_desk()
     id = issue(staff.wes, box(8, 2, 15, 8), at("10:00")).text_at("id")
-    _ = respond(staff.eve, id, "accept", 1)
+    _ = answer(staff.eve, id, "accept", 1)
     _ = revise(staff.wes, id, "extend", change(1, box(2, 2, 15, 8)))
     move_clock(2h)
     expect assign_zone("W1", "EAST", box(0, 0, 10, 10)).status() == 200
@@ -90,7 +90,7 @@ test "a revived warning doesn't ask again an office that had answered, until it'
     expect covered_until(staff.rae, 3, 5) == []
 
     _ = revise(staff.wes, id, "extend", change(3, expires: at("10:01")))
-    expect respond(staff.eve, id, "accept", 4).status() == 200
+    expect answer(staff.eve, id, "accept", 4).status() == 200
     expect covered_until(staff.rae, 3, 5) == ["10:01"]
   })
 }
@@ -99,7 +99,7 @@ test "a revived warning covers declined ground that has since become its own off
   with_server(() => {
     staff = set_up_desk()
     id = issue(staff.wes, box(2, 2, 15, 8), at("10:00")).text_at("id")
-    _ = respond(staff.eve, id, "decline", 1)
+    _ = answer(staff.eve, id, "decline", 1)
     move_clock(2h)
     expect assign_zone("E1", "WEST", box(10, 0, 20, 10)).status() == 200
 
@@ -118,7 +118,7 @@ test "a clock that steps back under a minute revives a warning only for readers"
 
     move_clock(-40s)
     expect covered_until(staff.rae, 5, 5) == ["10:00"]
-    expect refusal(respond(staff.eve, id, "accept", 1)) == "409 not_live"
+    expect refusal(answer(staff.eve, id, "accept", 1)) == "409 not_live"
     expect refusal(revise(staff.wes, id, "cancel", change(1))) == "409 not_live"
 
     wait(40s)

@@ -3,7 +3,7 @@ import json
 import tasks
 import server/scenarios { Reply, kill, start }
 import ./desk {
-  Change, Staff, change, cut, forecaster, refusal, respond, revise, set_up_desk, set_up_row,
+  Change, Staff, answer, change, cut, forecaster, refusal, revise, set_up_desk, set_up_row,
   spillovers_of, waiting, with_server,
 }
 import ./geometry { Polygon }
@@ -17,7 +17,7 @@ fn shows(reply: Reply, version: Int, outline: Polygon) -> Bool {
 }
 
 fn clear_the_ground_behind(storm: Storm) {
-  expect respond(storm.eve, storm.id, "accept", 1).status() == 200
+  expect answer(storm.eve, storm.id, "accept", 1).status() == 200
   expect shows(storm.update(cut(1, line((80, 100), (80, 0)))), 2, span(80, 250))
   expect storm.points([70, 80, 150, 220]) == "- 10:00 10:00 10:00"
   expect storm.history().text_at("versions.1.action") == "update"

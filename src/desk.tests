@@ -3,7 +3,7 @@ import json
 import server/scenarios { Reply, TestClient, as_user }
 import ./geometry { Line, Point, Polygon }
 import ./main
-import ./shapes { box, span }
+import ./shapes { box, clock_in, span }
 
 const admin_token = "a-long-token-for-the-administrator"
 
@@ -15,6 +15,10 @@ pub fn with_files(files: [(Str, [u8])], scene: fn()) {
 
 pub fn admin() -> TestClient {
   as_user("root").with_header("authorization", "Bearer {admin_token}")
+}
+
+pub fn with_key(client: TestClient, key: Str) -> TestClient {
+  client.with_header("idempotency-key", key)
 }
 
 pub fn add_office(code: Str) -> Reply {
@@ -109,21 +113,18 @@ pub fn revise(client: TestClient, id: Str, action: Str, sent: Change) -> Reply {
   client.post("/warnings/{id}/{action}", json.encode(sent))
 }
 
-// `verb` is "accept" or "decline".
-pub fn respond(client: TestClient, id: Str, verb: Str, based_on: Int) -> Reply {
-  client.post("/warnings/{id}/{verb}", json.object().put("based_on", based_on).finish())
-}
+pub const a_reason = "We looked at the radar."
 
 data Answer is json.Json { based_on: Int, zones: List<Text>?, reason: Text? }
 
-// Answers the zones whose codes are in `zones`, with spaces between them.
+// `verb` is "accept", "decline" or "withdraw", and `zones` has codes with spaces between them.
 pub fn answer(
   client: TestClient,
   id: Str,
   verb: Str,
   based_on: Int,
-  zones: Str?,
-  reason: Str? = "We looked at the radar.",
+  zones: Str? = none,
+  reason: Str? = none,
 ) -> Reply {
   codes = zones.map(text => text.words().map(code => copy code))
   client.post("/warnings/{id}/{verb}", json.encode(Answer { based_on, zones: codes, reason }))
@@ -158,7 +159,7 @@ pub fn zones_of(client: TestClient, id: Str) -> List<Text> {
   listed = json.try_decode<ZoneList>(client.get("/warnings/{id}/zones").body) else panic("no list")
   listed.zones.map(zone => {
     asked_in = zone.asked_in.map(number => " {number}") else ""
-    until = zone.until.map(moment => " {moment[11..16]}") else ""
+    until = zone.until.map(moment => " {clock_in(moment)}") else ""
     "{zone.code} {zone.status}{asked_in}{until}"
   })
 }
@@ -170,10 +171,7 @@ fn codes_at(reply: Reply, path: Str) -> Text {
 // Returns when each warning that covers the point ends there, as in ["09:30", "10:00"].
 pub fn covered_until(client: TestClient, x: Int, y: Int) -> List<Text> {
   reply = client.get("/coverage?x={x}&y={y}")
-  List.filled_by(
-    reply.int_at("warnings.size"),
-    i => copy reply.text_at("warnings.{i}.until")[11..16],
-  )
+  List.filled_by(reply.int_at("warnings.size"), i => clock_in(reply.text_at("warnings.{i}.until")))
 }
 
 // Returns the status and the error's code, as in "409 code_taken".

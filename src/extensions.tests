@@ -1,8 +1,8 @@
 import tasks
 import server/scenarios { wait }
 import ./desk {
-  Change, Staff, assign_zone, waiting, change, covered_until, issue, refusal, respond, revise,
-  set_up_desk, spillovers_of, with_server,
+  Change, Staff, answer, assign_zone, change, covered_until, issue, refusal, revise, set_up_desk,
+  spillovers_of, waiting, with_server,
 }
 import ./shapes { at, box, polygon }
 
@@ -11,7 +11,7 @@ with scenarios
 // Issues a warning until 10:00 that reaches from WEST to x = 13, and has EAST accept it.
 fn accepted_warning(staff: Staff) -> Text {
   id = issue(staff.wes, box(5, 2, 13, 8), at("10:00")).text_at("id")
-  expect respond(staff.eve, id, "accept", 1).status() == 200
+  expect answer(staff.eve, id, "accept", 1).status() == 200
   id
 }
 
@@ -51,8 +51,8 @@ test "an acceptance stays in effect, but doesn't cover ground that's added later
     expect extended.int_at("spillovers.0.last_accepted") == 1
     expect covered_until(staff.rae, 13, 5) == ["10:00"] and covered_until(staff.rae, 14, 5) == []
 
-    expect refusal(respond(staff.eve, id, "accept", 1)) == "409 stale_version"
-    expect respond(staff.eve, id, "decline", 2).status() == 200
+    expect refusal(answer(staff.eve, id, "accept", 1)) == "409 stale_version"
+    expect answer(staff.eve, id, "decline", 2).status() == 200
     expect covered_until(staff.rae, 13, 5) == ["10:00"] and covered_until(staff.rae, 14, 5) == []
   })
 }
@@ -66,7 +66,7 @@ test "ground that's given up and added again needs a new acceptance" {
       == ["EAST pending"]
     expect covered_until(staff.rae, 11, 5) == ["10:00"] and covered_until(staff.rae, 12, 5) == []
 
-    _ = respond(staff.eve, id, "accept", 3)
+    _ = answer(staff.eve, id, "accept", 3)
     expect covered_until(staff.rae, 12, 5) == ["10:00"]
   })
 }
@@ -94,7 +94,7 @@ test "an acceptance ends when the version that was accepted would have" {
 
     wait(1h, jumps: 2)
     expect covered_until(staff.rae, 12, 5) == []
-    _ = respond(staff.eve, id, "accept", 2)
+    _ = answer(staff.eve, id, "accept", 2)
     expect covered_until(staff.rae, 12, 5) == ["11:00"]
   })
 }
@@ -115,11 +115,11 @@ test "an extension asks again only about the zones that it adds to" {
     _ = assign_zone("E2", "EAST", box(20, 0, 30, 10))
     id = issue(staff.wes, box(5, 2, 25, 8), at("10:00")).text_at("id")
     expect waiting(staff.eve) == ["E1 E2"]
-    _ = respond(staff.eve, id, "decline", 1)
+    _ = answer(staff.eve, id, "decline", 1)
 
     _ = revise(staff.wes, id, "extend", change(1, box(5, 2, 28, 8)))
     expect waiting(staff.eve) == ["E2"]
-    accepted = respond(staff.eve, id, "accept", 2)
+    accepted = answer(staff.eve, id, "accept", 2)
     expect spillovers_of(accepted) == ["EAST mixed"]
       and accepted.int_at("spillovers.0.asked_in") == 2
     expect covered_until(staff.rae, 15, 5) == [] and covered_until(staff.rae, 20, 5) == ["10:00"]
@@ -136,13 +136,13 @@ test "a neighbor is asked again about a sliver between two slanted edges" {
   with_server(() => {
     staff = set_up_desk()
     id = issue(staff.wes, polygon([(2, 2), (11, 5), (2, 8)]), at("10:00")).text_at("id")
-    _ = respond(staff.eve, id, "accept", 1)
+    _ = answer(staff.eve, id, "accept", 1)
 
     // The corner that moves is at home, and EAST gains no whole-number point.
     wider = polygon([(2, 1), (11, 5), (2, 8)])
     expect spillovers_of(revise(staff.wes, id, "extend", change(1, wider))) == ["EAST pending"]
     expect staff.eve.get("/spillovers").text_at("warnings.0.id") == id
-    expect spillovers_of(respond(staff.eve, id, "accept", 2)) == ["EAST accepted"]
+    expect spillovers_of(answer(staff.eve, id, "accept", 2)) == ["EAST accepted"]
   })
 }
 
@@ -153,7 +153,7 @@ test "an acceptance that races with an extension never covers the new ground" {
     (accepted, extended) = simulate(
       only: [],
       () => tasks.all(
-        () => respond(staff.eve, id, "accept", 1),
+        () => answer(staff.eve, id, "accept", 1),
         () => revise(staff.wes, id, "extend", change(1, box(5, 2, 16, 8))),
       ),
     )

@@ -1,6 +1,6 @@
 import server/scenarios { Reply, anonymous, kill, start }
 import ./desk {
-  Staff, admin, answer, assign_zone, change, issue, respond, revise, set_up_desk, with_server,
+  Staff, a_reason, admin, answer, assign_zone, change, issue, revise, set_up_desk, with_server,
 }
 import ./shapes { at, box }
 
@@ -11,7 +11,7 @@ test "a reader sees who extended a warning, why, what that added and who answere
     staff = set_up_desk()
     id = issue(staff.wes, box(2, 2, 8, 8), at("10:00")).text_at("id")
     _ = revise(staff.wes, id, "extend", change(1, box(2, 2, 13, 8)))
-    _ = respond(staff.eve, id, "accept", 2)
+    _ = answer(staff.eve, id, "accept", 2)
     _ = revise(staff.wes, id, "extend", change(2, expires: at("11:00")))
     _ = revise(staff.wes, id, "update", change(3, box(2, 2, 12, 8)))
     _ = revise(staff.wes, id, "cancel", change(4))
@@ -47,7 +47,7 @@ test "a past version reads the same after answers, revisions, its author's remov
     first = staff.rae.get(path)
     expect first.json_at("versions.0.outline") == json.encode(box(2, 2, 13, 8).corners)
 
-    _ = respond(staff.eve, id, "decline", 1)
+    _ = answer(staff.eve, id, "decline", 1)
     _ = revise(staff.wes, id, "update", change(1, box(2, 2, 8, 8), at("09:30")))
     expect admin().delete("/users/{first.text_at("versions.0.by.id")}").status() == 204
     kill()
@@ -64,11 +64,11 @@ fn issue_and_answer(staff: Staff) -> Text {
   expect assign_zone("E2", "EAST", box(20, 0, 30, 10)).status() == 201
   id = issue(staff.wes, box(5, 0, 25, 10), at("10:00")).text_at("id")
   replies = [
-    answer(staff.eve, id, "accept", 1, "E1"),
+    answer(staff.eve, id, "accept", 1, "E1", a_reason),
     revise(staff.wes, id, "update", change(1, box(6, 0, 25, 10))),
-    answer(staff.eve, id, "accept", 1, "E2"),
+    answer(staff.eve, id, "accept", 1, "E2", a_reason),
     revise(staff.wes, id, "extend", change(2, box(6, 0, 28, 10))),
-    respond(staff.eve, id, "decline", 3),
+    answer(staff.eve, id, "decline", 3),
   ]
 
   expect replies.all(reply => reply.status() == 200)

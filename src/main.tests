@@ -2,24 +2,21 @@
 import tasks
 import server/access_test { Customer }
 import server/request_search
-import server/scenarios { Reply, TestClient, as_user, wait }
+import server/scenarios { Reply, as_user, wait }
 import ./desk {
-  Staff, add_forecaster, add_office, admin, answer, answers_of, assign_zone, change, covered_until,
-  cut, forecaster, issue, reader, refusal, respond, revise, set_up_desk, spillovers_of, with_server,
+  Staff, a_reason, add_forecaster, add_office, admin, answer, answers_of, assign_zone, change,
+  covered_until, cut, forecaster, issue, reader, refusal, revise, set_up_desk, spillovers_of,
+  with_key, with_server,
 }
 import ./shapes { at, box, line }
 
 with scenarios
 
-fn with_key(client: TestClient, key: Str) -> TestClient {
-  client.with_header("idempotency-key", key)
-}
-
 // Each of these has its own key, so that it can be sent again.
 fn issue_accept_and_extend(staff: Staff, id: Str) -> List<Reply> {
   [
     issue(with_key(staff.wes, "issue"), box(0, 0, 1, 1), at("10:00")),
-    respond(with_key(staff.eve, "accept"), id, "accept", 1),
+    answer(with_key(staff.eve, "accept"), id, "accept", 1),
     revise(with_key(staff.wes, "extend"), id, "extend", change(1, box(2, 2, 13, 8))),
   ]
 }
@@ -43,14 +40,14 @@ test "whatever fails, what was acknowledged is kept, and a retry doesn't do it t
 }
 
 fn withdraw_e1(staff: Staff, id: Str) -> Reply {
-  answer(with_key(staff.eve, "withdraw"), id, "withdraw", 1, "E1")
+  answer(with_key(staff.eve, "withdraw"), id, "withdraw", 1, "E1", a_reason)
 }
 
 test "whatever fails, a withdrawal that was acknowledged is kept, and is recorded once" {
   with_server(() => {
     staff = set_up_desk()
     id = issue(staff.wes, box(5, 2, 13, 8), at("10:00")).text_at("id")
-    _ = respond(staff.eve, id, "accept", 1)
+    _ = answer(staff.eve, id, "accept", 1)
     reply = simulate(() => withdraw_e1(staff, id))
     if reply.end is :status(200) { expect covered_until(staff.rae, 12, 5) == [] }
 
@@ -107,15 +104,15 @@ fn set_up_region(name: Str) -> Customer {
   (narrow, wide) = (box(2, south, 12, south + 8), box(2, south, 15, south + 8))
   ids = List.filled_by(3, _ => issue(issuer, wide, at("23:00")).text_at("id"))
   _ = covered_until(watcher, 5, south + 5)
-  _ = respond(answerer, ids[0], "accept", 1)
+  _ = answer(answerer, ids[0], "accept", 1)
   _ = revise(issuer, ids[0], "update", change(1, narrow, at("22:00")))
   _ = revise(issuer, ids[0], "extend", change(2, wide, at("23:00")))
-  _ = respond(answerer, ids[0], "decline", 3)
+  _ = answer(answerer, ids[0], "decline", 3)
   for verb in ["withdraw", "accept"] {
-    _ = answer(answerer, ids[0], verb, 3, "{neighbor} FAR-{region}")
+    _ = answer(answerer, ids[0], verb, 3, "{neighbor} FAR-{region}", a_reason)
   }
 
-  _ = answer(answerer, ids[0], "withdraw", 3, neighbor)
+  _ = answer(answerer, ids[0], "withdraw", 3, neighbor, a_reason)
   _ = revise(issuer, ids[1], "update", cut(1, line((4, south + 9), (3, south))))
   _ = revise(issuer, ids[1], "cancel", change(2))
 

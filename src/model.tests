@@ -3,10 +3,10 @@
 import random
 import server/scenarios { TestClient, move_clock }
 import ./desk {
-  Staff, change, covered_until, issue, respond, revise, set_up_desk, spillovers_of, with_server,
+  Staff, answer, change, covered_until, issue, revise, set_up_desk, spillovers_of, with_server,
 }
 import ./geometry
-import ./shapes { at, box }
+import ./shapes { at, box, clock_in }
 
 // Squares are 2 wide, so their centers are on no border. These are all of a test's warnings'
 // squares.
@@ -116,7 +116,7 @@ fn take_step(edit model: Model, edit rng: random.Rng, staff: Staff, id: Str) {
     25..=35 => {
       (office, client) = if rng.below(2) == 0 { ("EAST", staff.eve) } else { ("NORTH", staff.nora) }
       (accepts, seen) = (rng.below(3) > 0, version - rng.below(2))
-      reply = respond(client, id, if accepts { "accept" } else { "decline" }, seen)
+      reply = answer(client, id, if accepts { "accept" } else { "decline" }, seen)
       expect (reply.status() == 200) == model.respond(office, accepts, seen)
     }
     36..=38 => {
@@ -139,7 +139,7 @@ fn expect_agreement(model: Model, client: TestClient, id: Str) {
     == model.statuses.map((office, status) => "{office} {status}").sorted()
   for square in squares {
     until = model.covered.get(square) else 0
-    expected: List<Text> = if model.now < until { [copy "{moment(until)}"[11..16]] } else { [] }
+    expected: List<Text> = if model.now < until { [clock_in("{moment(until)}")] } else { [] }
     expect covered_until(client, square.0, square.1) == expected
   }
 }

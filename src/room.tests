@@ -1,5 +1,7 @@
 import server/scenarios { main_host, wait }
-import ./desk { answer, change, covered_until, issue, revise, set_up_desk, with_server }
+import ./desk {
+  a_reason, answer, change, covered_until, issue, revise, set_up_desk, with_key, with_server,
+}
 import ./geometry { Point, Polygon }
 import ./shapes { at }
 
@@ -15,12 +17,9 @@ test "a full disk refuses new warnings, but not an answer or a cancellation that
     main_host().edit_disk(disk => disk.free_bytes = 0)
 
     expect issue(staff.wes, outline, at("10:00")).status() == 507
-    (wes, nora) = (
-      staff.wes.with_header("idempotency-key", "a"),
-      staff.nora.with_header("idempotency-key", "b"),
-    )
-    expect answer(nora, id, "accept", 1, "N1").status() == 200
-    expect answer(nora, id, "accept", 1, "N1").text_at("error") == "already_done"
+    (wes, nora) = (with_key(staff.wes, "a"), with_key(staff.nora, "b"))
+    expect answer(nora, id, "accept", 1, "N1", a_reason).status() == 200
+    expect answer(nora, id, "accept", 1, "N1", a_reason).text_at("error") == "already_done"
     expect revise(wes, id, "cancel", change(1)).status() == 200
     expect covered_until(staff.rae, 0, 0) == []
   })

@@ -25,6 +25,9 @@ pub fn at(clock: Str) -> Moment {
   time.parse("2027-03-01T{clock}:00Z") else panic("that's no time")
 }
 
+// Returns the "10:30" of a time in RFC 3339.
+pub fn clock_in(timestamp: Str) -> Text { copy timestamp[11..16] }
+
 pub fn until(clock: Str, outline: Polygon) -> Extent { Extent { outline, expires: at(clock) } }
 
 // Wes is the forecaster at WEST, and Eve at EAST.

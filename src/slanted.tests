@@ -4,12 +4,12 @@ import json
 import random
 import server/scenarios { TestClient }
 import ./desk {
-  add_office, answer, assign_zone, change, covered_until, cut, forecaster, issue, refusal, revise,
-  spillovers_of, waiting, with_server, zones_of,
+  a_reason, add_office, answer, assign_zone, change, covered_until, cut, forecaster, issue, refusal,
+  revise, spillovers_of, waiting, with_server, zones_of,
 }
 import ./geometry { Point, Polygon }
 import ./plain_geometry { has, has_all_shared, overlap, random_shape, share_inside }
-import ./shapes { at, line, polygon }
+import ./shapes { at, clock_in, line, polygon }
 
 const map_size = 13
 
@@ -143,7 +143,7 @@ fn Model.covered_until(self, x: Int, y: Int) -> List<Text> {
   if ends == 0 { [] } else { [clock(ends)] }
 }
 
-fn clock(minutes: Int) -> Text { copy "{at("09:00") + 1m * minutes}"[11..16] }
+fn clock(minutes: Int) -> Text { clock_in("{at("09:00") + 1m * minutes}") }
 
 // Returns the zone's line in the zone list, if it has one.
 fn Model.listed(self, i: Int) -> Text? {
@@ -222,7 +222,7 @@ fn answer_both(edit model: Model, edit rng: random.Rng, clients: [TestClient], i
   verb = ["accept", "accept", "accept", "decline", "withdraw"][rng.below(5)]
   named = choices[who][rng.below(choices[who].size)]
   codes = named.map(list => list.map(i => "Z{i}").join(" "))
-  reply = answer(clients[who], id, verb, seen, codes)
+  reply = answer(clients[who], id, verb, seen, codes, a_reason)
   expect (reply.status() == 200) == model.respond(neighbors[who], verb, seen, named)
 }
 

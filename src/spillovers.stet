@@ -81,16 +81,16 @@ fn zones_waiting(live: Warning, office: Str, zones: Zones) -> List<Text> {
 data Sent is Json { based_on: Int, zones: List<Text>?, reason: Reason? }
 
 fn accept(caller: SignedIn<Text>, request: Request, id: Str, sent: Sent) -> Response {
-  answer(caller, request, id, sent, :accepted)
+  give_answer(caller, request, id, sent, :accepted)
 }
 
 fn decline(caller: SignedIn<Text>, request: Request, id: Str, sent: Sent) -> Response {
-  answer(caller, request, id, sent, :declined)
+  give_answer(caller, request, id, sent, :declined)
 }
 
 fn withdraw(caller: SignedIn<Text>, request: Request, id: Str, sent: Sent) -> Response {
   _ = error.check_field("zones", sent.zones, "is needed")
-  answer(caller, request, id, sent, :withdrawn)
+  give_answer(caller, request, id, sent, :withdrawn)
 }
 
 fn read_zones(codes: [Text]) -> Set<Text> {
@@ -102,7 +102,7 @@ fn read_zones(codes: [Text]) -> Set<Text> {
   )
 }
 
-fn answer(
+fn give_answer(
   caller: SignedIn<Text>,
   request: Request,
   id: Str,

@@ -1,7 +1,7 @@
 import tasks
 import server/scenarios { wait }
 import ./desk {
-  assign_zone, change, covered_until, forecaster, issue, refusal, respond, revise, set_up_desk,
+  answer, assign_zone, change, covered_until, forecaster, issue, refusal, revise, set_up_desk,
   spillovers_of, with_server,
 }
 import ./shapes { at, box, polygon }
@@ -16,11 +16,11 @@ test "a spillover takes effect only in the zones of the office that accepts it" 
     expect spillovers_of(issued) == ["EAST pending", "NORTH pending"]
     expect covered_until(staff.rae, 12, 7) == []
 
-    expect spillovers_of(respond(staff.eve, id, "accept", 1)) == ["EAST accepted", "NORTH pending"]
+    expect spillovers_of(answer(staff.eve, id, "accept", 1)) == ["EAST accepted", "NORTH pending"]
     expect covered_until(staff.rae, 12, 7) == ["10:00"]
     expect covered_until(staff.rae, 16, 7) == [] and covered_until(staff.rae, 12, 12) == []
 
-    expect spillovers_of(respond(staff.nora, id, "decline", 1))
+    expect spillovers_of(answer(staff.nora, id, "decline", 1))
       == ["EAST accepted", "NORTH declined"]
     expect covered_until(staff.rae, 12, 12) == [] and covered_until(staff.rae, 7, 7) == ["10:00"]
   })
@@ -50,19 +50,19 @@ test "only the neighbor answers, once, about a version that exists, while it's l
     staff = set_up_desk()
     id = issue(staff.wes, box(5, 2, 15, 8), at("10:00")).text_at("id")
     late = issue(staff.wes, box(5, 2, 15, 8), at("09:30")).text_at("id")
-    expect refusal(respond(staff.wes, id, "accept", 1)) == "403 no_spillover"
-    expect refusal(respond(staff.nora, id, "accept", 1)) == "403 no_spillover"
-    expect refusal(respond(staff.rae, id, "accept", 1)) == "403 not_a_forecaster"
-    expect respond(staff.eve, "none", "accept", 1).status() == 404
+    expect refusal(answer(staff.wes, id, "accept", 1)) == "403 no_spillover"
+    expect refusal(answer(staff.nora, id, "accept", 1)) == "403 no_spillover"
+    expect refusal(answer(staff.rae, id, "accept", 1)) == "403 not_a_forecaster"
+    expect answer(staff.eve, "none", "accept", 1).status() == 404
     for version in [0, 2] {
-      expect refusal(respond(staff.eve, id, "accept", version)) == "409 stale_version"
+      expect refusal(answer(staff.eve, id, "accept", version)) == "409 stale_version"
     }
 
-    expect respond(staff.eve, id, "decline", 1).status() == 200
-    expect refusal(respond(staff.eve, id, "accept", 1)) == "409 already_answered"
+    expect answer(staff.eve, id, "decline", 1).status() == 200
+    expect refusal(answer(staff.eve, id, "accept", 1)) == "409 already_answered"
 
     wait(30m, jumps: 2)
-    expect refusal(respond(staff.eve, late, "accept", 1)) == "409 not_live"
+    expect refusal(answer(staff.eve, late, "accept", 1)) == "409 not_live"
   })
 }
 
@@ -73,11 +73,11 @@ test "an update keeps the answers, shrinks what was accepted, and withdraws what
     _ = revise(staff.wes, id, "update", change(1, box(5, 5, 14, 15)))
 
     // Version 2 has nothing that Eve didn't see in version 1.
-    expect respond(staff.eve, id, "accept", 1).status() == 200
+    expect answer(staff.eve, id, "accept", 1).status() == 200
     updated = revise(staff.wes, id, "update", change(2, box(5, 5, 12, 10), at("09:45")))
     expect spillovers_of(updated) == ["EAST accepted"]
     expect covered_until(staff.rae, 12, 7) == ["09:45"] and covered_until(staff.rae, 13, 7) == []
-    expect refusal(respond(staff.nora, id, "accept", 3)) == "403 no_spillover"
+    expect refusal(answer(staff.nora, id, "accept", 3)) == "403 no_spillover"
 
     _ = revise(staff.wes, id, "cancel", change(3))
     expect covered_until(staff.rae, 12, 7) == []
@@ -91,7 +91,7 @@ test "a forecaster sees the live warnings that are waiting for their office" {
       issue(staff.wes, box(5, 2, 15, 8), at(clock)).text_at("id")
     })
 
-    _ = respond(staff.eve, ids[2], "accept", 1)
+    _ = answer(staff.eve, ids[2], "accept", 1)
     _ = revise(staff.wes, ids[3], "cancel", change(1))
     wait(30m, jumps: 2)
     pending = staff.eve.get("/spillovers")
@@ -110,8 +110,8 @@ test "when two forecasters answer at once, only one answer counts" {
     (yes, no) = simulate(
       only: [],
       () => tasks.all(
-        () => respond(staff.eve, id, "accept", 1),
-        () => respond(colleague, id, "decline", 1),
+        () => answer(staff.eve, id, "accept", 1),
+        () => answer(colleague, id, "decline", 1),
       ),
     )
 

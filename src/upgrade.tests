@@ -4,7 +4,7 @@
 // y 0 to 100, and E3 (300 to 400) from y 100 to 200. WEST issued each warning, until 10:00.
 import server/scenarios { TestClient, kill, start }
 import ./desk {
-  admin, answer, change, forecaster, respond, revise, spillovers_of, waiting, with_files, zones_of,
+  a_reason, admin, answer, change, forecaster, revise, spillovers_of, waiting, with_files, zones_of,
 }
 import ./shapes { box }
 
@@ -44,13 +44,13 @@ test "each zone of a saved warning starts with its office's status" {
   with_old_data(() => {
     (wes, eve) = (forecaster("Wes", "WEST"), forecaster("Eve", "EAST"))
     expect waiting(eve) == ["E1 E2"]
-    expect respond(eve, extended, "accept", 1).text_at("error") == "stale_version"
-    expect spillovers_of(respond(eve, extended, "decline", 2)) == ["EAST declined"]
+    expect answer(eve, extended, "accept", 1).text_at("error") == "stale_version"
+    expect spillovers_of(answer(eve, extended, "decline", 2)) == ["EAST declined"]
     expect covers(eve, extended, 150) and covers(eve, extended, 220)
 
     _ = revise(wes, declined, "extend", change(1, box(50, 0, 280, 100)))
     expect waiting(eve) == ["E2"]
-    expect spillovers_of(respond(eve, declined, "accept", 2)) == ["EAST mixed"]
+    expect spillovers_of(answer(eve, declined, "accept", 2)) == ["EAST mixed"]
     expect covers(eve, declined, 270) and not covers(eve, declined, 150)
   })
 }
@@ -68,7 +68,7 @@ test "a saved acceptance counts for each zone, and one can be withdrawn" {
     expect zones_of(eve, accepted)
       == ["E1 accepted 1 10:00", "E2 accepted 1 10:00", "W1 home 10:00"]
     expect zones_of(eve, extended) == ["E1 pending 2 10:00", "E2 pending 2 10:00", "W1 home 10:00"]
-    expect spillovers_of(answer(eve, accepted, "withdraw", 1, "E1")) == ["EAST mixed"]
+    expect spillovers_of(answer(eve, accepted, "withdraw", 1, "E1", a_reason)) == ["EAST mixed"]
 
     kill()
     start([])
@@ -83,9 +83,9 @@ test "a saved acceptance counts for each zone, and one can be withdrawn" {
 test "a saved decline can be reversed in one zone, and only in those that the outline reaches" {
   with_old_data(() => {
     eve = forecaster("Eve", "EAST")
-    expect answer(eve, declined, "accept", 1, "E3").text_at("error") == "no_spillover"
-    expect answer(eve, declined, "accept", 1, "E2", none).text_at("error") == "needs_reason"
-    expect spillovers_of(answer(eve, declined, "accept", 1, "E2")) == ["EAST mixed"]
+    expect answer(eve, declined, "accept", 1, "E3", a_reason).text_at("error") == "no_spillover"
+    expect answer(eve, declined, "accept", 1, "E2").text_at("error") == "needs_reason"
+    expect spillovers_of(answer(eve, declined, "accept", 1, "E2", a_reason)) == ["EAST mixed"]
     expect covers(eve, declined, 220) and not covers(eve, declined, 150)
   })
 }

@@ -3,7 +3,7 @@ import sha256
 import tasks
 import server/scenarios { as_user, checkpoint, count_writes_containing, wait }
 import ./desk {
-  add_forecaster, add_office, admin, change, forecaster, issue, reader, refusal, respond, revise,
+  add_forecaster, add_office, admin, answer, change, forecaster, issue, reader, refusal, revise,
   set_up_desk, with_server,
 }
 import ./shapes { at, box }
@@ -63,7 +63,7 @@ test "no later reply or log line has a forecaster's token or its hash" {
     id = issued.text_at("id")
     var replies: List<scenarios.Reply> = [
       issued,
-      respond(ann, id, "accept", 1),
+      answer(ann, id, "accept", 1),
       revise(ann, id, "update", change(2)),
       revise(ann, id, "extend", change(1, expires: at("11:00"))),
       revise(staff.eve, id, "cancel", change(2)),

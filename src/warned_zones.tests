@@ -1,6 +1,6 @@
 import server/scenarios { anonymous, move_clock, wait }
 import ./desk {
-  answer, assign_zone, change, issue, refusal, respond, revise, set_up_desk, with_server, zones_of,
+  a_reason, answer, assign_zone, change, issue, refusal, revise, set_up_desk, with_server, zones_of,
 }
 import ./shapes { at, box, polygon }
 
@@ -26,7 +26,7 @@ test "a zone loses its `until` when what was accepted there runs out" {
   with_server(() => {
     staff = set_up_desk()
     id = issue(staff.wes, box(5, 2, 15, 8), at("10:00")).text_at("id")
-    _ = respond(staff.eve, id, "accept", 1)
+    _ = answer(staff.eve, id, "accept", 1)
     _ = revise(staff.wes, id, "update", change(1, expires: at("09:30")))
     _ = revise(staff.wes, id, "extend", change(2, expires: at("11:00")))
     expect zones_of(staff.rae, id) == ["E1 pending 3 09:30", "W1 home 11:00"]
@@ -40,7 +40,7 @@ test "what's left of an acceptance gives no `until` if it's all on the zone's bo
   with_server(() => {
     staff = set_up_desk()
     id = issue(staff.wes, box(5, 2, 15, 8), at("10:00")).text_at("id")
-    _ = respond(staff.eve, id, "accept", 1)
+    _ = answer(staff.eve, id, "accept", 1)
     _ = revise(staff.wes, id, "update", change(1, box(5, 2, 10, 8)))
     _ = revise(staff.wes, id, "extend", change(2, box(5, 2, 15, 8)))
     expect zones_of(staff.rae, id) == ["E1 pending 3", "W1 home 10:00"]
@@ -51,7 +51,7 @@ test "a sliver with no whole-number point inside it has an `until`" {
   with_server(() => {
     staff = set_up_desk()
     id = issue(staff.wes, polygon([(18, -1), (21, -1), (21, 1)]), at("10:00")).text_at("id")
-    _ = respond(staff.eve, id, "accept", 1)
+    _ = answer(staff.eve, id, "accept", 1)
     expect zones_of(staff.rae, id) == ["E1 accepted 1 10:00"]
   })
 }
@@ -60,14 +60,14 @@ test "a zone that a revived warning hasn't asked about is pending, and can't be 
   with_server(() => {
     staff = set_up_desk()
     id = issue(staff.wes, box(5, 2, 15, 8), at("10:00")).text_at("id")
-    _ = respond(staff.eve, id, "accept", 1)
+    _ = answer(staff.eve, id, "accept", 1)
     move_clock(2h)
     _ = assign_zone("W1", "EAST", box(0, 0, 10, 10))
     _ = assign_zone("E1", "NORTH", box(10, 0, 20, 10))
 
     move_clock(-2h)
     expect zones_of(staff.rae, id) == ["E1 pending", "W1 pending"]
-    expect refusal(answer(staff.eve, id, "accept", 1, "W1")) == "403 no_spillover"
+    expect refusal(answer(staff.eve, id, "accept", 1, "W1", a_reason)) == "403 no_spillover"
 
     _ = revise(staff.wes, id, "extend", change(1, expires: at("10:01")))
     expect zones_of(staff.rae, id) == ["E1 pending 2", "W1 pending 2"]

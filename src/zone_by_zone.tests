@@ -1,6 +1,8 @@
 // One storm after another on the map of `set_up_row`, with a neighbor who answers zone by zone.
 import server/scenarios { kill, start }
-import ./desk { answer, answers_of, refusal, set_up_row, spillovers_of, waiting, with_server }
+import ./desk {
+  a_reason, answer, answers_of, refusal, set_up_row, spillovers_of, waiting, with_server,
+}
 import ./shapes { at, box, polygon, span }
 import ./storm { Storm }
 
@@ -34,8 +36,8 @@ fn add_ground_and_withdraw(storm: Storm) {
   expect storm.zones() == ["E1 accepted 1 10:00", "E2 pending 2 10:00", "W1 home 10:00"]
   expect storm.points([220, 270]) == "10:00 -"
 
-  expect refusal(answer(storm.eve, storm.id, "withdraw", 1, "E2")) == "409 stale_version"
-  expect answer(storm.eve, storm.id, "withdraw", 1, "E1").status() == 200
+  expect refusal(answer(storm.eve, storm.id, "withdraw", 1, "E2", a_reason)) == "409 stale_version"
+  expect answer(storm.eve, storm.id, "withdraw", 1, "E1", a_reason).status() == 200
   expect storm.zones()[0] == "E1 withdrawn 1" and storm.points([100, 150, 200]) == "10:00 - 10:00"
   expect refusal(storm.answer("withdraw", "E1")) == "409 already_answered"
 }
