@@ -1,5 +1,5 @@
 import tasks
-import server/scenarios { move_clock, wait }
+import server/scenarios { wait }
 import ./desk {
   change, covered_until, forecaster, issue, refusal, revise, set_up_desk, with_server,
 }
@@ -70,19 +70,6 @@ test "a cancellation that's refused changes nothing" {
     expect refusal(revise(staff.eve, id, "cancel", change(2))) == "403 other_office"
     expect staff.rae.get("/warnings/{id}/history").body == history
     expect covered_until(staff.rae, 5, 5) == ["10:00"]
-  })
-}
-
-test "a canceled warning covers nothing, even if the clock is set back" {
-  with_server(() => {
-    staff = set_up_desk()
-    id = issue(staff.wes, box(2, 2, 8, 8), at("10:00")).text_at("id")
-    expect revise(staff.wes, id, "cancel", change(1)).text_at("status") == "canceled"
-    expect covered_until(staff.rae, 5, 5) == []
-
-    move_clock(-1h)
-    expect covered_until(staff.rae, 5, 5) == []
-    expect refusal(revise(staff.wes, id, "update", change(2))) == "409 not_live"
   })
 }
 

@@ -1,7 +1,5 @@
-import server/scenarios { anonymous, move_clock, wait }
-import ./desk {
-  a_reason, answer, assign_zone, change, issue, refusal, revise, set_up_desk, with_server, zones_of,
-}
+import server/scenarios { anonymous, wait }
+import ./desk { answer, change, issue, revise, set_up_desk, with_server, zones_of }
 import ./shapes { at, box, polygon }
 
 with scenarios
@@ -53,23 +51,5 @@ test "a sliver with no whole-number point inside it has an `until`" {
     id = issue(staff.wes, polygon([(18, -1), (21, -1), (21, 1)]), at("10:00")).text_at("id")
     _ = answer(staff.eve, id, "accept", 1)
     expect zones_of(staff.rae, id) == ["E1 accepted 1 10:00"]
-  })
-}
-
-test "a zone that a revived warning hasn't asked about is pending, and can't be answered" {
-  with_server(() => {
-    staff = set_up_desk()
-    id = issue(staff.wes, box(5, 2, 15, 8), at("10:00")).text_at("id")
-    _ = answer(staff.eve, id, "accept", 1)
-    move_clock(2h)
-    _ = assign_zone("W1", "EAST", box(0, 0, 10, 10))
-    _ = assign_zone("E1", "NORTH", box(10, 0, 20, 10))
-
-    move_clock(-2h)
-    expect zones_of(staff.rae, id) == ["E1 pending", "W1 pending"]
-    expect refusal(answer(staff.eve, id, "accept", 1, "W1", a_reason)) == "403 no_spillover"
-
-    _ = revise(staff.wes, id, "extend", change(1, expires: at("10:01")))
-    expect zones_of(staff.rae, id) == ["E1 pending 2", "W1 pending 2"]
   })
 }

@@ -1,6 +1,8 @@
-import server/scenarios
-import ./desk { add_office, admin, assign_zone, forecaster, reader, refusal, with_server }
-import ./shapes { box, points, polygon }
+import server/scenarios { wait }
+import ./desk {
+  add_office, admin, assign_zone, forecaster, issue, reader, refusal, set_up_desk, with_server,
+}
+import ./shapes { at, box, points, polygon }
 
 with scenarios
 
@@ -57,5 +59,22 @@ test "a forecaster can't assign or remove a zone" {
     zone = json.object().put("office", "WEST").put("outline", box(0, 0, 20, 20).corners)
     expect wes.put("/zones/Z1", zone.finish()).status() == 403
     expect wes.delete("/zones/Z1").status() == 403
+  })
+}
+
+test "a zone can't change under a live warning, which would extend or cut it with no record" {
+  with_server(() => {
+    staff = set_up_desk()
+    _ = issue(staff.wes, box(5, -5, 15, 5), at("10:00"))
+    expect refusal(assign_zone("E1", "WEST", box(10, 0, 20, 10))) == "409 zone_in_use"
+    expect refusal(assign_zone("E1", "EAST", box(16, 0, 20, 10))) == "409 zone_in_use"
+    expect refusal(assign_zone("S1", "EAST", box(0, -9, 20, -5))) == "409 zone_in_use"
+    expect refusal(admin().delete("/zones/E1")) == "409 zone_in_use"
+
+    expect assign_zone("E1", "EAST", box(10, 0, 20, 10)).status() == 200  // It's as it was.
+    expect assign_zone("N1", "EAST", box(0, 10, 20, 20)).status() == 200
+
+    wait(1h, jumps: 2)
+    expect assign_zone("E1", "WEST", box(10, 0, 20, 10)).status() == 200
   })
 }
