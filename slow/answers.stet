@@ -1,12 +1,12 @@
 // Runs the built server with one neighbor that has all 5,000 zones, and gives the largest answers
 // that it can. It takes about four minutes.
-import exec
 import json
 import web
-import ../test/driver {
-  add_office, answer, assign_zone, bowl, check, count_warned, forecaster, is_refused, issue, post,
-  revision, start, timed,
+import ../test/desk {
+  about_cells, add_office, add_time, assign_cell, based_on, bowl, change, count_warned, forecaster,
+  issue, over_every_cell,
 }
+import ../test/driver { ask, check, expect_status, kill, send, start, stop, timed }
 
 const zone_count = 5_000
 const version_count = 500
@@ -15,26 +15,26 @@ const version_count = 500
 const most_named = 1_800
 
 fn reverse_to_the_limit(home: web.Client, neighbor: web.Client) {
-  id = issue(home, bowl(0, -1_000_000, 10_000))
-  _ = post(neighbor, "/warnings/{id}/decline", `{"based_on":1}`)
-  sent = answer(1, 0, most_named)
+  id = issue(home, over_every_cell()).id()
+  change(neighbor, id, "decline", based_on(1, none))
+  sent = about_cells(1, 0, most_named)
   timed("reverse and withdraw", 100, _ => {
-    _ = post(neighbor, "/warnings/{id}/accept", sent)
-    _ = post(neighbor, "/warnings/{id}/withdraw", sent)
+    change(neighbor, id, "accept", sent)
+    change(neighbor, id, "withdraw", sent)
   })
 
-  check(is_refused(409, () => { _ = post(neighbor, "/warnings/{id}/accept", sent) }), "the 101st")
+  expect_status(send(neighbor, "/warnings/{id}/accept", sent), 409, "the 101st")
   check(count_warned(home, id) == 0, "after the withdrawals")
 }
 
 // Every version has to be looked at for every zone.
 fn drift_after_one_acceptance(home: web.Client, neighbor: web.Client) {
-  id = issue(home, bowl(0, -1_000_000, 10_000))
-  _ = post(neighbor, "/warnings/{id}/accept", `{"based_on":1}`)
+  id = issue(home, over_every_cell(), lasts: 1h).id()
+  change(neighbor, id, "accept", based_on(1, none))
   timed("drift", version_count - 1, i => {
     sent = json.object().put("based_on", i + 1).put("outline", bowl(i, -1_000_000, 10_000))
     later = sent.put("expires", Clock.now() + 2h).put("reason", "Drifting")
-    _ = post(home, "/warnings/{id}/extend", later.finish())
+    change(home, id, "extend", later.finish())
   })
 
   timed("list its zones", 1, _ => check(count_warned(home, id) == zone_count, "after drifting"))
@@ -42,11 +42,10 @@ fn drift_after_one_acceptance(home: web.Client, neighbor: web.Client) {
 
 // Returns the warning's id.
 fn accept_every_version(home: web.Client, neighbor: web.Client) -> Text {
-  id = issue(home, bowl(0, -1_000_000, 10_000))
+  id = issue(home, over_every_cell()).id()
   timed("add time and accept it", version_count - 1, i => {
-    later = json.object().put("based_on", i + 1).put("expires", Clock.now() + 2h)
-    _ = post(home, "/warnings/{id}/extend", later.put("reason", "Stalled").finish())
-    _ = post(neighbor, "/warnings/{id}/accept", json.object().put("based_on", i + 2).finish())
+    add_time(home, id, i + 1)
+    change(neighbor, id, "accept", based_on(i + 2, none))
   })
 
   id
@@ -55,23 +54,23 @@ fn accept_every_version(home: web.Client, neighbor: web.Client) -> Text {
 fn main() {
   var server = start()
   for office in 0..2 { add_office(office) }
-  for zone in 0..zone_count { assign_zone(zone, 1) }
+  for zone in 0..zone_count { assign_cell(zone, 1) }
   (home, neighbor) = (forecaster(0), forecaster(1))
   reverse_to_the_limit(home, neighbor)
   drift_after_one_acceptance(home, neighbor)
   id = accept_every_version(home, neighbor)
 
-  _ = exec.stop(server, :kill, 0s)
+  kill(server)
   timed("restart", 1, _ => { server = start() })
   timed("withdraw", 1, _ => {
-    _ = post(neighbor, "/warnings/{id}/withdraw", answer(version_count, 0, most_named))
+    change(neighbor, id, "withdraw", about_cells(version_count, 0, most_named))
   })
 
   check(count_warned(home, id) == zone_count - most_named, "after the withdrawal")
   timed("read the history", 1, _ => {
-    _ = home.request("/warnings/{id}/history", web.Request { max_body: 100_000_000 })
+    expect_status(ask(home, "/warnings/{id}/history"), 200, "the history")
   })
 
-  _ = post(home, "/warnings/{id}/cancel", json.object().put("based_on", version_count).finish())
-  check(exec.stop(server, :term, 10s) is :exited(0), "a clean stop")
+  change(home, id, "cancel", based_on(version_count, none))
+  stop(server, 10s)
 }

@@ -1,20 +1,16 @@
 // Runs the scripts of a crowded desk at full size. It takes about two minutes.
-import ../test/crowd {
-  ask, assign_box, box, expect_status, set_up_row, start_with, stop, try_issue,
-}
-import ../test/driver { check, zone_code }
+import ../test/desk { assign_box, box, issue, set_up_row, zone_code }
+import ../test/driver { ask, check, expect_status, start, stop }
 import ../test/flooded
 import ../test/keyed
 import ../test/large_warning
 
 // This reply has 93 MB, and is about the largest that a request's 256 MB can make.
 fn send_the_most() {
-  server = start_with("2G", "most")
+  server = start("2G", "most")
   [home, neighbor] = set_up_row(2) else panic("there are two offices")
   for zone in 2..5_000 { assign_box(zone_code(zone), 1, 100 * zone, 100 * zone + 100) }
-  for _ in 0..560 {
-    expect_status(try_issue(home, box(0, 500_000)), 201, "an issue")
-  }
+  for _ in 0..560 { expect_status(issue(home, box(0, 500_000)), 201, "an issue") }
 
   check(ask(neighbor, "/spillovers").count() == 560, "a desk with room sends it all")
   stop(server)

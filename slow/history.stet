@@ -1,11 +1,11 @@
 // Builds a history that's too large to send whole, and reads it a version at a time. It takes about
 // three minutes, and 10 GB of disk.
-import exec
 import json
-import ../test/crowd { ask, expect_status, send, stop, try_extend }
-import ../test/driver {
-  add_office, answer, assign_zone, bowl, check, forecaster, issue, start, timed,
+import ../test/desk {
+  about_cells, add_office, add_time, assign_cell, based_on, change, forecaster, issue,
+  over_every_cell,
 }
+import ../test/driver { ask, check, expect_status, kill, start, stop, timed }
 
 const zone_count = 5_000
 const version_count = 300
@@ -13,23 +13,20 @@ const version_count = 300
 fn main() {
   var server = start()
   for office in 0..2 { add_office(office) }
-  for zone in 0..zone_count { assign_zone(zone, 1) }
+  for zone in 0..zone_count { assign_cell(zone, 1) }
   (home, neighbor) = (forecaster(0), forecaster(1))
-  id = issue(home, bowl(0, -1_000_000, 10_000))
+  id = issue(home, over_every_cell()).id()
   for version in 1..=version_count {
-    acceptance = json.object().put("based_on", version).finish()
-    expect_status(send(neighbor, "/warnings/{id}/accept", acceptance), 200, "accepting")
+    change(neighbor, id, "accept", based_on(version, none))
     for third in 0..3 {
-      withdrawal = answer(version, third * zone_count / 3, (third + 1) * zone_count / 3)
-      expect_status(send(neighbor, "/warnings/{id}/withdraw", withdrawal), 200, "withdrawing")
+      withdrawal = about_cells(version, third * zone_count / 3, (third + 1) * zone_count / 3)
+      change(neighbor, id, "withdraw", withdrawal)
     }
 
-    if version < version_count {
-      expect_status(try_extend(home, id, version), 200, "extending")
-    }
+    if version < version_count { add_time(home, id, version) }
   }
 
-  _ = exec.stop(server, :kill, 0s)
+  kill(server)
   timed("restart", 1, _ => { server = start() })
   timed("read a version", version_count, at => {
     reply = ask(home, "/warnings/{id}/history?version={at + 1}")

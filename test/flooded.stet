@@ -1,21 +1,20 @@
 // Asks about a point under a flood of warnings, and then about one that's far from it.
-import ./crowd { arc, ask, box, expect_status, flood, set_up_row, start_with, stop, try_issue }
-import ./driver { check }
+import ./crowd { flood }
+import ./desk { arc, box, issue, set_up_row }
+import ./driver { ask, check, expect_status, start, stop }
 
 // The desk is filled with `memory`, and read with `less_memory`. That leaves it as crowded as an
 // earlier release could have.
 pub fn run(memory: Str, less_memory: Str) {
-  var server = start_with(memory, "flooded")
+  var server = start(memory, "flooded")
   [west, east, third] = set_up_row(3) else panic("there are three offices")
-  for _ in 0..20 {
-    expect_status(try_issue(west, box(50, 150)), 201, "an issue")
-  }
+  for _ in 0..20 { expect_status(issue(west, box(50, 150)), 201, "an issue") }
 
   count = flood(third, arc(1_000)).size
   check(ask(east, "/coverage?x=1010&y=20").count() == count, "the flood, while there's room")
   stop(server)
 
-  server = start_with(less_memory, "flooded")
+  server = start(less_memory, "flooded")
   for _ in 0..50 {
     flooded = ask(east, "/coverage?x=1010&y=20")
     (far, waiting) = (ask(east, "/coverage?x=60&y=20"), ask(east, "/spillovers"))

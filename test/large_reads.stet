@@ -1,12 +1,11 @@
 // While many callers ask for each kind of reply that can be large, nobody else's request fails.
-import json
 import tasks
 import web
-import ./crowd {
-  arc, ask, assign_box, at_once, based_on, box, expect_status, flood, send, set_up_row, start_with,
-  stop, try_extend, try_issue,
+import ./crowd { at_once, flood }
+import ./desk {
+  arc, assign_box, based_on, box, build_history, change, issue, set_up_row, zone_code,
 }
-import ./driver { check, zone_code }
+import ./driver { ask, check, expect_status, start, stop }
 
 const office_count = 200
 const extra_count = 1_000
@@ -20,8 +19,7 @@ data LargeRead { path: Url, list: Text, count: Int }
 fn is_sent_whole(reader: web.Client, wanted: LargeRead) -> Bool {
   reply = ask(reader, wanted.path)
   if reply.status == 507 { return false }
-  expect_status(reply, 200, "a large read")
-  check(json.parse(reply.body).at(wanted.list).items().count() == wanted.count, "all of it")
+  check(reply.count(wanted.list) == wanted.count, "all of it")
   true
 }
 
@@ -32,26 +30,22 @@ fn work_meanwhile(staff: [web.Client], long: Str) {
     expect_status(waiting, 200, "another office's spillovers")
     check(far.count() == 1 and waiting.count() == 1, "the long warning")
     expect_status(ask(staff[office], "/warnings/{long}"), 200, "one warning")
-    accepted = send(staff[office], "/warnings/{long}/accept", based_on(version_count))
-    expect_status(accepted, 200, "an acceptance")
+    change(staff[office], long, "accept", based_on(version_count))
     assign_box("FAR-{office}", office, -100 * office, -100 * office + 100)
   }
 }
 
 fn main() {
-  var server = start_with("64M", "data")
+  var server = start("64M")
   staff = set_up_row(office_count)
   east_end = 100 * office_count
   for i in 0..extra_count {
     assign_box(zone_code(i), 1, east_end + 100 * i, east_end + 100 * i + 100)
   }
 
-  long = try_issue(staff[0], box(0, east_end)).id()
-  for version in 1..version_count {
-    expect_status(try_extend(staff[0], long, version), 200, "extending")
-  }
-
-  wide = List.filled_by(wide_count, _ => try_issue(staff[0], box(east_end, 2_000_000)).id())
+  long = issue(staff[0], box(0, east_end)).id()
+  build_history(staff[0], long, version_count)
+  wide = List.filled_by(wide_count, _ => issue(staff[0], box(east_end, 2_000_000)).id())
   flood_count = flood(staff[0], arc(3_000_000)).size
   reads = [
     LargeRead { path: "/coverage?x=3000010&y=20", list: "warnings", count: flood_count },
@@ -69,7 +63,7 @@ fn main() {
   )
 
   stop(server)
-  server = start_with("256M", "data")
+  server = start("256M")
   for wanted in reads {
     check(is_sent_whole(staff[1], wanted), "a large read, when there's room")
   }

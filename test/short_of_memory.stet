@@ -3,15 +3,13 @@
 import exec
 import io
 import tasks
-import ./crowd {
-  arc, at_once, based_on, box, expect_status, fill_with_expired, flood, send, set_up_row,
-  start_with, stop, try_extend, try_issue,
-}
-import ./driver { check }
+import ./crowd { at_once, fill_with_expired, flood }
+import ./desk { arc, based_on, box, build_history, change, issue, set_up_row }
+import ./driver { check, start, stop }
 
 // Returns the server, and the STET_MEMORY that it asked for as it started, if it did.
 fn start_and_listen(memory: Str, folder: Str) -> (exec.Child, Text?) {
-  server = start_with(memory, folder, :file("log", :truncate))
+  server = start(memory, folder, :file("log", :truncate))
   (_, rest) = io.read_text("log").cut_text("STET_MEMORY=")
   (server, rest.map(text => copy (text.words().first() else "")))
 }
@@ -26,48 +24,42 @@ fn start_as_advised(memory: Str, folder: Str) -> exec.Child {
 }
 
 fn after_many_expired() {
-  var server = start_with("96M", "expired")
+  var server = start("96M", "expired")
   [west, east] = set_up_row(2) else panic("there are two offices")
-  ids = List.filled_by(20, _ => try_issue(west, box(50, 150)).id())
+  ids = List.filled_by(20, _ => issue(west, box(50, 150)).id())
   fill_with_expired(west)
   stop(server)
 
   server = start_as_advised("72M", "expired")
-  expect_status(send(west, "/warnings/{ids[0]}/cancel", based_on(1)), 200, "the cancellation")
-  expect_status(send(east, "/warnings/{ids[1]}/accept", based_on(1)), 200, "the acceptance")
-  expect_status(send(east, "/warnings/{ids[2]}/decline", based_on(1)), 200, "the decline")
+  change(west, ids[0], "cancel", based_on(1))
+  change(east, ids[1], "accept", based_on(1))
+  change(east, ids[2], "decline", based_on(1))
   stop(server)
 }
 
 // The data fits, but there's no room to cancel it all.
 fn under_a_flood() {
-  var server = start_with("48M", "flood")
+  var server = start("48M", "flood")
   [home] = set_up_row(1) else panic("there's one office")
   ids = flood(home, arc(0))
   stop(server)
 
   server = start_as_advised("34M", "flood")
-  _ = tasks.map(ids, at_once, id => {
-    expect_status(send(home, "/warnings/{id}/cancel", based_on(1)), 200, "canceling the flood")
-  })
-
+  _ = tasks.map(ids, at_once, id => change(home, id, "cancel", based_on(1)))
   stop(server)
 }
 
 // The data fits, but there's no room to change its largest warning.
 fn with_a_long_history() {
-  var server = start_with("64M", "long")
+  var server = start("64M", "long")
   home = set_up_row(300)[0]
-  id = try_issue(home, box(50, 30_000)).id()
-  for version in 1..200 {
-    expect_status(try_extend(home, id, version), 200, "extending")
-  }
-
+  id = issue(home, box(50, 30_000)).id()
+  build_history(home, id, 200)
   fill_with_expired(home)
   stop(server)
 
   server = start_as_advised("34M", "long")
-  expect_status(send(home, "/warnings/{id}/cancel", based_on(200)), 200, "canceling the long one")
+  change(home, id, "cancel", based_on(200))
   stop(server)
 }
 

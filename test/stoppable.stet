@@ -1,12 +1,11 @@
 // Whatever kind of warning fills the desk, every one that's live can be answered or canceled.
-import json
 import tasks
 import web
-import ./crowd {
-  about_zone, arc, ask, assign_box, at_once, based_on, box, expect_status, fill_with_expired, flood,
-  send, set_up_row, start_with, stop, try_extend, try_issue,
+import ./crowd { at_once, fill_with_expired, flood }
+import ./desk {
+  about_zones, arc, assign_box, based_on, box, build_history, change, issue, set_up_row, zone_code,
 }
-import ./driver { check, zone_code }
+import ./driver { ask, check, expect_status, send, start, stop }
 
 // `extra_zones` are the first neighbor's. If `is_wordy`, each neighbor accepts each version but the
 // last, with the longest reason.
@@ -19,25 +18,15 @@ table Shape | offices: Int | extra_zones: Int | versions: Int | is_wordy: Bool |
 
 // Returns the warning's id, or none if there's no room to issue it.
 fn build(shape: Shape, staff: [web.Client]) -> Text? {
-  issued = try_issue(staff[0], box(50, 100 * (shape.offices + shape.extra_zones)))
+  issued = issue(staff[0], box(50, 100 * (shape.offices + shape.extra_zones)))
   if issued.status == 507 { return none }
   id = issued.id()
-  for version in 1..shape.versions {
-    wordy = json.object().put("based_on", version).put("reason", "🌪".repeat(500)).finish()
-    for neighbor in staff[1..] {
-      if shape.is_wordy {
-        expect_status(send(neighbor, "/warnings/{id}/accept", wordy), 200, "accepting")
-      }
-    }
-
-    expect_status(try_extend(staff[0], id, version), 200, "extending")
-  }
-
+  build_history(staff[0], id, shape.versions, if shape.is_wordy { staff[1..] } else { [] })
   id
 }
 
 fn answer_and_cancel_all(shape: Shape) {
-  server = start_with("48M", shape.name)
+  server = start("48M", shape.name)
   staff = set_up_row(shape.offices)
   for i in 0..shape.extra_zones {
     west = 100 * (shape.offices + i)
@@ -50,15 +39,11 @@ fn answer_and_cancel_all(shape: Shape) {
 
   latest = based_on(shape.versions)
   answers = ids.flat_map(id => staff[1..min(staff.size, 1 + at_once)].map(by => (copy id, copy by)))
-  _ = tasks.map(answers, at_once, ((id, neighbor)) => {
-    expect_status(send(neighbor, "/warnings/{id}/accept", latest), 200, "an acceptance")
-  })
-
+  _ = tasks.map(answers, at_once, ((id, neighbor)) => change(neighbor, id, "accept", latest))
   check(ask(staff[0], "/coverage?x=150&y=5").count() == ids.size, "after the acceptances")
   _ = tasks.map(ids, at_once, id => {
-    withdrawal = about_zone(shape.versions, "Z1")
-    expect_status(send(staff[1], "/warnings/{id}/withdraw", withdrawal), 200, "a withdrawal")
-    expect_status(send(staff[0], "/warnings/{id}/cancel", latest), 200, "a cancellation")
+    change(staff[1], id, "withdraw", about_zones(shape.versions, ["Z1"]))
+    change(staff[0], id, "cancel", latest)
   })
 
   check(ask(staff[0], "/coverage?x=60&y=5").count() == 0, "after the cancellations")
@@ -68,26 +53,23 @@ fn answer_and_cancel_all(shape: Shape) {
 // The store writes out every warning now and then, in whichever request comes next. So one that
 // has ended still needs room.
 fn outlast_a_long_one() {
-  server = start_with("48M", "ended")
+  server = start("48M", "ended")
   staff = set_up_row(Shape.long.offices)
   (home, latest) = (staff[0], based_on(Shape.long.versions))
   ended = build(:long, staff) else panic("the desk is empty")
-  expect_status(send(home, "/warnings/{ended}/cancel", latest), 200, "canceling the long one")
-  small = try_issue(home, box(50, 150)).id()
+  change(home, ended, "cancel", latest)
+  small = issue(home, box(50, 150)).id()
   fill_with_expired(home)
   expect_status(send(home, "/warnings/{ended}/cancel", latest), 409, "canceling it again")
-  expect_status(send(home, "/warnings/{small}/cancel", based_on(1)), 200, "canceling a small one")
+  change(home, small, "cancel", based_on(1))
   stop(server)
 }
 
 // A cancellation repeats the outline, so these take the most room to cancel.
 fn cancel_a_flood() {
-  server = start_with("48M", "flood")
+  server = start("48M", "flood")
   [home] = set_up_row(1) else panic("there's one office")
-  _ = tasks.map(flood(home, arc(0)), at_once, id => {
-    expect_status(send(home, "/warnings/{id}/cancel", based_on(1)), 200, "canceling the flood")
-  })
-
+  _ = tasks.map(flood(home, arc(0)), at_once, id => change(home, id, "cancel", based_on(1)))
   check(ask(home, "/coverage?x=10&y=20").count() == 0, "after the flood")
   stop(server)
 }
