@@ -244,12 +244,12 @@ The store also checks these last three at each change, and a warning's own rules
 - Tokens, that no later reply or log shows one, who may read what, requests at the same time,
   retries, crashes and failing disks.
 - That small, wide, long and wordy warnings can be answered, withdrawn and canceled when memory has no room
-  for more (test/full.stet, test/large_warning.stet and test/stoppable.stet), even with keys
-  (test/keyed.stet and test/keys_change_nothing.stet). The room that this takes was measured, and
+  for more (test/give_each_answer_when_full.stet, test/stop_a_long_history.stet and test/stop_every_live_warning.stet), even with keys
+  (test/cancel_a_flood_with_keys.stet and test/repeat_keyed_answers.stet). The room that this takes was measured, and
   slow/crowded.stet checks it at 256 MB.
 - That the server asks for enough memory as it starts (test/short_of_memory.stet).
-- That a reply which is too large is refused, and makes no other request fail (test/flooded.stet and
-  test/large_reads.stet). That no route reads the store another way is checked by package.stet.
+- That a reply which is too large is refused, and makes no other request fail (test/read_far_from_a_flood.stet and
+  test/work_beside_large_reads.stet). That no route reads the store another way is checked by package.stet.
 - The limits on offices and zones, and speed. At the limits above, with 10,000 live warnings,
   a point takes about 7 ms, a cut 90 ms and the slowest extension 250 ms (slow/largest.stet).
   A zone list takes about 2 s if it has 5,000 zones and 500 versions since they were accepted

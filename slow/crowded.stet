@@ -1,9 +1,9 @@
 // Runs the scripts of a crowded desk at full size. It takes about two minutes.
+import ../test/cancel_a_flood_with_keys
 import ../test/desk { assign_box, box, issue, set_up_row, zone_code }
 import ../test/driver { ask, check, expect_status, start, stop }
-import ../test/flooded
-import ../test/keyed
-import ../test/large_warning
+import ../test/read_far_from_a_flood
+import ../test/stop_a_long_history
 
 // This reply has 93 MB, and is about the largest that a request's 256 MB can make.
 fn send_the_most() {
@@ -18,10 +18,11 @@ fn send_the_most() {
 
 fn main() {
   for restarts in [false, true] {
-    large_warning.run("256M", office_count: 500, version_count: 500, restarts: restarts)
+    stop_a_long_history.run("256M", office_count: 500, version_count: 500, restarts: restarts)
   }
 
-  flooded.run("256M", less_memory: "180M")
-  check(keyed.run("256M", cancel_count: 3_000) >= 60_000, "it holds 60,000 with 64 corners")
+  read_far_from_a_flood.run("256M", less_memory: "180M")
+  held = cancel_a_flood_with_keys.run("256M", cancel_count: 3_000)
+  check(held >= 60_000, "it holds 60,000 with 64 corners")
   send_the_most()
 }

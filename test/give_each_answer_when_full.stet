@@ -1,5 +1,5 @@
-// Fills the built server's memory with warnings, and then answers and cancels some of them. A scene
-// can't do this, since it has no memory limit.
+// Gives each kind of answer, and then cancels, with the longest reason. The memory is filled to the
+// brim with live warnings just before each one.
 import web
 import ./crowd { flood }
 import ./desk {
