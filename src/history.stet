@@ -42,13 +42,13 @@ type Numeral = Text
   where it.bytes.all(byte => byte.is_digit()) and it.bytes.any(byte => byte != '0'),
     "must be a whole number from 1"
 
-data Wanted { version: Numeral? }
-Wanted is http.Query { null_is_none = false }
+data VersionQuery { version: Numeral? }
+VersionQuery is http.Query { null_is_none = false }
 
-fn show(_: SignedIn<Text>, request: Request, id: Str, wanted: Wanted) -> Response {
+fn show(_: SignedIn<Text>, request: Request, id: Str, query: VersionQuery) -> Response {
   reads.respond(request, state => {
     shown = error.found(state.warnings.get(id))
-    numeral = wanted.version else return history_of(shown)
+    numeral = query.version else return history_of(shown)
     error.found(history_at(shown, error.found(numeral.to_int())))
   })
 }
@@ -105,7 +105,9 @@ fn history_of(shown: Warning) -> History {
   }
 
   claim every at, entry in result.versions {
-    every office: Text { entry.asks.has(office) == shown.asks(office, at + 1) }
+    every office: Text {
+      entry.asks.has(office) == shown.asks_office_in_version(office, at + 1)
+    }
   }
 
   // Nothing is extended silently. Whatever a version added, the reader sees an extension and why.

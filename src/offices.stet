@@ -5,7 +5,7 @@ import server/http { Created, Request, Response, SignedIn, Staff }
 import server/verbs { Verbs }
 import ./access
 import ./names { Code, Name }
-import ./paging { Wanted }
+import ./paging { PageQuery }
 import ./reads
 import ./state { database, Office, State }
 
@@ -26,11 +26,10 @@ pub fn check_exists(state: State, code: Str) {
 data NewOffice is Json { code: Code, name: Name }
 data OfficeJson is Json { code: Text, name: Text }
 
-fn list(_: SignedIn<Text>, request: Request, wanted: Wanted) -> Response {
+fn list(_: SignedIn<Text>, request: Request, query: PageQuery) -> Response {
   reads.respond(request, state => {
-    paging.listing(state.offices.all().page(wanted.from, wanted.limit, (code, office) => {
-      OfficeJson { code, name: office.name }
-    }))
+    paging.listing(state.offices.all()
+      .page(query.from, query.limit, (code, office) => { OfficeJson { code, name: office.name } }))
   })
 }
 

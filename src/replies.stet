@@ -4,9 +4,9 @@ import json { Json }
 import ./geometry { max_corners, Point }
 import ./warning { max_reversals, max_versions, Refusal, Spillover, Warning }
 
-type Status = live | expired | canceled
+type WarningStatus = live | expired | canceled
 
-fn status(shown: Warning, now: Moment) -> Status {
+fn status(shown: Warning, now: Moment) -> WarningStatus {
   if shown.is_canceled() { :canceled } else if shown.is_live(now) { :live } else { :expired }
 }
 
@@ -34,7 +34,7 @@ pub data WarningJson is Json {
   id: Text,
   office: Text,
   hazard: Text,
-  status: Status,
+  status: WarningStatus,
   version: Int,
   outline: List<Point>,
   expires: Moment,

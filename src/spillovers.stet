@@ -78,17 +78,17 @@ fn zones_waiting(live: Warning, office: Str, zones: Zones) -> List<Text> {
 }
 
 // `based_on` is the version that the forecaster was looking at.
-data Sent is Json { based_on: Int, zones: List<Text>?, reason: Reason? }
+data NewAnswer is Json { based_on: Int, zones: List<Text>?, reason: Reason? }
 
-fn accept(caller: SignedIn<Text>, request: Request, id: Str, sent: Sent) -> Response {
+fn accept(caller: SignedIn<Text>, request: Request, id: Str, sent: NewAnswer) -> Response {
   give_answer(caller, request, id, sent, :accepted)
 }
 
-fn decline(caller: SignedIn<Text>, request: Request, id: Str, sent: Sent) -> Response {
+fn decline(caller: SignedIn<Text>, request: Request, id: Str, sent: NewAnswer) -> Response {
   give_answer(caller, request, id, sent, :declined)
 }
 
-fn withdraw(caller: SignedIn<Text>, request: Request, id: Str, sent: Sent) -> Response {
+fn withdraw(caller: SignedIn<Text>, request: Request, id: Str, sent: NewAnswer) -> Response {
   _ = error.check_field("zones", sent.zones, "is needed")
   give_answer(caller, request, id, sent, :withdrawn)
 }
@@ -106,7 +106,7 @@ fn give_answer(
   caller: SignedIn<Text>,
   request: Request,
   id: Str,
-  sent: Sent,
+  sent: NewAnswer,
   verdict: Verdict,
 ) -> Response {
   zones = sent.zones.map(codes => read_zones(codes))

@@ -191,7 +191,7 @@ spec fn State.has_asked_everyone(self, now: Moment) -> Bool {
   every id: Text {
     every code: Text {
       if @warnings.row(id) is some(row) and row.is_live(now) and @zones.row(code) is some(zone) {
-        row.has_asked_about(code, zone)
+        row.accounts_for_zone(code, zone)
       }
     }
   }

@@ -8,7 +8,7 @@ import server/verbs { Verbs }
 import ./access
 import ./names { Code, Name }
 import ./offices
-import ./paging { Wanted }
+import ./paging { PageQuery }
 import ./reads
 import ./state { database, Role, User, user_role }
 
@@ -47,10 +47,10 @@ fn user_json(id: Str, user: User) -> UserJson {
   }
 }
 
-fn list(_: Staff<Text>, request: Request, wanted: Wanted) -> Response {
+fn list(_: Staff<Text>, request: Request, query: PageQuery) -> Response {
   reads.respond(request, state => {
     paging.listing(
-      state.users.all().page(wanted.from, wanted.limit, (id, user) => user_json(id, user))
+      state.users.all().page(query.from, query.limit, (id, user) => user_json(id, user))
     )
   })
 }

@@ -11,10 +11,16 @@ import ./zone { Zone }
 
 pub fn add_routes(edit router: http.Router<Text>) { router.read("GET /warnings/:id/zones", show) }
 
-type ZoneStatus = home | pending | accepted | declined | withdrawn
+type WarnedZoneStatus = home | pending | accepted | declined | withdrawn
 
 // `until` is when the warning ends inside the zone, if it's in effect anywhere there.
-data WarnedZone { code: Text, office: Text, status: ZoneStatus, asked_in: Int?, until: Moment? }
+data WarnedZone {
+  code: Text,
+  office: Text,
+  status: WarnedZoneStatus,
+  asked_in: Int?,
+  until: Moment?,
+}
 
 data WarnedZones is Json { version: Int, zones: List<WarnedZone> }
 

@@ -61,11 +61,11 @@ pub data Answer {
   is_reversal: Bool = false,  // It accepted some zone that the office had turned down.
 }
 
-pub type Status = pending | accepted | declined | withdrawn
+pub type ZoneStatus = pending | accepted | declined | withdrawn
 
 // Where a neighbor's zone stands. `asked_in` is the version that last added ground or time in it,
 // and an answer about any earlier version is refused.
-pub data Standing { asked_in: VersionNumber, status: Status }
+pub data Standing { asked_in: VersionNumber, status: ZoneStatus }
 
 // By office, and then by the zone's code.
 pub type Standings = Map<Text, Map<Text, Standing>>
@@ -166,7 +166,7 @@ pub fn issue(hazard: Name, extent: Extent, signed: Signature, zones: Zones) -> W
         if zone.office != signed.office
             and zone.outline.surrounds(place)
             and extent.outline.has(place) {
-          result.has_just_asked(zone.office, code)
+          result.is_newly_pending(zone.office, code)
         }
       }
     }
@@ -174,7 +174,7 @@ pub fn issue(hazard: Name, extent: Extent, signed: Signature, zones: Zones) -> W
 
   claim if succeeds { result.sums_up_zones() }
   claim if succeeds {
-    every code, zone in zones { result.has_asked_about(code, zone) }
+    every code, zone in zones { result.accounts_for_zone(code, zone) }
   }
 
   if extent.expires <= signed.at { fail Refusal.expires_in_past }
@@ -266,7 +266,7 @@ pub fn Warning.update(edit self, revision: Revision, extent: Extent, zones: Zone
   }
 
   claim every code, zone in zones {
-    if (old self).has_asked_about(code, zone) { @has_asked_about(code, zone) }
+    if (old self).accounts_for_zone(code, zone) { @accounts_for_zone(code, zone) }
   }
 
   @check_revision(revision)
@@ -275,7 +275,7 @@ pub fn Warning.update(edit self, revision: Revision, extent: Extent, zones: Zone
   if extent.expires > @current().extent.expires { fail Refusal.adds_time }
   @standings = @standings_for(extent, zones)
   @versions.push(revision.version(:update, extent, spillovers_of(@standings)))
-  proof version_asks_all(old self, self, zones)
+  proof version_accounts_for_zones(old self, self, zones)
 }
 
 // Returns the outline that a cut leaves, to give to `update`.
@@ -327,7 +327,7 @@ pub fn Warning.extend(edit self, revision: Revision, extent: Extent, zones: Zone
             and zone.outline.surrounds(spot.place)
             and extent.covers(spot)
             and not was.covers(spot) {
-          @has_just_asked(zone.office, code)
+          @is_newly_pending(zone.office, code)
         }
       }
     }
@@ -345,7 +345,7 @@ pub fn Warning.extend(edit self, revision: Revision, extent: Extent, zones: Zone
   }
 
   claim every code, zone in zones {
-    if (old self).has_asked_about(code, zone) { @has_asked_about(code, zone) }
+    if (old self).accounts_for_zone(code, zone) { @accounts_for_zone(code, zone) }
   }
 
   @check_revision(revision)
@@ -354,7 +354,7 @@ pub fn Warning.extend(edit self, revision: Revision, extent: Extent, zones: Zone
   if @current().extent.contains(extent) { fail Refusal.adds_nothing }
   @standings = @standings_for(extent, zones)
   @versions.push(revision.version(:extension, extent, spillovers_of(@standings)))
-  proof version_asks_all(old self, self, zones)
+  proof version_accounts_for_zones(old self, self, zones)
 }
 
 pub fn Warning.cancel(edit self, revision: Revision) {
@@ -476,7 +476,7 @@ fn Warning.standings_for(self, extent: Extent, zones: Zones) -> Standings {
   }
 
   claim every office, own in result {
-    if @current().extent.contains(extent) and @is_asking(office) {
+    if @current().extent.contains(extent) and @has_spillover_into(office) {
       every _, standing in own { standing.asked_in <= @versions.size }
     }
   }
@@ -486,12 +486,12 @@ fn Warning.standings_for(self, extent: Extent, zones: Zones) -> Standings {
   standings_of(zones, @office, extent.outline, (code, zone) => {
     is_added_to = extent.expires > was.expires
       or (adds_ground and not was.outline.contains_overlap(extent.outline, zone.outline))
-    if not is_added_to and @is_asking(zone.office) { return @standing(zone.office, code) }
+    if not is_added_to and @has_spillover_into(zone.office) { return @standing(zone.office, code) }
     Standing { asked_in: @versions.size + 1, status: :pending }
   })
 }
 
-fn Warning.is_asking(self, office: Str) -> Bool {
+fn Warning.has_spillover_into(self, office: Str) -> Bool {
   @standings.has(office) or @spillover_into(office) is not none
 }
 
@@ -500,15 +500,15 @@ fn Warning.spillover_into(self, office: Str) -> read Spillover? {
 }
 
 // The version with this number calls for a new answer from the office.
-pub spec fn Warning.asks(self, office: Text, number: Int) -> Bool {
+pub spec fn Warning.asks_office_in_version(self, office: Text, number: Int) -> Bool {
   1 <= number <= @versions.size and any spillover in @versions[number - 1].spillovers {
     spillover.office == office and spillover.asked_in == number
   }
 }
 
 // The current version made this zone pending, and says that it asks the zone's office.
-spec fn Warning.has_just_asked(self, office: Text, code: Text) -> Bool {
-  @asks(office, @versions.size)
+spec fn Warning.is_newly_pending(self, office: Text, code: Text) -> Bool {
+  @asks_office_in_version(office, @versions.size)
     and @standing(office, code) is some(standing)
     and standing.asked_in == @versions.size
     and standing.status is :pending
@@ -518,7 +518,7 @@ spec fn Warning.keeps_standing(self, was: Warning, office: Text, code: Text) -> 
   was.standing(office, code) is none or @standing(office, code) == was.standing(office, code)
 }
 
-table Verdict.status(self) -> Status {
+table Verdict.status(self) -> ZoneStatus {
   :accepted  => :accepted
   :declined  => :declined
   :withdrawn => :withdrawn
@@ -581,12 +581,12 @@ pub fn pending_zones(standings: Map<Text, Standing>) -> List<Text> {
 }
 
 // Returns none if the spillover is mixed.
-pub fn Warning.status_of(self, spillover: Spillover) -> Status? {
+pub fn Warning.status_of(self, spillover: Spillover) -> ZoneStatus? {
   claim if @standings.get(spillover.office) is some(own) and not own.is_empty() {
     if any _, standing in own { standing.status is :pending } {
       result == :pending
     } else {
-      every status: Status {
+      every status: ZoneStatus {
         (result == status) == every _, standing in own { standing.status == status }
       }
     }
@@ -596,7 +596,7 @@ pub fn Warning.status_of(self, spillover: Spillover) -> Status? {
 
   own = @standings.get(spillover.office) else return @standing_as_a_whole(spillover).status
   if own.any((_, standing) => standing.status is :pending) { return :pending }
-  Status.all.first_where(status => own.all((_, standing) => standing.status == status))
+  ZoneStatus.all.first_where(status => own.all((_, standing) => standing.status == status))
 }
 
 // ## Answers
@@ -643,7 +643,7 @@ spec fn Warning.is_reversed_by(self, decision: Decision, zones: Zones) -> Bool {
   }
 }
 
-table may_answer(verdict: Verdict, status: Status) -> Bool {
+table may_answer(verdict: Verdict, status: ZoneStatus) -> Bool {
   _          | :pending                => true
   :accepted  | :declined or :withdrawn => true
   :withdrawn | :accepted or :declined  => true
@@ -771,7 +771,7 @@ pub fn Warning.answer(edit self, decision: Decision, zones: Zones) {
   }
 
   claim every code, zone in zones {
-    if was.has_asked_about(code, zone) { @has_asked_about(code, zone) }
+    if was.accounts_for_zone(code, zone) { @accounts_for_zone(code, zone) }
   }
 
   Decision { based_on, verdict, reason, signed, .. } = decision
@@ -839,7 +839,7 @@ fn Warning.check_zones(
 fn settled(
   standings: Map<Text, Standing>,
   answered: Set<Text>,
-  status: Status,
+  status: ZoneStatus,
 ) -> Map<Text, Standing> {
   claim every code: Text {
     result.get(code) == standings.get(code)
@@ -928,7 +928,7 @@ spec fn Warning.has_one_spillover(self, office: Text) -> Bool {
 
 // The zone has a standing, and every version that its office may answer about has this spot. If it
 // shows as accepted, it grants the spot.
-spec fn Warning.has_asked(self, code: Text, zone: Zone, spot: Spot) -> Bool {
+spec fn Warning.accounts_for_spot(self, code: Text, zone: Zone, spot: Spot) -> Bool {
   @standing(zone.office, code) is some(standing)
     and @has_kept(standing.asked_in, spot)
     and (@standings.has(zone.office) or @has_one_spillover(zone.office))
@@ -937,19 +937,19 @@ spec fn Warning.has_asked(self, code: Text, zone: Zone, spot: Spot) -> Bool {
 }
 
 // If the zone is a neighbor's, they've been asked about all that the warning has inside it.
-pub spec fn Warning.has_asked_about(self, code: Text, zone: Zone) -> Bool {
+pub spec fn Warning.accounts_for_zone(self, code: Text, zone: Zone) -> Bool {
   opaque
   zone.office == @office or @is_canceled() or every spot: Spot {
     if zone.outline.surrounds(spot.place) and @current().extent.covers(spot) {
-      @has_asked(code, zone, spot)
+      @accounts_for_spot(code, zone, spot)
     }
   }
 }
 
 // People inside a warning's outline go unwarned only if their own zone shows as pending, declined
-// or withdrawn. `State.rules` proves `has_asked_about` of every live warning and zone.
+// or withdrawn. `State.rules` proves `accounts_for_zone` of every live warning and zone.
 pub proof fn nobody_is_overlooked(live: Warning, code: Text, zone: Zone, spot: Spot) {
-  require live.has_asked_about(code, zone), live.is_live(spot.time)
+  require live.accounts_for_zone(code, zone), live.is_live(spot.time)
   require live.current().extent.covers(spot), zone.outline.surrounds(spot.place)
   require spot.zones.has(ZoneId { office: zone.office, code })
   claim live.is_in_effect(spot)

@@ -7,7 +7,7 @@ import ./access
 import ./geometry { Point }
 import ./names { Name }
 import ./outlines
-import ./paging { Wanted }
+import ./paging { PageQuery }
 import ./reads
 import ./replies { WarningJson, refusal_error, warning_json }
 import ./room
@@ -37,11 +37,11 @@ fn add(caller: SignedIn<Text>, request: Request, new: NewWarning) -> Response {
 }
 
 // Lists every warning, with the newest first.
-fn list(_: SignedIn<Text>, request: Request, wanted: Wanted) -> Response {
+fn list(_: SignedIn<Text>, request: Request, query: PageQuery) -> Response {
   now = Clock.now()
   reads.respond(request, state => {
     rows = state.warnings.all().reversed()
-    paging.listing(rows.page(wanted.from, wanted.limit, (id, row) => warning_json(id, row, now)))
+    paging.listing(rows.page(query.from, query.limit, (id, row) => warning_json(id, row, now)))
   })
 }
 

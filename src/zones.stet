@@ -8,7 +8,7 @@ import ./geometry { Point }
 import ./names { Code }
 import ./offices
 import ./outlines
-import ./paging { Wanted }
+import ./paging { PageQuery }
 import ./reads
 import ./state { database, State }
 import ./zone { Zone }
@@ -28,10 +28,10 @@ fn zone_json(code: Str, zone: Zone) -> ZoneJson {
   ZoneJson { code, office: zone.office, outline: zone.outline.corners }
 }
 
-fn list(_: SignedIn<Text>, request: Request, wanted: Wanted) -> Response {
+fn list(_: SignedIn<Text>, request: Request, query: PageQuery) -> Response {
   reads.respond(request, state => {
     paging.listing(
-      state.zones.all().page(wanted.from, wanted.limit, (code, zone) => zone_json(code, zone))
+      state.zones.all().page(query.from, query.limit, (code, zone) => zone_json(code, zone))
     )
   })
 }

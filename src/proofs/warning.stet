@@ -64,7 +64,10 @@ spec fn Warning.is_next(self, standing: Standing?, extent: Extent, code: Text, z
   was = @current().extent
   is_kept =
     extent.expires <= was.expires and was.outline.contains_overlap(extent.outline, zone.outline)
-  if is_kept and @is_asking(zone.office) { return standing == @standing(zone.office, code) }
+  if is_kept and @has_spillover_into(zone.office) {
+    return standing == @standing(zone.office, code)
+  }
+
   standing is some(asked) and asked.asked_in == @versions.size + 1 and asked.status is :pending
 }
 
@@ -82,20 +85,20 @@ spec fn adds_version(was: Warning, now: Warning, zones: Zones) -> Bool {
     }
 }
 
-proof fn version_asks_all(was: Warning, now: Warning, zones: Zones) {
+proof fn version_accounts_for_zones(was: Warning, now: Warning, zones: Zones) {
   require adds_version(was, now, zones)
   claim every code, zone in zones {
-    if was.has_asked_about(code, zone) { now.has_asked_about(code, zone) }
+    if was.accounts_for_zone(code, zone) { now.accounts_for_zone(code, zone) }
   }
 
   prove every code, zone in zones {
-    if was.has_asked_about(code, zone) { now.has_asked_about(code, zone) }
+    if was.accounts_for_zone(code, zone) { now.accounts_for_zone(code, zone) }
   } by {
-    version_asks_about(was, now, zones, code, zone)
+    version_accounts_for_zone(was, now, zones, code, zone)
   }
 }
 
-proof fn version_asks_about(
+proof fn version_accounts_for_zone(
   was: Warning,
   now: Warning,
   zones: Zones,
@@ -104,13 +107,13 @@ proof fn version_asks_about(
 ) {
   require adds_version(was, now, zones),
     zones.get(code) == some(zone),
-    was.has_asked_about(code, zone)
-  claim now.has_asked_about(code, zone)
+    was.accounts_for_zone(code, zone)
+  claim now.accounts_for_zone(code, zone)
 
   extent = now.current().extent
   prove every spot: Spot {
     if zone.office != was.office and zone.outline.surrounds(spot.place) and extent.covers(spot) {
-      now.has_asked(code, zone, spot)
+      now.accounts_for_spot(code, zone, spot)
     }
   } by {
     grant_after_version(was, now, ZoneId { office: zone.office, code }, spot)
