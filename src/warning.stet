@@ -1,4 +1,6 @@
 // A warning and its history. Nothing here touches the store, the clock or the network.
+part warning/answers
+part warning/coverage
 part proofs/warning
 
 import server/store
@@ -62,6 +64,12 @@ pub data Answer {
 }
 
 pub type ZoneStatus = pending | accepted | declined | withdrawn
+
+table Verdict.status(self) -> ZoneStatus {
+  :accepted  => :accepted
+  :declined  => :declined
+  :withdrawn => :withdrawn
+}
 
 // Where a neighbor's zone stands. `asked_in` is the version that last added ground or time in it,
 // and an answer about any earlier version is refused.
@@ -518,12 +526,6 @@ spec fn Warning.keeps_standing(self, was: Warning, office: Text, code: Text) -> 
   was.standing(office, code) is none or @standing(office, code) == was.standing(office, code)
 }
 
-table Verdict.status(self) -> ZoneStatus {
-  :accepted  => :accepted
-  :declined  => :declined
-  :withdrawn => :withdrawn
-}
-
 spec fn Answer.settles(self, spillover: Spillover) -> Bool {
   @signed.office == spillover.office and @version >= spillover.asked_in
 }
@@ -597,476 +599,4 @@ pub fn Warning.status_of(self, spillover: Spillover) -> ZoneStatus? {
   own = @standings.get(spillover.office) else return @standing_as_a_whole(spillover).status
   if own.any((_, standing) => standing.status is :pending) { return :pending }
   ZoneStatus.all.first_where(status => own.all((_, standing) => standing.status == status))
-}
-
-// ## Answers
-
-// An answer as a forecaster gives it. `based_on` may be an earlier version, as long as nothing has
-// been added in those zones since. So they aren't turned away because the warning shrank while they
-// looked at it. Without `zones`, it's about their office's pending zones.
-pub data Decision {
-  based_on: Int,
-  verdict: Verdict,
-  zones: Set<Text>? = none,
-  reason: Reason? = none,
-  signed: Signature,
-}
-
-// The decision is about this zone.
-spec fn Warning.is_answering(self, decision: Decision, zones: Zones, code: Text) -> Bool {
-  if decision.zones is some(named) { return named.has(code) }
-  @listed(decision.signed.office, code, zones.get(code))?.status == :pending
-}
-
-// The decision may be made about this zone.
-spec fn Warning.takes(self, decision: Decision, zones: Zones, code: Text) -> Bool {
-  @listed(decision.signed.office, code, zones.get(code)) is some(standing)
-    and standing.asked_in <= decision.based_on <= @versions.size
-    and match decision.verdict {
-      :accepted => standing.status is not :accepted
-      :declined => standing.status is :pending
-      :withdrawn => standing.status is not :withdrawn
-    }
-}
-
-// The decision is about some zone, and may be made about each one.
-spec fn Warning.takes_all(self, decision: Decision, zones: Zones) -> Bool {
-  (any code: Text { @is_answering(decision, zones, code) }) and every code: Text {
-    if @is_answering(decision, zones, code) { @takes(decision, zones, code) }
-  }
-}
-
-// The decision accepts some zone that isn't pending.
-spec fn Warning.is_reversed_by(self, decision: Decision, zones: Zones) -> Bool {
-  decision.verdict is :accepted and decision.zones is some(named) and any code in named {
-    @listed(decision.signed.office, code, zones.get(code))?.status != :pending
-  }
-}
-
-table may_answer(verdict: Verdict, status: ZoneStatus) -> Bool {
-  _          | :pending                => true
-  :accepted  | :declined or :withdrawn => true
-  :withdrawn | :accepted or :declined  => true
-  _          | _                       => false
-}
-
-fn Warning.reversals_by(self, office: Str) -> Int {
-  @answers.count(answer => answer.is_reversal and answer.signed.office == office)
-}
-
-pub fn Warning.answer(edit self, decision: Decision, zones: Zones) {
-  spec was = old self
-  spec office = decision.signed.office
-  spec is_live = was.is_live(decision.signed.at)
-  spec reverses = was.is_reversed_by(decision, zones)
-  spec reversals = was.answers.count(each => each.is_reversal and each.signed.office == office)
-  claim succeeds
-    == (is_live
-      and (decision.verdict is not :withdrawn or decision.reason is not none)
-      and (not reverses or (decision.reason is not none and reversals < 100))
-      and was.takes_all(decision, zones))
-  claim if fails { identical(self, old self) }
-
-  // An office that a live warning is waiting for is never turned away from its latest version.
-  claim if is_live
-      and decision.verdict is not :withdrawn
-      and decision.zones is none
-      and (any code: Text {
-        was.listed(office, code, zones.get(code))?.status == :pending
-      })
-      and decision.based_on == was.versions.size {
-    succeeds
-  }
-
-  // The answer is recorded, with the zones that it answered.
-  claim if succeeds {
-    @versions == was.versions
-      and @answers.last() is some(answer)
-      and @answers == was.answers + [answer]
-      and answer.version == decision.based_on
-      and answer.verdict == decision.verdict
-      and answer.signed == decision.signed
-      and answer.reason == decision.reason
-      and answer.is_reversal == reverses
-      and answer.zones is not none
-      and every code: Text {
-        @names(answer, code) == was.is_answering(decision, zones, code)
-      }
-  }
-
-  // Earlier answers are still about the same zones.
-  claim @answered_codes.keys().first_items(was.answered_codes.size) == was.answered_codes.keys()
-
-  // It settles those zones, and no others.
-  claim if succeeds {
-    every code: Text {
-      (was.listed(office, code, zones.get(code)) is none) == (@standing(office, code) is none)
-    }
-  }
-
-  claim if succeeds {
-    every code: Text {
-      if was.listed(office, code, zones.get(code)) is some(before) {
-        @standing(office, code) is some(after)
-          and after.asked_in == before.asked_in
-          and if was.is_answering(decision, zones, code) {
-            after.status.name == decision.verdict.name
-          } else {
-            after.status == before.status
-          }
-      }
-    }
-  }
-
-  claim every other: ZoneId {
-    other.office == office
-      or @standing(other.office, other.code) == was.standing(other.office, other.code)
-  }
-
-  // Only a withdrawal takes the warning away from anyone.
-  claim every spot: Spot {
-    if was.is_in_effect(spot) and decision.verdict is not :withdrawn { @is_in_effect(spot) }
-  }
-
-  // A withdrawal ends it at once wherever no other zone could allow it.
-  claim if succeeds and decision.verdict is :withdrawn {
-    every spot: Spot {
-      if not spot.zones.is_empty() and every zone in spot.zones {
-        zone.office == office and was.is_answering(decision, zones, zone.code)
-      } {
-        not @is_in_effect(spot)
-      }
-    }
-  }
-
-  // It changes nothing outside the zones that it answered.
-  claim every spot: Spot {
-    if @is_in_effect(spot) != was.is_in_effect(spot) {
-      any zone in spot.zones {
-        zone.office == office and was.is_answering(decision, zones, zone.code)
-      }
-    }
-  }
-
-  // It takes effect somewhere new only by an acceptance, and within the version that they saw.
-  claim every spot: Spot {
-    if @is_in_effect(spot) and not was.is_in_effect(spot) {
-      decision.verdict is :accepted
-        and @versions.get(decision.based_on - 1) is some(seen)
-        and seen.extent.covers(spot)
-    }
-  }
-
-  // Accepting the current version puts all of it into effect in those zones.
-  claim if succeeds and decision.verdict is :accepted and decision.based_on == @versions.size {
-    every spot: Spot {
-      every zone in spot.zones {
-        if zone.office == office
-            and was.is_answering(decision, zones, zone.code)
-            and @current().extent.covers(spot) {
-          @is_in_effect(spot)
-        }
-      }
-    }
-  }
-
-  claim every code, zone in zones {
-    if was.accounts_for_zone(code, zone) { @accounts_for_zone(code, zone) }
-  }
-
-  Decision { based_on, verdict, reason, signed, .. } = decision
-  if verdict is :withdrawn and reason is none { fail Refusal.needs_reason }
-  if not @is_live(signed.at) { fail Refusal.not_live }
-  standings = @standings_in(signed.office, zones)
-  answered = @check_zones(decision, zones, standings)
-  is_reversal =
-    verdict is :accepted and answered.any(code => standings[code].status is not :pending)
-  prove is_reversal == reverses
-  if is_reversal and reason is none { fail Refusal.needs_reason }
-  if is_reversal and @reversals_by(signed.office) >= max_reversals {
-    fail Refusal.too_many_reversals
-  }
-
-  @standings[signed.office] = settled(standings, answered, verdict.status())
-  positions = Frozen.of(add_codes(edit @answered_codes, answered))
-  answer = Answer { version: based_on, verdict, signed, zones: positions, reason, is_reversal }
-  spec added = answer
-  @answers.push(answer)
-
-  prove adds_answer(was, self, added, answered)
-  prove every zone: ZoneId {
-    every spot: Spot {
-      @is_granted_in(zone, spot) == grants_after(was, added, answered, zone, spot)
-    }
-  } by {
-    grant_after_answer(was, self, added, answered, zone, spot)
-  }
-}
-
-// Returns the zones that a decision is about, or fails unless it may be made about them all.
-fn Warning.check_zones(
-  self,
-  decision: Decision,
-  zones: Zones,
-  standings: Map<Text, Standing>,
-) -> Set<Text> {
-  proved require every code: Text {
-    standings.get(code) == @listed(decision.signed.office, code, zones.get(code))
-  }
-
-  claim succeeds == @takes_all(decision, zones)
-  claim if succeeds {
-    every code: Text { result.has(code) == @is_answering(decision, zones, code) }
-  }
-
-  if standings.is_empty() { fail Refusal.no_spillover }
-  answered = decision.zones else Set.of(pending_zones(standings))
-  prove every code: Text { answered.has(code) == @is_answering(decision, zones, code) }
-  if answered.is_empty() { fail Refusal.already_answered }
-  prove @is_answering(decision, zones, answered.key_at(0))
-  if not answered.all(code => standings.has(code)) { fail Refusal.no_spillover }
-  if not answered.all(code => may_answer(decision.verdict, standings[code].status)) {
-    fail Refusal.already_answered
-  }
-
-  if not answered.all(code => standings[code].asked_in <= decision.based_on <= @versions.size) {
-    fail Refusal.stale_version
-  }
-
-  answered
-}
-
-fn settled(
-  standings: Map<Text, Standing>,
-  answered: Set<Text>,
-  status: ZoneStatus,
-) -> Map<Text, Standing> {
-  claim every code: Text {
-    result.get(code) == standings.get(code)
-      .map(was => if answered.has(code) { Standing { ..was, status } } else { was })
-  }
-
-  var now = Map<Text, Standing>()
-  for code, was in standings {
-    now[code] = if answered.has(code) { Standing { ..was, status } } else { was }
-  }
-
-  now
-}
-
-// Returns the positions that the `added` codes now have.
-fn add_codes(edit codes: Set<Text>, added: Set<Text>) -> Set<Int> {
-  claim codes.size >= (old codes).size
-    and codes.keys().first_items((old codes).size) == (old codes).keys()
-  claim keeps_positions(old codes, codes)
-  claim every at in result { 0 <= at < codes.size }
-  claim every code: Text {
-    added.has(code) == (codes.position(code) is some(at) and result.has(at))
-  }
-
-  for code in added { codes.add(code) }
-  Set.of(added.filter_map(code => codes.position(code)))
-}
-
-// The answer lists this code.
-pub spec fn Warning.names(self, answer: Answer, code: Text) -> Bool {
-  answer.zones is some(zones) and @answered_codes.position(code) is some(at) and zones.has(at)
-}
-
-// ## Coverage
-
-// A place and a time. `zones` are those that have the place: none in unzoned ground, and several
-// only on a border.
-pub spec data Spot { place: Place, zones: List<ZoneId>, time: Moment }
-
-spec fn Spot.is_home_to(self, office: Text) -> Bool {
-  @zones.is_empty() or any zone in @zones { zone.office == office }
-}
-
-// What it means for a warning to be in effect. A neighbor's acceptance covers what the version that
-// they saw has in common with every version since. So it shrinks with the warning, and never grows
-// back. It holds in each zone that it counts for, until they withdraw that zone.
-pub spec fn Warning.is_in_effect(self, spot: Spot) -> Bool {
-  not @is_canceled()
-    and @current().extent.covers(spot)
-    and (spot.is_home_to(@office) or any zone in spot.zones { @is_granted_in(zone, spot) })
-}
-
-spec fn Warning.is_granted_in(self, zone: ZoneId, spot: Spot) -> Bool {
-  any at in 0..@answers.size {
-    @holds_in(zone, at, @answers.size) and @has_kept(@answers[at].version, spot)
-  }
-}
-
-// The answer at this position accepts the zone, and no later one of the first `count` withdraws it.
-spec fn Warning.holds_in(self, zone: ZoneId, at: Int, count: Int) -> Bool {
-  require 0 <= at < count <= @answers.size
-
-  @answers[at].verdict is :accepted
-    and @counts_for(@answers[at], zone)
-    and every later in at + 1..count {
-      not (@answers[later].verdict is :withdrawn and @counts_for(@answers[later], zone))
-    }
-}
-
-spec fn Warning.counts_for(self, answer: Answer, zone: ZoneId) -> Bool {
-  answer.signed.office == zone.office and (answer.zones is none or @names(answer, zone.code))
-}
-
-// The version with this number has the spot, and so has every version since.
-spec fn Warning.has_kept(self, number: Int, spot: Spot) -> Bool {
-  every at in 0..@versions.size { at < number - 1 or @versions[at].extent.covers(spot) }
-}
-
-spec fn Warning.has_one_spillover(self, office: Text) -> Bool {
-  every spillover in @current().spillovers {
-    if spillover.office == office {
-      @spillover_into(office) is some(first) and first == spillover
-    }
-  }
-}
-
-// The zone has a standing, and every version that its office may answer about has this spot. If it
-// shows as accepted, it grants the spot.
-spec fn Warning.accounts_for_spot(self, code: Text, zone: Zone, spot: Spot) -> Bool {
-  @standing(zone.office, code) is some(standing)
-    and @has_kept(standing.asked_in, spot)
-    and (@standings.has(zone.office) or @has_one_spillover(zone.office))
-    and (standing.status is not :accepted
-      or @is_granted_in(ZoneId { office: zone.office, code }, spot))
-}
-
-// If the zone is a neighbor's, they've been asked about all that the warning has inside it.
-pub spec fn Warning.accounts_for_zone(self, code: Text, zone: Zone) -> Bool {
-  opaque
-  zone.office == @office or @is_canceled() or every spot: Spot {
-    if zone.outline.surrounds(spot.place) and @current().extent.covers(spot) {
-      @accounts_for_spot(code, zone, spot)
-    }
-  }
-}
-
-// People inside a warning's outline go unwarned only if their own zone shows as pending, declined
-// or withdrawn. `State.rules` proves `accounts_for_zone` of every live warning and zone.
-pub proof fn nobody_is_overlooked(live: Warning, code: Text, zone: Zone, spot: Spot) {
-  require live.accounts_for_zone(code, zone), live.is_live(spot.time)
-  require live.current().extent.covers(spot), zone.outline.surrounds(spot.place)
-  require spot.zones.has(ZoneId { office: zone.office, code })
-  claim live.is_in_effect(spot)
-    or (live.standing(zone.office, code) is some(standing) and standing.status is not :accepted)
-
-  // So if a spillover shows as accepted, all of it is in effect.
-  claim every spillover in live.current().spillovers {
-    if spillover.office == zone.office and live.status_of(spillover) == :accepted {
-      live.is_in_effect(spot)
-    }
-  }
-}
-
-// Whatever versions and other answers follow a withdrawal, only accepting that zone undoes it.
-pub proof fn withdrawal_lasts(withdrawn: Warning, at: Int, zone: ZoneId, spot: Spot) {
-  require withdrawn.answers.get(at) is some(answer)
-    and answer.verdict is :withdrawn
-    and withdrawn.counts_for(answer, zone)
-  require spot.zones == [zone], zone.office != withdrawn.office
-  claim not withdrawn.is_in_effect(spot) or any later in at + 1..withdrawn.answers.size {
-    withdrawn.answers[later].verdict is :accepted
-      and withdrawn.counts_for(withdrawn.answers[later], zone)
-  }
-}
-
-// Returns the latest version that the office has accepted, for any of its zones.
-pub fn Warning.last_accepted_by(self, office: Str) -> Int? {
-  accepted = @answers.filter_map(answer => {
-    if answer.verdict is :accepted and answer.signed.office == office {
-      answer.version
-    } else {
-      none
-    }
-  })
-
-  accepted.max()
-}
-
-// Returns the latest version whose acceptance holds in the zone.
-fn Warning.accepted_in(self, zone: ZoneId) -> Int? {
-  claim if result is some(number) { 1 <= number <= @versions.size }
-  claim every spot: Spot {
-    @is_granted_in(zone, spot) == (result is some(number) and @has_kept(number, spot))
-  }
-
-  position = @answered_codes.position(zone.code)
-  var latest: Int? = none
-  for done, answer in @answers {
-    invariant every at in 0..done {
-      if @holds_in(zone, at, done) { latest is some(number) and @answers[at].version <= number }
-    }
-
-    invariant if latest is some(number) {
-      any at in 0..done { @holds_in(zone, at, done) and @answers[at].version == number }
-    }
-
-    if answer.signed.office != zone.office { continue }
-    if answer.zones is some(zones) and not (position is some(at) and zones.has(at)) { continue }
-    match answer.verdict {
-      :accepted => latest = max(latest else answer.version, answer.version)
-      :declined => {}
-      :withdrawn => latest = none
-    }
-  }
-
-  latest
-}
-
-// Returns when this warning ends at a point, or none if it doesn't cover that point. `zones` are
-// those that have the point.
-pub fn Warning.covered_until(self, point: Point, zones: [ZoneId]) -> Moment? {
-  claim every time: Moment {
-    (result is some(until) and time < until)
-      == @is_in_effect(Spot { place: point.place(), zones, time })
-  }
-
-  if @is_canceled() or not @current().extent.outline.covers(point) { return none }
-  if zones.is_empty() or zones.any(zone => zone.office == @office) {
-    return @current().extent.expires
-  }
-
-  since = @versions[(try zones.filter_map(zone => @accepted_in(zone)).max()) - 1..]
-  if not since.all(version => version.extent.outline.covers(point)) { return none }
-  since.map(version => version.extent.expires).min()
-}
-
-// No other zone has a place that's inside this one, by `inside_is_in_one_zone`.
-pub spec fn Warning.is_in_effect_inside(
-  self,
-  code: Text,
-  zone: Zone,
-  place: Place,
-  time: Moment,
-) -> Bool {
-  zone.outline.surrounds(place)
-    and @is_in_effect(Spot { place, zones: [ZoneId { office: zone.office, code }], time })
-}
-
-// Returns when this warning ends inside a zone, or none if it covers no place there now. The zone's
-// border doesn't count, since that may be covered for a neighboring zone's sake.
-pub fn Warning.covered_inside_until(self, code: Text, zone: Zone, now: Moment) -> Moment? {
-  claim (result is not none) == any place: Place { @is_in_effect_inside(code, zone, place, now) }
-  claim every place: Place {
-    if result is some(until) and @is_in_effect_inside(code, zone, place, now) {
-      every time: Moment {
-        (time < until) == @is_in_effect_inside(code, zone, place, time)
-      }
-    }
-  }
-
-  if @is_canceled() { return none }
-  id = ZoneId { office: zone.office, code }
-  first = if zone.office == @office { @versions.size } else { try @accepted_in(id) }
-  since = @versions[first - 1..]
-  until = try since.map(version => version.extent.expires).min()
-  if until <= now { return none }
-
-  outlines = since.map(version => version.extent.outline)
-  if zone.outline.surrounds_ground_of_all(outlines) { until } else { none }
 }
