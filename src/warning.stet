@@ -2,6 +2,7 @@
 // Nothing in this module touches the store, the clock or the network.
 part warning/answers
 part warning/coverage
+part warning/old_data
 part warning/revisions
 part warning/spillovers
 part proofs/warning
@@ -96,7 +97,7 @@ pub type Warning {
   // Each code is saved once, since 500 answers that each had 5,000 would be too large to save.
   pub readonly answered_codes: Set<Text> = Set(),
   // These are for the current version alone, since 5,000 for each of 500 would be too many to save.
-  // An office that was asked as a whole has none until it answers or the warning is revised.
+  // In old data, an office may have none (warning/old_data.stet).
   pub readonly standings: Standings = Map(),
 } where versions.size >= 1
   // Only the warning's own office has ever revised it.

@@ -35,6 +35,7 @@ spec fn Warning.holds_in(self, zone: ZoneId, at: Int, count: Int) -> Bool {
     }
 }
 
+// Only old data has an answer with no `zones`, and that counts for all of its office's.
 spec fn Warning.counts_for(self, answer: Answer, zone: ZoneId) -> Bool {
   answer.signed.office == zone.office and (answer.zones is none or @names(answer, zone.code))
 }
@@ -42,14 +43,6 @@ spec fn Warning.counts_for(self, answer: Answer, zone: ZoneId) -> Bool {
 // The version with this number has the spot, and so has every version since.
 spec fn Warning.has_kept(self, number: Int, spot: Spot) -> Bool {
   every at in 0..@versions.size { at < number - 1 or @versions[at].extent.covers(spot) }
-}
-
-spec fn Warning.has_one_spillover(self, office: Text) -> Bool {
-  every spillover in @current().spillovers {
-    if spillover.office == office {
-      @spillover_into(office) is some(first) and first == spillover
-    }
-  }
 }
 
 // The zone has a standing, and every version that its office may answer about has this spot. If it

@@ -1,4 +1,5 @@
 // Which of its neighbors' zones a warning asks about, and where each of those stands.
+// The `old_` functions that this calls are in old_data.stet.
 part of warning
 
 // Collects what `standing_in` says of each zone but `home`'s that the outline reaches into. An
@@ -109,6 +110,7 @@ fn Warning.standings_for(self, extent: Extent, zones: Zones) -> Standings {
   })
 }
 
+// Only old data has a spillover with no standings.
 fn Warning.has_spillover_into(self, office: Str) -> Bool {
   @standings.has(office) or @spillover_into(office) is not none
 }
@@ -136,52 +138,22 @@ spec fn Warning.keeps_standing(self, was: Warning, office: Text, code: Text) -> 
   was.standing(office, code) is none or @standing(office, code) == was.standing(office, code)
 }
 
-spec fn Answer.settles(self, spillover: Spillover) -> Bool {
-  @signed.office == spillover.office and @version >= spillover.asked_in
-}
-
-// Returns the standing of a spillover that was saved before zones were asked separately.
-fn Warning.standing_as_a_whole(self, spillover: Spillover) -> Standing {
-  claim result.asked_in == spillover.asked_in
-  claim (result.status is :pending) == every answer in @answers { not answer.settles(spillover) }
-  claim result.status is :pending or any answer in @answers {
-    answer.settles(spillover) and answer.verdict.name == result.status.name
-  }
-
-  settling = @answers.last_where(answer => {
-    answer.version >= spillover.asked_in and answer.signed.office == spillover.office
-  })
-
-  Standing { asked_in: spillover.asked_in, status: settling?.verdict.status() else :pending }
-}
-
 // Returns the standing of a zone that the outline reaches into, or none if it wasn't asked about.
 pub fn Warning.standing(self, office: Str, code: Str) -> Standing? {
-  if @standings.get(office) is some(own) { return own.get(code) }
-  @standing_as_a_whole(try @spillover_into(office))
+  own = @standings.get(office) else return @old_standing(office)
+  own.get(code)
 }
 
 // A zone's standing if it's in the office's spillover. `zone` is what the map has for that code.
 pub spec fn Warning.listed(self, office: Text, code: Text, zone: Frozen<Zone>?) -> Standing? {
-  is_reached =
-    zone is some(own) and own.office == office and @current().extent.outline.overlaps(own.outline)
-  if @standings.has(office) or is_reached { @standing(office, code) } else { none }
+  if @standings.has(office) { @standing(office, code) } else { @old_listed(office, zone) }
 }
 
 // Returns the standing of each zone in the office's spillover, if it has one.
 pub fn Warning.standings_in(self, office: Str, zones: Zones) -> Map<Text, Standing> {
   claim every code: Text { result.get(code) == @listed(office, code, zones.get(code)) }
 
-  if @standings.get(office) is some(own) { return own }
-  whole = @standing_as_a_whole(@spillover_into(office) else return Map())
-  var standings = Map<Text, Standing>()
-  for code, zone in zones {
-    if zone.office == office and @current().extent.outline.overlaps(zone.outline) {
-      standings[code] = whole
-    }
-  }
-
-  standings
+  @standings.get(office) else @old_standings_in(office, zones)
 }
 
 pub fn pending_zones(standings: Map<Text, Standing>) -> List<Text> {
@@ -204,9 +176,9 @@ pub fn Warning.status_of(self, spillover: Spillover) -> ZoneStatus? {
     }
   }
 
-  claim @standings.has(spillover.office) or result == @standing_as_a_whole(spillover).status
+  claim @standings.has(spillover.office) or result == @old_standing_of(spillover).status
 
-  own = @standings.get(spillover.office) else return @standing_as_a_whole(spillover).status
+  own = @standings.get(spillover.office) else return @old_standing_of(spillover).status
   if own.any((_, standing) => standing.status is :pending) { return :pending }
   ZoneStatus.all.first_where(status => own.all((_, standing) => standing.status == status))
 }
