@@ -1,13 +1,10 @@
 // The routes by which an office revises its own warnings.
-import error
 import json { Json }
 import server/http { Request, Response, SignedIn }
 import server/verbs { Verbs }
-import ./access
+import ./changes
 import ./geometry { Line, Point }
 import ./outlines
-import ./replies { refusal_error, warning_json }
-import ./room
 import ./warning { Expiration, Extent, Reason, Revision, Warning }
 
 pub fn add_routes(edit router: http.Router<Text>) {
@@ -36,21 +33,14 @@ data Shrinking is Json {
 fn Shrinking.applied_to(self, found: Warning, revision: Revision) -> Extent {
   extent = redrawn(found, @outline, @expires)
   cut = @cut else return extent
-  outline = found.outline_after(cut, revision) catch e { fail refusal_error(e) }
-  Extent { ..extent, outline }
+  Extent { ..extent, outline: found.outline_after(cut, revision) }
 }
 
 fn update(caller: SignedIn<Text>, request: Request, id: Str, sent: Shrinking) -> Response {
-  free = room.measure()
-  room.write(request, caller, id, (state, tx) => {
-    signed = access.signature(state, tx)
-    var found = copy error.found(state.warnings.get(id)).value
+  changes.write_if_room(request, caller, id, (found, signed, state) => {
     revision = Revision { based_on: sent.based_on, reason: sent.reason, signed }
     extent = sent.applied_to(found, revision)
-    found.update(revision, extent, state.zones.all().to_map()) catch e { fail refusal_error(e) }
-    free.check()
-    state.warnings.put(id, Frozen.of(found))
-    http.json_of(200, warning_json(id, found, tx.now))
+    found.update(revision, extent, state.zones.all().to_map())
   })
 }
 
@@ -62,30 +52,19 @@ data Redrawing is Json {
 }
 
 fn extend(caller: SignedIn<Text>, request: Request, id: Str, sent: Redrawing) -> Response {
-  free = room.measure()
-  room.write(request, caller, id, (state, tx) => {
-    signed = access.signature(state, tx)
-    var found = copy error.found(state.warnings.get(id)).value
+  changes.write_if_room(request, caller, id, (found, signed, state) => {
     revision = Revision { based_on: sent.based_on, reason: sent.reason, signed }
     extent = redrawn(found, sent.outline, sent.expires)
-    found.extend(revision, extent, state.zones.all().to_map()) catch e { fail refusal_error(e) }
-    free.check()
-    state.warnings.put(id, Frozen.of(found))
-    http.json_of(200, warning_json(id, found, tx.now))
+    found.extend(revision, extent, state.zones.all().to_map())
   })
 }
 
 data Cancellation is Json { based_on: Int, reason: Reason? }
 
 fn cancel(caller: SignedIn<Text>, request: Request, id: Str, sent: Cancellation) -> Response {
-  // A repeat would be refused anyway, as `not_live`.
-  room.write_even_if_full(request, caller, id, needs_key: false, (state, tx) => {
-    signed = access.signature(state, tx)
-    var found = copy error.found(state.warnings.get(id)).value
-    revision = Revision { based_on: sent.based_on, reason: sent.reason, signed }
-    found.cancel(revision) catch e { fail refusal_error(e) }
-    tx.allow_when_full()  // Otherwise a false warning would stay in effect.
-    state.warnings.put(id, Frozen.of(found))
-    http.json_of(200, warning_json(id, found, tx.now))
+  // If a full desk refused this, a false warning would stay in effect. It needs no key, since a
+  // repeat would be refused anyway, as `not_live`.
+  changes.write_even_if_full(request, caller, id, needs_key: false, (found, signed, _) => {
+    found.cancel(Revision { based_on: sent.based_on, reason: sent.reason, signed })
   })
 }

@@ -1,14 +1,8 @@
 // Keeps memory for answers and cancellations. The store is full at 75% of the limit, and then
 // takes only those that add about a kilobyte. So the desk takes no more issues, updates or
 // extensions once its data, with the room that's kept here, comes to 70%.
-import bytes
-import error
 import runtime
 import server/config
-import server/http { Request, Response, SignedIn }
-import server/rules
-import server/saved_state { Author, Edit }
-import server/slots
 import ./state { database, State }
 
 // For the requests that are under way, since 5% of a small limit is too little.
@@ -22,7 +16,7 @@ const bytes_per_live_warning = 850
 const copies_per_change = 6
 
 // Changes to warnings run together only while their sizes add up to no more than this.
-const changing_bytes = 512 << 10
+pub const changing_bytes = 512 << 10
 
 // An ended warning counts too, since the store writes them all out whenever it rewrites its log.
 pub fn bytes_to_change_largest(state: State) -> Int {
@@ -38,24 +32,15 @@ fn bytes_to_keep(state: State, now: Moment) -> Int {
   kept
 }
 
-pub type Room { is_left: Bool }
-
-// A change can't read this itself, so call it first.
-pub fn measure() -> Room {
-  Room { is_left: config.has_memory_for_growth(bytes_to_keep(database.state(), Clock.now())) }
-}
-
-// Call this last in the change, so that a repeat or a bad request gets its usual reply.
-pub fn Room.check(self) {
-  if @is_left { return }
-  full = error.new(507, "memory is full, so nothing was saved", code: "memory")
-  fail error.with_client_message(full, "there's no room to save it")
+// Returns whether there's room for an issue, an update or an extension.
+pub fn is_left() -> Bool {
+  config.has_memory_for_growth(bytes_to_keep(database.state(), Clock.now()))
 }
 
 // Call this once the data is loaded. An earlier release may have kept less room, or its data may
 // take more now. The server starts anyway, since its warnings can still be read.
 pub fn ask_for_memory_if_short() {
-  if measure().is_left { return }
+  if is_left() { return }
   data_bytes = runtime.read(:memory_long_lived) else return
   needed = data_bytes + bytes_to_keep(database.state(), Clock.now())
 
@@ -65,41 +50,4 @@ pub fn ask_for_memory_if_short() {
   Log.line(
     "desk: it needs more memory to take new warnings, and to be sure of canceling or answering those that are live. Restart it with STET_MEMORY={megabytes}M or more"
   )
-}
-
-// Like `database.write`, for a change to the warning with this id. There's only room to change one
-// large warning at a time, so it may wait for its turn.
-pub inline fn write(
-  request: Request,
-  by: any Author,
-  id: Str,
-  change: Edit<State, Response>,
-) -> Response {
-  size = bytes.memory_size(database.state().warnings.get(id)) else panic("it can be measured")
-  slots.run_when_free_by_size("changes", size, changing_bytes, forever, () => {
-    database.write(request, by, change)
-  }) else fail error.unavailable("a change ran out of time as it waited for its turn")
-}
-
-// Like `write`, but the request's idempotency key can't get it refused. If the memory or the disk
-// is full, the key is saved without its reply, and only if the change `needs_key` to refuse a
-// repeat.
-pub inline fn write_even_if_full(
-  request: Request,
-  caller: SignedIn<Text>,
-  id: Str,
-  needs_key: Bool,
-  change: Edit<State, Response>,
-) -> Response {
-  // A full disk only shows when a write is refused. That one saved nothing, so another may follow.
-  if measure().is_left {
-    { return write(request, caller, id, change) } catch error.Error { status: 507, .. } {}
-  }
-
-  keyed = rules.caller(caller)
-  by = if needs_key { keyed } else { keyed.ignore_idempotency_key() }
-  write(request, by, id, (state, tx) => {
-    tx.mark_response_secret()
-    change(edit state, edit tx)
-  })
 }

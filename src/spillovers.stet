@@ -5,9 +5,9 @@ import json { Json }
 import server/http { Request, Response, SignedIn }
 import server/verbs { Verbs }
 import ./access
+import ./changes
 import ./reads
-import ./replies { WarningJson, refusal_error, warning_json }
-import ./room
+import ./replies { WarningJson, warning_json }
 import ./state { State }
 import ./warning { Decision, pending_zones, Reason, Verdict, Warning }
 import ./zone { Zones }
@@ -111,17 +111,10 @@ fn give_answer(
 ) -> Response {
   zones = sent.zones.map(codes => read_zones(codes))
 
-  // Without its key, a late repeat could undo an answer that came after it.
-  room.write_even_if_full(request, caller, id, needs_key: true, (state, tx) => {
-    signed = access.signature(state, tx)
-    var found = copy error.found(state.warnings.get(id)).value
+  // A full desk can only get so many answers, since reversals are limited, and it takes no version
+  // that asks for more. Without its key, a late repeat could undo an answer that came after it.
+  changes.write_even_if_full(request, caller, id, needs_key: true, (found, signed, state) => {
     decision = Decision { based_on: sent.based_on, verdict, zones, reason: sent.reason, signed }
-    found.answer(decision, state.zones.all().to_map()) catch e { fail refusal_error(e) }
-
-    // Only so many answers can follow, since reversals are limited, and a full store takes no
-    // version that asks for more.
-    tx.allow_when_full()
-    state.warnings.put(id, Frozen.of(found))
-    http.json_of(200, warning_json(id, found, tx.now))
+    found.answer(decision, state.zones.all().to_map())
   })
 }

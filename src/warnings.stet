@@ -1,17 +1,15 @@
 // The routes for issuing and reading warnings.
 import error
 import json { Json }
-import server/http { Created, Request, Response, SignedIn }
+import server/http { Request, Response, SignedIn }
 import server/verbs { Verbs }
-import ./access
+import ./changes
 import ./geometry { Point }
 import ./names { Name }
 import ./outlines
 import ./paging { PageQuery }
 import ./reads
-import ./replies { WarningJson, refusal_error, warning_json }
-import ./room
-import ./state { database }
+import ./replies { warning_json }
 import ./warning { Expiration, Extent }
 
 pub fn add_routes(edit router: http.Router<Text>) {
@@ -24,15 +22,8 @@ data NewWarning is Json { hazard: Name, outline: List<Point>, expires: Expiratio
 
 fn add(caller: SignedIn<Text>, request: Request, new: NewWarning) -> Response {
   extent = Extent { outline: outlines.read(new.outline), expires: new.expires }
-  free = room.measure()
-  database.write(request, caller, (state, tx) => {
-    signed = access.signature(state, tx)
-    zones = state.zones.all().to_map()
-    issued = warning.issue(new.hazard, extent, signed, zones) catch e { fail refusal_error(e) }
-    free.check()
-    id = tx.new_id()
-    state.warnings.insert(id, Frozen.of(issued))
-    Created(warning_json(id, issued, tx.now)).respond()
+  changes.add_if_room(request, caller, (signed, state) => {
+    warning.issue(new.hazard, extent, signed, state.zones.all().to_map())
   })
 }
 
