@@ -26,6 +26,8 @@ fn revise_with_two_faults(storm: Storm) {
   wider = span(50, 260)
   expect refusal(storm.update(change(1, wider, new_year(2099) + 24h))) == "409 adds_ground"
   expect refusal(storm.update(change(1, wider, new_year(2001)))) == "400 expires_in_past"
+  bad_twice = `{"based_on":1,"reason":" ","cut":{}}`
+  expect is_bad_field(storm.wes.post("/warnings/{storm.id}/update", bad_twice), "reason")
 
   expect refusal(revise(storm.wes, storm.id, "extend", bare(1))) == "400 needs_reason"
   expect refusal(revise(storm.wes, storm.id, "extend", bare(2))) == "409 stale_version"

@@ -5,7 +5,7 @@ import server/verbs { Verbs }
 import ./changes
 import ./geometry { Line, Point }
 import ./outlines
-import ./warning { Expiration, Extent, Reason, Revision, Warning }
+import ./warning { Expiration, Extent, Reason, Revision, Signature, Warning }
 
 pub fn add_routes(edit router: http.Router<Text>) {
   router.write("POST /warnings/:id/update", update)
@@ -13,16 +13,8 @@ pub fn add_routes(edit router: http.Router<Text>) {
   router.write("POST /warnings/:id/cancel", cancel)
 }
 
-// An outline or an expiration that's left out stays as it is.
-fn redrawn(found: Warning, outline: List<Point>?, expires: Expiration?) -> Extent {
-  current = found.current().extent
-  Extent {
-    outline: if outline is some(drawn) { outlines.read(drawn) } else { current.outline },
-    expires: expires else current.expires,
-  }
-}
-
-data Shrinking is Json {
+// What a revision asks for. An outline or an expiration that's left out stays as it is.
+data Redrawing is Json {
   based_on: Int,
   outline: List<Point>?,
   cut: Line?,
@@ -30,31 +22,47 @@ data Shrinking is Json {
   reason: Reason?,
 } where cut is none or outline is none, "can't have both a cut and an outline"
 
-fn Shrinking.applied_to(self, found: Warning, revision: Revision) -> Extent {
-  extent = redrawn(found, @outline, @expires)
-  cut = @cut else return extent
-  Extent { ..extent, outline: found.outline_after(cut, revision) }
+fn Redrawing.applied_to(self, found: Warning, signed: Signature) -> (Revision, Extent) {
+  revision = Revision { based_on: @based_on, reason: @reason, signed }
+  current = found.current().extent
+  outline = match (@outline, @cut) {
+    (some(drawn), _) => outlines.read(drawn)
+    (none, some(line)) => found.outline_after(line, revision)
+    (none, none) => current.outline
+  }
+
+  (revision, Extent { outline, expires: @expires else current.expires })
 }
 
-fn update(caller: SignedIn<Text>, request: Request, id: Str, sent: Shrinking) -> Response {
+fn update(caller: SignedIn<Text>, request: Request, id: Str, sent: Redrawing) -> Response {
   changes.write_if_room(request, caller, id, (found, signed, state) => {
-    revision = Revision { based_on: sent.based_on, reason: sent.reason, signed }
-    extent = sent.applied_to(found, revision)
+    (revision, extent) = sent.applied_to(found, signed)
     found.update(revision, extent, state.zones.all().to_map())
   })
 }
 
-data Redrawing is Json {
+// An extension's body has no cut. It repeats the other fields, since sharing them by `Flat` would
+// change which fault a bad body is refused for.
+data Extension is Json {
   based_on: Int,
   outline: List<Point>?,
   expires: Expiration?,
   reason: Reason?,
 }
 
-fn extend(caller: SignedIn<Text>, request: Request, id: Str, sent: Redrawing) -> Response {
+fn Extension.redrawing(self) -> Redrawing {
+  Redrawing {
+    based_on: @based_on,
+    outline: @outline,
+    cut: none,
+    expires: @expires,
+    reason: @reason,
+  }
+}
+
+fn extend(caller: SignedIn<Text>, request: Request, id: Str, sent: Extension) -> Response {
   changes.write_if_room(request, caller, id, (found, signed, state) => {
-    revision = Revision { based_on: sent.based_on, reason: sent.reason, signed }
-    extent = redrawn(found, sent.outline, sent.expires)
+    (revision, extent) = sent.redrawing().applied_to(found, signed)
     found.extend(revision, extent, state.zones.all().to_map())
   })
 }
