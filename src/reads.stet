@@ -1,42 +1,26 @@
-// Runs each route's read within the memory that's free, so that one which is too large is refused
-// before it takes what other requests need.
+// Runs each route's read within the memory that src/room.stet allows it, so that one which is too
+// large is refused before it takes what other requests need.
 import error
 import json { Json }
-import runtime
-import system
 import tasks
 import server/http { Request, Response }
 import server/slots
 import ./room
 import ./state { database, State }
 
-// A read first gets this fraction of what's free, so that many can run at once.
-const shares = 64
-const smallest_share = 256 << 10
-
 // Responds with the JSON of what `reply` makes of the state, or fails with 507.
 pub fn respond<T: Json + Copy + Owned>(
   request: Request,
   reply: pure fn(State) -> T fails error.Error,
 ) -> Response {
-  share = max(free_bytes() / shares, smallest_share)
+  share = room.bytes_for_first_read()
   if respond_within(share, request, reply) is some(response) { return response }
 
   // One that needs more starts again, with no other such read beside it.
   slots.run_when_free("large reads", () => 1, forever, () => {
     _ = tasks.sleep(20ms)  // The memory in use is sampled, and may still include the last one's.
-    spare = free_bytes() - room.bytes_to_change_largest(database.state())
-    respond_within(max(spare - room.working_bytes, room.working_bytes), request, reply)
-      else fail too_large()
+    respond_within(room.bytes_for_large_read(), request, reply) else fail too_large()
   }) else fail error.unavailable("a large read ran out of time as it waited for its turn")
-}
-
-// The runtime starts to stop requests at 75% of the limit. In a scene, it doesn't measure memory.
-fn free_bytes() -> Int {
-  match (runtime.read(:memory_limit), runtime.read(:memory)) {
-    (some(limit), some(in_use)) => limit / 4 * 3 - in_use
-    else => system.no_limit
-  }
 }
 
 // Returns none if that takes more than `most` bytes.
@@ -47,9 +31,8 @@ fn respond_within<T: Json + Copy + Owned>(
 ) -> Response? {
   tasks.isolated(limits: tasks.Limits { memory: most }, () => {
     response = http.json_of(200, database.read(request, reply))
-
-    // The body is copied on its way out, so there has to be room for two.
-    if response.bytes() is some(body) and body.size > most / 2 { none } else { some(response) }
+    is_too_large = response.bytes() is some(body) and body.size > room.largest_body(most)
+    if is_too_large { none } else { some(response) }
   }) catch tasks.StopReport(report) {
     match report.reason {
       :memory => none

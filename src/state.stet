@@ -6,6 +6,7 @@ import server/saved_state { Tx }
 import server/store
 import ./geometry { Place, Point, Polygon }
 import ./names { Name }
+import ./room { large_bytes }
 import ./warning { Signature, Warning }
 import ./zone { Zone, ZoneId }
 
@@ -27,9 +28,6 @@ pub data UserIndexes { token_hash: store.Index<Text> }
 pub UserIndexes is store.Indexes<Text, User> {
   fn add_keys(edit self, _id: Text, user: User) { @token_hash.add_unique(user.token_hash) }
 }
-
-// A warning is large if it takes more memory than this.
-const large_bytes = 16 << 10
 
 // `large` has the large warnings by size, and `large_until` by expiration and then size.
 pub data WarningIndexes {
