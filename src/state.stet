@@ -126,7 +126,13 @@ pub fn State.pick_live<T: Owned>(self, now: Moment, pick: pure fn(Text, Warning)
       }
     }
 
-    if pick(row.key(), row.value()) is some(item) { items.push(item) }
+    item = pick(row.key(), row.value()) else continue
+
+    // This names the id that the first invariant needs, which otherwise takes a long search.
+    prove @warnings.row(row.key()) is some(live)
+      and live.is_live(now)
+      and identical(pick(row.key(), live), some(item))
+    items.push(item)
   }
 
   items
