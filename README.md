@@ -286,7 +286,7 @@ The server reads these settings from its environment, and writes its log to stan
   fill the disk, an issue, an update or an extension gets 507, and small answers and cancellations go
   on while a small reserve lasts.
 - Each change saves its whole warning again. One with 5,000 zones, 300 versions and four answers to
-  each took 10 GB of disk, and a start after a kill then took 40 to 66 s (slow/history.stet). Its
+  each took 10 GB of disk, and a start after a kill then took 40 to 80 s (slow/history.stet). Its
   history is too large to send whole, so read it with `?version=`.
 - An office may have any number of live warnings, so one runaway client can make `/spillovers` too
   large to send. Its neighbors then get 507, and have to page through `/warnings`. However much memory
